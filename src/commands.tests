@@ -1,0 +1,14 @@
+expect parse("  JOIN Ann ") == :join("ann", "burco")
+expect parse("join ann2 Hargeisa") == :join("ann2", "hargeisa")
+expect parse(" ") is none
+expect parse("dance") fails :unknown_command
+
+test "a name is 2 to 12 letters or digits, and begins with a letter" {
+  expect parse("join abcdefghijkl") is not none
+  expect parse("join {each("a", "abcdefghijklm", "2b", "ann:", "zoë")}") fails :bad_name
+}
+
+test "a line that could upset a terminal is refused" {
+  expect parse(each("who\r", "\u{1b}[2J", "\u{202e}who")) fails :not_text
+  expect parse([0xff]) fails :not_text
+}

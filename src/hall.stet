@@ -1,0 +1,71 @@
+// The state that all connections share: the markets, and what each player has yet to be sent. A
+// change runs on a draft, so one that's refused or panics leaves no trace.
+import shared_state { SharedState, Table, Tx, Visitor }
+import tasks
+import ./commands { Name }
+import ./market { Market, PlayerId }
+
+const max_outbox_size = 64 << 10  // A player who falls further behind than this is disconnected.
+const output_added = tasks.Notify.new()
+
+pub shared port Shared = SharedState<Hall>
+
+// If `is_last` is set, the connection ends once the text has been sent.
+pub data Outbox { text: Text = "", is_last: Bool = false }
+
+// A market lasts only while it has a player, so the listener's limit on connections bounds both
+// tables.
+pub type Hall {
+  markets: Table<Text, Market> = Table(),
+  outboxes: Table<PlayerId, Outbox> = Table(),
+  joins: Int = 0,
+}
+
+fn Hall.visit_tables(edit self, edit visitor: Visitor) {
+  @markets.visit(edit visitor)
+  @outboxes.visit(edit visitor)
+}
+
+pub fn new() -> SharedState<Hall> { shared_state.new(Hall {}, Hall.visit_tables) }
+
+// Opens the market if it's new.
+pub fn Hall.join(edit self, edit tx: Tx, market_name: Name, name: Name) -> PlayerId {
+  @joins += 1
+  id = PlayerId(@joins)
+  @outboxes.put(id, Outbox {})
+  if not @markets.has(market_name) { @markets.put(market_name, Market(market_name)) }
+  @update(edit tx, market_name, market => market.join(id, name))
+  id
+}
+
+// It's safe to call this again, as a cleanup may.
+pub fn Hall.leave(edit self, edit tx: Tx, market_name: Str, id: PlayerId) {
+  if not @outboxes.has(id) { return }
+  @update(edit tx, market_name, market => market.leave(id))
+  @outboxes.remove(id)
+  if @markets.at(market_name).is_empty() { @markets.remove(market_name) }
+}
+
+// Changes a market, and posts whatever it has to tell its players.
+pub fn Hall.update<E>(edit self, edit tx: Tx, market_name: Str, change: fn(edit Market) fails E) {
+  edit market = @markets.at_to_edit(market_name)
+  change(edit market)
+  for notice in market.take_notices() { @post(edit tx, notice.to, notice.text) }
+}
+
+fn Hall.post(edit self, edit tx: Tx, id: PlayerId, text: Str) {
+  edit outbox = @outboxes.at_to_edit(id)
+  if outbox.is_last { return }
+  outbox.is_last = outbox.text.size + text.size > max_outbox_size
+  outbox.text.add(if outbox.is_last { "You have fallen too far behind.\n" } else { "{text}\n" })
+  tx.wake_all(output_signal(id))
+}
+
+// Wakes whenever something is added to this player's outbox.
+pub fn output_signal(id: PlayerId) -> tasks.Notify { output_added.derive(Int(id)) }
+
+pub fn Hall.has_output(self, id: PlayerId) -> Bool { @outboxes.at(id).text != "" }
+
+pub fn Hall.take_outbox(edit self, id: PlayerId) -> Outbox {
+  replace(edit @outboxes.at_to_edit(id), Outbox {})
+}

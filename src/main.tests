@@ -1,0 +1,79 @@
+// These tests run the real main on a simulated network and clock, so a wait takes no time and a
+// race can be repeated.
+import tasks
+import server/scenarios { checkpoint, close, send_sigterm, wait, write_bytes }
+
+fn with_server(scenario: fn()) {
+  scenarios.run(main, settings: ["--listen", "127.0.0.1:8090"], scenario)
+}
+
+// Sends text on the named connection, which stays open, and returns what arrives within a second.
+fn send(connection: Str, text: Str) -> Text {
+  write_bytes(connection, text, 1s).bytes().utf8_lossy()
+}
+
+fn receive(connection: Str) -> Text { send(connection, "") }
+
+// Connects as a player, on a connection of the same name.
+fn join(name: Str, market_name: Str = "") {
+  expect send(name, "join {name} {market_name}\n").contains("Welcome")
+}
+
+test "players see who comes and goes in their own market, and in no other" with scenarios {
+  with_server(() => {
+    join("ann")
+    join("bo")
+    join("cy", "berbera")
+    expect receive("ann") == "bo has come to the market.\n"
+    expect send("bo", "who\r\n") == "Playing at burco: ann, bo.\n"
+
+    expect write_bytes("bo", "quit\n", 1s).is_closed()
+    expect receive("ann") == "bo has left.\n"
+    expect receive("cy") == ""
+  })
+}
+
+test "a bad line is refused, and the connection carries on" with scenarios {
+  with_server(() => {
+    long_line = "x".repeat(5000)
+    expect receive("ann").starts_with("PRICES UNDER THE CLOTH\n")
+    expect send("ann", "who\n").starts_with("No: first take a place")
+    expect send("ann", "{long_line}\n") == "No: that line is too long.\n"
+
+    join("ann")
+    expect send("ann", "join bo\n") == "No: you are already in a market.\n"
+    expect send("ann", "{long_line}\n\nwho\n")
+      == "No: that line is too long.\nPlaying at burco: ann.\n"
+  })
+}
+
+test "a market holds twelve, and a dropped connection frees its place and name" with scenarios {
+  with_server(() => {
+    for i in 0..12 { join("player{i}") }
+    expect send("late", "join late\n").contains("No: that market is full.")
+
+    close("player3")
+    wait(1s)
+    expect send("late", "join player3\n").contains("Welcome")
+  })
+}
+
+test "of clients that ask for one name at once, just one gets it" with scenarios {
+  with_server(() => {
+    replies = simulate(only: [], () => tasks.map_index(3, i => send("client-{i}", "join ann\n")))
+    expect replies.count(reply => reply.contains("Welcome")) == 1
+    expect replies.count(reply => reply.contains("No: someone in that market has that name.")) == 2
+  })
+}
+
+test "a shutdown says goodbye, and doesn't wait for an idle player" with scenarios {
+  with_server(() => {
+    join("ann")
+    since = checkpoint()
+    send_sigterm()
+    expect since.exit_codes() == [0]
+    elapsed_ms = checkpoint().at - since.at
+    expect elapsed_ms < 3000
+    expect receive("ann") == "The server is shutting down. Goodbye.\n"
+  })
+}

@@ -1,0 +1,11 @@
+// Every reason that a player's line can be refused. A refused line changes nothing.
+pub table Refusal | message: Str {
+  not_text        | "send plain UTF-8 text, without control characters."
+  too_long        | "that line is too long."
+  join_first      | "first take a place, with: join NAME, or: join NAME MARKET"
+  already_joined  | "you are already in a market."
+  bad_name        | "a name is 2 to 12 letters or digits, and begins with a letter."
+  name_taken      | "someone in that market has that name."
+  market_full     | "that market is full. Start another, with: join NAME MARKET"
+  unknown_command | "that isn't a command."
+}

@@ -1,0 +1,106 @@
+// Handles one connection: it reads each line, and sends the player's outbox.
+import net
+import shared_state
+import tasks
+import server/listener
+import ./commands { Command }
+import ./hall { Shared }
+import ./market { PlayerId }
+import ./refusals { Refusal }
+
+const max_line_size = 256
+
+const greeting = """
+  PRICES UNDER THE CLOTH
+  Take a place with: join NAME, or for a market of your own: join NAME MARKET
+  """
+
+pub const options: listener.Options = listener.Options {
+  idle_timeout: 30m,
+  shutdown_timeout: 4s,
+  files_per_connection: 0,
+  memory_per_connection: 100 << 10,  // Its outbox, and a market if it's alone in one.
+  limits: tasks.Limits { cpu: :per_slice(10s), memory: 4 << 20 },
+}
+
+// However the connection ends, even in a panic, its Member is dropped, and the player leaves.
+unique type Member { market: Text, id: PlayerId } cleanup leave(market, id)
+
+fn leave(market_name: Str, id: PlayerId) {
+  shared_state.change(Shared, (state, tx) => state.leave(edit tx, market_name, id))
+}
+
+pub fn handle_connection(edit connection: listener.Connection) {
+  connection.send("{greeting}\n")
+  member = admit(edit connection) else return
+  loop {
+    outbox = shared_state.change(Shared, (state, _) => state.take_outbox(member.id))
+    connection.send(outbox.text)
+    if outbox.is_last { return }
+
+    {
+      match read_command(edit connection, member) else continue {
+        :join(_, _) => fail Refusal.already_joined
+        :who => shared_state.change(Shared, (state, tx) => {
+          state.update(edit tx, member.market, market => market.who(member.id))
+        })
+        :quit => return
+      }
+    } catch Refusal(refusal) {
+      refuse(edit connection, refusal)
+    }
+  }
+}
+
+// Reads lines until the client has joined a market. Returns none if it quits first.
+fn admit(edit connection: listener.Connection) -> Member? {
+  loop {
+    {
+      connection.mark_idle()
+      line = connection.read_line(max_line_size) catch :too_long { skip_long_line(edit connection) }
+      match commands.parse(line) else continue {
+        :join(name, market_name) => {
+          id = shared_state.change(Shared, (state, tx) => state.join(edit tx, market_name, name))
+          return Member { market: market_name, id }
+        }
+        :who => fail Refusal.join_first
+        :quit => return none
+      }
+    } catch Refusal(refusal) {
+      refuse(edit connection, refusal)
+    }
+  }
+}
+
+// Returns none if the line is blank, or if the member has something to be sent first.
+fn read_command(edit connection: listener.Connection, member: Member) -> Command? {
+  connection.mark_idle()
+  line = connection.read_line_or(
+    max_line_size,
+    hall.output_signal(member.id),
+    () => shared_state.read(Shared, state => state.has_output(member.id)),
+  ) catch :too_long {
+    skip_long_line(edit connection)
+  }
+
+  commands.parse(try line)
+}
+
+fn skip_long_line(edit connection: listener.Connection) -> never {
+  connection.skip_line()
+  fail Refusal.too_long
+}
+
+fn refuse(edit connection: listener.Connection, refusal: Refusal) {
+  connection.send("No: {refusal.message}\n")
+}
+
+// The listener calls this whenever a connection ends, unless handle_connection returned normally.
+pub fn send_goodbye(socket: net.Conn, reason: listener.EndReason) {
+  match reason {
+    :full => _ = Net.write(socket, "The server is full. Try again later.\n")
+    :idle => _ = Net.write(socket, "You have been silent for too long. Goodbye.\n")
+    :draining => _ = Net.write(socket, "The server is shutting down. Goodbye.\n")
+    :too_long | :stopped(_) | :closed | :aborted => {}
+  }
+}
