@@ -1,0 +1,58 @@
+// The camels, and what they're secretly worth on one day.
+import arrays
+import ./seats { Seat }
+
+// In shillings.
+pub type Price = Int where 1 <= it <= 999
+
+// Everyone knows whose each camel is.
+pub table Camel | herder: Seat {
+  dhudi         | 0
+  cawlo         | 0
+  siigo         | 1
+  gool          | 1
+  xiito         | 2
+  idin          | 2
+}
+
+// Everyone can see a camel's grade, which hints at what it might fetch.
+pub table Grade | base_price: Price {
+  lean          | 50
+  sturdy        | 90
+  splendid      | 140
+}
+
+// `worth` is what the camel is worth to its herder, and `values` what it's worth to each buyer.
+pub data Appraisal { grade: Grade, worth: Price, values: [Price; 3] }
+
+pub data Pen { appraisals: [Appraisal; 6] }
+
+// Most trades are worth making, but not all.
+fn appraise() -> Appraisal {
+  grade = Grade.all[Random.below(Grade.all.size)]
+  worth = grade.base_price - 20 + Random.below(41)
+  values = arrays.map(seats.buyers, _ => Price(grade.base_price + Random.below(101)))
+  Appraisal { grade, worth, values }
+}
+
+pub fn Pen.draw() -> Pen { Pen { appraisals: arrays.map(Camel.all, _ => appraise()) } }
+
+pub fn Pen.grade(self, camel: Camel) -> Grade { @appraisals[Int(camel)].grade }
+
+pub fn Pen.worth(self, camel: Camel) -> Price { @appraisals[Int(camel)].worth }
+
+pub fn Pen.value(self, camel: Camel, buyer: Seat) -> Price {
+  require seats.role(buyer) == :buyer
+
+  @appraisals[Int(camel)].values[buyer - seats.buyers[0]]
+}
+
+// What the camel is worth to this seat, which is all that the seat may know of it. It's none for a
+// broker, and for another herder's camel.
+pub fn Pen.secret(self, camel: Camel, seat: Seat) -> Price? {
+  match seats.role(seat) {
+    :herder => if camel.herder == seat { @worth(camel) } else { none }
+    :broker => none
+    :buyer => @value(camel, seat)
+  }
+}
