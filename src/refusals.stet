@@ -8,4 +8,9 @@ pub table Refusal | message: Str {
   name_taken      | "someone in that market has that name."
   market_full     | "that market is full. Start another, with: join NAME MARKET"
   unknown_command | "that isn't a command."
+  stranger        | "you don't know anyone of that name."
+  wrong_way       | "you can only buy from your suppliers, and sell to your customers."
+  wrong_herder    | "that camel belongs to another herder."
+  already_agreed  | "you two have already shaken hands on that camel."
+  no_offer        | "you have no such offer standing."
 }

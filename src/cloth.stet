@@ -1,0 +1,139 @@
+// The bargaining: offers that are standing, and deals that have been agreed. Prices leave this
+// module only in one seat's View, or at the closing call.
+import ./camels { Camel, Price }
+import ./refusals { Refusal }
+import ./seats { Seat }
+
+pub type Side = sell | buy
+
+pub fn Side.opposite(self) -> Side {
+  if self == :sell { :buy } else { :sell }
+}
+
+// One step that a camel could take. A broker may promise any camel, and hope to find it later.
+pub data Link { camel: Camel, seller: Seat, buyer: Seat }
+  where seats.sells_to(seller, buyer) and can_promise(seller, camel)
+
+fn can_promise(seller: Seat, camel: Camel) -> Bool {
+  seats.role(seller) == :broker or camel.herder == seller
+}
+
+// The link on which `seat` would take this side against `other`.
+pub fn Link.between(seat: Seat, side: Side, other: Seat, camel: Camel) -> Link {
+  claim if succeeds {
+    result.camel == camel and result.party(side) == seat and result.party(side.opposite()) == other
+  }
+
+  (seller, buyer) = if side == :sell { (seat, other) } else { (other, seat) }
+  if not seats.are_acquainted(seat, other) { fail Refusal.stranger }
+  if not seats.sells_to(seller, buyer) { fail Refusal.wrong_way }
+  if not can_promise(seller, camel) { fail Refusal.wrong_herder }
+  Link { camel, seller, buyer }
+}
+
+pub fn Link.party(self, side: Side) -> Seat {
+  if side == :sell { @seller } else { @buyer }
+}
+
+pub fn Link.involves(self, seat: Seat) -> Bool { @seller == seat or @buyer == seat }
+
+pub data Offer { link: Link, side: Side, price: Price }
+
+// Whether whoever made this offer would be content with that price.
+pub fn Offer.allows(self, price: Price) -> Bool {
+  if @side == :sell { price >= @price } else { price <= @price }
+}
+
+// `number` is its position among all of the day's handshakes.
+pub data Deal { link: Link, price: Price, number: Size }
+
+pub type Cloth { offers: List<Offer> = [], deals: List<Deal> = [] }
+  claim every i, deal in @deals { deal.number == i }
+  // Two people agree on a camel once at most.
+  claim every a in @deals, b in @deals {
+    if a.link == b.link { a == b }
+  }
+
+pub fn Cloth.new() -> Cloth { Cloth {} }
+
+// If this offer meets the other side's standing offer, they shake hands at the standing price,
+// which is returned. Otherwise it stands, in place of its maker's last one on that link.
+pub fn Cloth.offer(edit self, offer: Offer) -> Price? {
+  claim succeeds == not (old @deals).any(deal => deal.link == offer.link)
+  claim if fails { identical(self, old self) }
+
+  // **Consent.** A deal is at a price that one side had standing, and no worse for the other side
+  // than the one it named. Earlier deals never change.
+  claim if succeeds {
+    if result is some(price) {
+      @deals == old @deals + [Deal { link: offer.link, price, number: old @deals.size }]
+        and (old @offers).has(Offer { link: offer.link, side: offer.side.opposite(), price })
+        and (if offer.side == :sell { price >= offer.price } else { price <= offer.price })
+    } else {
+      @deals == old @deals and @offers.has(offer)
+    }
+  }
+
+  // Nothing stands that its maker didn't name, or has since replaced.
+  claim if succeeds {
+    every standing in @offers {
+      if standing.link == offer.link and standing.side == offer.side {
+        standing == offer
+      } else {
+        (old @offers).has(standing)
+      }
+    }
+  }
+
+  Offer { link, side, .. } = offer
+  if @deals.any(deal => deal.link == link) { fail Refusal.already_agreed }
+
+  if standing_price(@offers, link, side.opposite()) is some(price) and offer.allows(price) {
+    @offers.retain(standing => standing.link != link)
+    @deals.push(Deal { link, price, number: @deals.size })
+    return price
+  }
+
+  @offers.retain(standing => standing.link != link or standing.side != side)
+  @offers.push(offer)
+  none
+}
+
+// Takes back a standing offer. A deal can't be taken back.
+pub fn Cloth.withdraw(edit self, link: Link, side: Side) {
+  claim @deals == old @deals
+  claim every standing in @offers {
+    (old @offers).has(standing) and not (standing.link == link and standing.side == side)
+  }
+
+  if standing_price(@offers, link, side) is none { fail Refusal.no_offer }
+  @offers.retain(standing => standing.link != link or standing.side != side)
+}
+
+fn standing_price(offers: [Offer], link: Link, side: Side) -> Price? {
+  offers.first_where(offer => offer.link == link and offer.side == side)?.price
+}
+
+// All that one seat knows of the bargaining.
+pub data View { seat: Seat, offers: List<Offer>, deals: List<Deal> }
+
+pub fn Cloth.seen_by(self, seat: Seat) -> View {
+  // **Secrecy.** A seat sees its own offers and deals, and nobody else's.
+  claim result.offers == @offers.filter(it => it.link.seller == seat or it.link.buyer == seat)
+  claim result.deals == @deals.filter(it => it.link.seller == seat or it.link.buyer == seat)
+
+  View {
+    seat,
+    offers: @offers.filter(offer => offer.link.involves(seat)),
+    deals: @deals.filter(deal => deal.link.involves(seat)),
+  }
+}
+
+pub fn View.standing(self, link: Link, side: Side) -> Price? { standing_price(@offers, link, side) }
+
+pub fn View.agreed(self, link: Link) -> Price? {
+  @deals.first_where(deal => deal.link == link)?.price
+}
+
+// Every deal, in the order of their handshakes. This is only for the closing call.
+pub fn Cloth.lift(self) -> [Deal] { @deals }
