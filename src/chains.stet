@@ -46,6 +46,21 @@ pub fn Chain.completed_at(self) -> Size {
 // What one seat makes from one chain. It's negative for a loss.
 pub data Share { seat: Seat, amount: Int }
 
+pub fn Share.amount_for(self, seat: Seat) -> Int {
+  if @seat == seat { @amount } else { 0 }
+}
+
+// What a seat is paid in these deals, less what it pays.
+pub spec fn net_cash(deals: [Deal], seat: Seat) -> Int {
+  deals.sum(
+    deal => price_if(deal.link.seller == seat, deal) - price_if(deal.link.buyer == seat, deal)
+  )
+}
+
+spec fn price_if(condition: Bool, deal: Deal) -> Int {
+  if condition { deal.price } else { 0 }
+}
+
 // Each broker's margin, from the herder's end to the buyer's.
 pub fn Chain.margins(self) -> List<Share> {
   // **Margins.** They add up to exactly the buyer's price minus the herder's.
@@ -57,9 +72,24 @@ pub fn Chain.margins(self) -> List<Share> {
     margin.seat == @deals[i].link.buyer and margin.amount == @deals[i + 1].price - @deals[i].price
   }
 
+  // They account for all of the money, apart from the two ends.
+  claim every seat: Seat {
+    net_cash(@deals, seat)
+      == result.sum(margin => margin.amount_for(seat))
+        + price_if(@herder() == seat, @first())
+        - price_if(@buyer() == seat, @last())
+  }
+
   var margins = List<Share>()
   for i in 1..@deals.size {
     invariant margins.sum(margin => margin.amount) == @deals[i - 1].price - @deals[0].price
+
+    invariant every seat: Seat {
+      net_cash(@deals[..i], seat)
+        == margins.sum(margin => margin.amount_for(seat))
+          + price_if(@herder() == seat, @first())
+          - price_if(@deals[i - 1].link.buyer == seat, @deals[i - 1])
+    }
 
     (bought, sold) = (@deals[i - 1], @deals[i])
     margins.push(Share { seat: sold.link.seller, amount: sold.price - bought.price })

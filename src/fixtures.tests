@@ -1,5 +1,5 @@
 // Helpers that several modules' tests share.
-import ./camels { Camel, Price }
+import ./camels { Appraisal, Camel, Pen, Price }
 import ./chains { Chain }
 import ./cloth { Deal, Link }
 import ./seats { Seat }
@@ -14,4 +14,9 @@ pub fn deals_of(steps: [(Camel, Seat, Seat, Price)]) -> List<Deal> {
 
 pub fn hands(chain: Chain) -> List<Seat> {
   [chain.herder()] + chain.deals.map(deal => deal.link.buyer)
+}
+
+// Every camel is worth 40 to its herder, and 100, 120 and 40 to the three buyers.
+pub const plain_pen = Pen {
+  appraisals: [Appraisal { grade: :lean, worth: 40, values: [100, 120, 40] }; 6],
 }
