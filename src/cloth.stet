@@ -4,7 +4,10 @@ import ./camels { Camel, Price }
 import ./refusals { Refusal }
 import ./seats { Seat }
 
-pub type Side = sell | buy
+pub table Side | verb: Str | preposition: Str {
+  sell         | "ask"     | "to"
+  buy          | "bid"     | "from"
+}
 
 pub fn Side.opposite(self) -> Side {
   if self == :sell { :buy } else { :sell }
@@ -35,7 +38,22 @@ pub fn Link.party(self, side: Side) -> Seat {
   if side == :sell { @seller } else { @buyer }
 }
 
+pub fn Link.side_of(self, seat: Seat) -> Side {
+  require @involves(seat)
+
+  if seat == @seller { :sell } else { :buy }
+}
+
 pub fn Link.involves(self, seat: Seat) -> Bool { @seller == seat or @buyer == seat }
+
+// Every link on which a seat could deal in a camel, with its suppliers first.
+pub fn links_of(seat: Seat, camel: Camel) -> List<Link> {
+  pairs = seats.suppliers(seat).map(seller => (seller, seat))
+    + seats.customers(seat).map(buyer => (seat, buyer))
+  pairs
+    .filter(((seller, _)) => can_promise(seller, camel))
+    .map(((seller, buyer)) => Link { camel, seller, buyer })
+}
 
 pub data Offer { link: Link, side: Side, price: Price }
 

@@ -1,4 +1,6 @@
 // Turns a player's line into a command. Upper and lower case mean the same.
+import ./camels { Camel, Price }
+import ./cloth { Side }
 import ./refusals { Refusal }
 
 const default_market = "burco"
@@ -12,7 +14,15 @@ fn is_name(word: Str) -> Bool {
     and word.bytes.all(byte => byte is 'a'..='z' | '0'..='9')
 }
 
-pub type Command = join(name: Name, market: Name) | who | quit
+pub type Command = join(name: Name, market: Name) | play(Move) | quit
+
+// What a player can do in a market.
+pub type Move =
+  | who
+  | ready
+  | look
+  | offer(side: Side, camel: Camel, other: Name, price: Price)
+  | withdraw(camel: Camel, other: Name)
 
 // Returns none for a blank line.
 pub fn parse(line: [u8]) -> Command? {
@@ -24,10 +34,31 @@ pub fn parse(line: [u8]) -> Command? {
     [] => none
     ["join", name] => :join(parse_name(name), default_market)
     ["join", name, market] => :join(parse_name(name), parse_name(market))
-    ["who"] => :who
     ["quit"] => :quit
+    else => :play(parse_move(lowered))
+  }
+}
+
+fn parse_move(line: Str) -> Move {
+  match line.words().list() {
+    ["who"] => :who
+    ["ready"] => :ready
+    ["look"] => :look
+    ["buy", camel, other, price] =>
+      :offer(:buy, parse_camel(camel), parse_name(other), parse_price(price))
+    ["sell", camel, other, price] =>
+      :offer(:sell, parse_camel(camel), parse_name(other), parse_price(price))
+    ["withdraw", camel, other] => :withdraw(parse_camel(camel), parse_name(other))
+    ["buy", ..] | ["sell", ..] => fail Refusal.offer_usage
     else => fail Refusal.unknown_command
   }
+}
+
+fn parse_camel(word: Str) -> Camel { Camel.from_name(word) else fail Refusal.unknown_camel }
+
+fn parse_price(word: Str) -> Price {
+  number = word.parse_digits(10) else fail Refusal.bad_price
+  Price.of(number) else fail Refusal.bad_price
 }
 
 fn parse_name(word: Str) -> Name { Name.of(word) else fail Refusal.bad_name }

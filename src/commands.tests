@@ -12,3 +12,14 @@ test "a line that could upset a terminal is refused" {
   expect parse(each("who\r", "\u{1b}[2J", "\u{202e}who")) fails :not_text
   expect parse([0xff]) fails :not_text
 }
+
+expect parse("Sell Dhudi Bo 999") == :play(:offer(:sell, :dhudi, "bo", 999))
+expect parse("buy gool bo 1") == :play(:offer(:buy, :gool, "bo", 1))
+expect parse("withdraw idin bo") == :play(:withdraw(:idin, "bo"))
+expect parse("buy bo gool 50") fails :unknown_camel
+expect parse("buy gool 50") fails :offer_usage
+
+test "a price is a whole number from 1 to 999" {
+  price = each("0", "1000", "-5", "+5", "5.0", "99999999999999999999999")
+  expect parse("buy gool bo {price}") fails :bad_price
+}

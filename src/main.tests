@@ -77,3 +77,34 @@ test "a shutdown says goodbye, and doesn't wait for an idle player" with scenari
     expect receive("ann") == "The server is shutting down. Goodbye.\n"
   })
 }
+
+// Ann is an inland broker who sells to Bo, and Bo is a port broker who sells to Cy, a buyer.
+fn open_day_for_three() {
+  names = ["ann", "bo", "cy"]
+  for name in names { join(name) }
+  for name in names { _ = send(name, "ready\n") }
+  for name in names { _ = receive(name) }
+}
+
+test "two players who name the same price at once shake hands once" with scenarios {
+  with_server(() => {
+    open_day_for_three()
+    lines = [("ann", "sell gool bo 80\n"), ("bo", "buy gool ann 80\n")]
+    heard =
+      simulate(only: [], () => tasks.map(lines, ((name, line)) => send(name, line) + receive(name)))
+    expect heard.map(text => text.count("Handshake")) == [1, 1]
+    expect not receive("cy").contains("ann")
+  })
+}
+
+test "an offer that's taken as it's withdrawn is a deal for both, or for neither" with scenarios {
+  with_server(() => {
+    open_day_for_three()
+    _ = send("ann", "sell gool bo 80\n")
+    lines = [("ann", "withdraw gool bo\n"), ("bo", "buy gool ann 80\n")]
+    heard =
+      simulate(only: [], () => tasks.map(lines, ((name, line)) => send(name, line) + receive(name)))
+    was_withdrawn = heard[0].contains("You withdraw")
+    expect heard.all(text => text.contains("Handshake") != was_withdrawn)
+  })
+}

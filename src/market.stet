@@ -1,8 +1,17 @@
-// One market: who is playing in it, and what each of them is told.
-import ./commands { Name }
+// One market: who is playing in it, what they may do, and what each of them is told.
+import ./camels { Camel, Pen }
+import ./cloth { Link, Offer }
+import ./commands { Move, Name }
+import ./day { Day }
 import ./refusals { Refusal }
+import ./seats { Place, Seat }
+import ./screens
 
-const max_players = 12
+// Whoever has each place while no player does.
+const regular_names: List<Name> = [
+  "abdi", "hodan", "warsame", "sahra", "guled", "ifrah", "liban", "nimco", "bile", "ubah", "roble",
+  "deeqa",
+]
 
 // Stands for one connection. It's never used again, though a name may be.
 pub type PlayerId = distinct Int
@@ -10,42 +19,139 @@ pub type PlayerId = distinct Int
 // One or more lines for one player, without the last newline.
 pub data Notice { to: PlayerId, text: Text }
 
-data Player { id: PlayerId, name: Name }
+// Seats are only given out as a day opens. Someone who took one later would learn its prices.
+data Player { id: PlayerId, name: Name, place: Place, seat: Seat? = none, is_ready: Bool = false }
 
-pub type Market { name: Name, players: List<Player> = [], notices: List<Notice> = [] }
+// `today` is none between days.
+pub type Market {
+  name: Name,
+  players: List<Player> = [],
+  today: Day? = none,
+  notices: List<Notice> = [],
+}
 
 pub fn Market.new(take name: Name) -> Market { Market { name } }
 
 pub fn Market.is_empty(self) -> Bool { @players.is_empty() }
+
+// ## Telling players
 
 // Returns all that players have been told since the last call.
 pub fn Market.take_notices(edit self) -> List<Notice> { replace(edit @notices, []) }
 
 fn Market.tell(edit self, to: PlayerId, text: Str) { @notices.push(Notice { to, text }) }
 
+// Does nothing if no player has the seat.
+fn Market.tell_seat(edit self, seat: Seat, text: Str) {
+  if @players.first_where(player => player.seat == seat) is some(player) { @tell(player.id, text) }
+}
+
 fn Market.announce(edit self, text: Str) {
   for player in @players { @notices.push(Notice { to: player.id, text }) }
 }
 
+// ## Coming and going
+
 fn Market.player(self, id: PlayerId) -> edit Player {
-  @players.first_where(player => player.id == id) else panic("only a player has this market's name")
+  @players.first_where(player => player.id == id)
+    else panic("a player only acts in their own market")
 }
 
 pub fn Market.join(edit self, id: PlayerId, name: Name) {
-  if @players.any(player => player.name == name) { fail Refusal.name_taken }
-  if @players.size >= max_players { fail Refusal.market_full }
+  if regular_names.has(name) or @players.any(player => player.name == name) {
+    fail Refusal.name_taken
+  }
+
+  place = seats.places.first_where(free => not @players.any(player => player.place == free))
+    else fail Refusal.market_full
 
   @announce("{name} has come to the market.")
-  @players.push(Player { id, name })
-  @tell(id, "Welcome to the market at {@name}, {name}.")
+  @players.push(Player { id, name, place })
+  next_step = if @today is none {
+    "When your friends are here, say: ready"
+  } else {
+    "Trading is under way, and you'll have a seat when the next day opens."
+  }
+
+  @tell(id, "Welcome to the market at {@name}, {name}.\n{next_step}")
 }
 
 pub fn Market.leave(edit self, id: PlayerId) {
   name = @player(id).name
   @players.retain(player => player.id != id)
   @announce("{name} has left.")
+  @advance()
 }
 
-pub fn Market.who(edit self, id: PlayerId) {
-  @tell(id, "Playing at {@name}: {@players.map(player => player.name).join(", ")}.")
+// ## Moves
+
+pub fn Market.play(edit self, id: PlayerId, move: Move) {
+  match move {
+    :who => @tell(id, "Playing at {@name}: {@players.map(player => player.name).join(", ")}.")
+    :ready => @declare_ready(id)
+    :look => @tell(id, screens.look(@open_day(), @seat_of(id)))
+    :offer(side, camel, other, price) => {
+      seat = @seat_of(id)
+      link = Link.between(seat, side, @open_day().acquaintance(seat, other), camel)
+      @make_offer(Offer { link, side, price })
+    }
+    :withdraw(camel, other) => @withdraw(@seat_of(id), camel, other)
+  }
+
+  @advance()
+}
+
+fn Market.open_day(self) -> edit Day fails Refusal { @today else fail Refusal.not_open }
+
+fn Market.seat_of(self, id: PlayerId) -> Seat {
+  if @today is none { fail Refusal.not_open }
+  @player(id).seat else fail Refusal.no_seat
+}
+
+fn Market.declare_ready(edit self, id: PlayerId) {
+  if @today is not none { fail Refusal.already_open }
+  @player(id).is_ready = true
+  @announce("{@player(id).name} is ready.")
+}
+
+fn Market.make_offer(edit self, offer: Offer) {
+  Offer { link, side, .. } = offer
+  if @open_day().cloth.offer(offer) is some(price) {
+    @tell_seat(link.seller, screens.handshake(@open_day(), link, :sell, price))
+    @tell_seat(link.buyer, screens.handshake(@open_day(), link, :buy, price))
+  } else {
+    @tell_seat(link.party(side), screens.offer_made(@open_day(), offer))
+    @tell_seat(link.party(side.opposite()), screens.offer_received(@open_day(), offer))
+  }
+}
+
+fn Market.withdraw(edit self, seat: Seat, camel: Camel, other_name: Str) {
+  other = @open_day().acquaintance(seat, other_name)
+  side = if seats.sells_to(seat, other) { cloth.Side.sell } else { :buy }
+  @open_day().cloth.withdraw(Link.between(seat, side, other, camel), side)
+  @tell_seat(seat, "You withdraw your offer to {other_name} for {camel.name}.")
+  @tell_seat(other, "{@open_day().names[seat]} withdraws the offer for {camel.name}.")
+}
+
+// ## Days
+
+// Does whatever has come due.
+fn Market.advance(edit self) {
+  if @today is none and @players.all(player => player.is_ready) { @begin_day() }
+}
+
+fn Market.begin_day(edit self) {
+  column_shift = Random.below(seats.row_size)
+  var names = regular_names
+  for place, name in regular_names { names[seats.seat_for(place, 0, column_shift)] = name }
+  for edit player in @players {
+    seat = seats.seat_for(player.place, 0, column_shift)
+    names[seat] = player.name
+    player.seat = seat
+    player.is_ready = false
+  }
+
+  today = Day { number: 1, names, pen: Pen.draw() }
+  for seat in seats.all { @tell_seat(seat, screens.opening(today, seat)) }
+  @today = today
 }

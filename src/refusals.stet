@@ -8,6 +8,12 @@ pub table Refusal | message: Str {
   name_taken      | "someone in that market has that name."
   market_full     | "that market is full. Start another, with: join NAME MARKET"
   unknown_command | "that isn't a command."
+  offer_usage     | "write it as: buy CAMEL NAME PRICE, or: sell CAMEL NAME PRICE"
+  unknown_camel   | "there's no camel of that name."
+  bad_price       | "a price is a whole number of shillings, from 1 to 999."
+  not_open        | "the market isn't open. For the next day, say: ready"
+  already_open    | "the market is already open."
+  no_seat         | "you'll have a seat when the next day opens."
   stranger        | "you don't know anyone of that name."
   wrong_way       | "you can only buy from your suppliers, and sell to your customers."
   wrong_herder    | "that camel belongs to another herder."

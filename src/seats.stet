@@ -1,7 +1,7 @@
 // The twelve seats of a market, and who knows whom.
 //
 // The seats are in four rows of three: herders, inland brokers, port brokers and buyers.
-const row_size = 3
+pub const row_size = 3
 pub const row_count = 4
 pub const count = row_size * row_count
 
@@ -47,6 +47,7 @@ pub fn are_acquainted(a: Seat, b: Seat) -> Bool { sells_to(a, b) or sells_to(b, 
 
 // A player's position in the order of arrival, which they keep from one day to the next.
 pub type Place = Int where 0 <= it < count
+pub const places: List<Place> = List.filled_by(count, i => Place(i))
 
 // Everyone moves down a row each day, so in four days each has had every job. Places fill a column
 // at a time, so that a few friends deal with each other, and the first begins as a broker.

@@ -41,8 +41,8 @@ pub fn handle_connection(edit connection: listener.Connection) {
     {
       match read_command(edit connection, member) else continue {
         :join(_, _) => fail Refusal.already_joined
-        :who => shared_state.change(Shared, (state, tx) => {
-          state.update(edit tx, member.market, market => market.who(member.id))
+        :play(move) => shared_state.change(Shared, (state, tx) => {
+          state.update(edit tx, member.market, market => market.play(member.id, move))
         })
         :quit => return
       }
@@ -63,7 +63,7 @@ fn admit(edit connection: listener.Connection) -> Member? {
           id = shared_state.change(Shared, (state, tx) => state.join(edit tx, market_name, name))
           return Member { market: market_name, id }
         }
-        :who => fail Refusal.join_first
+        :play(_) => fail Refusal.join_first
         :quit => return none
       }
     } catch Refusal(refusal) {
