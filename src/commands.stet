@@ -20,6 +20,7 @@ pub type Command = join(name: Name, market: Name) | play(Move) | quit
 pub type Move =
   | who
   | ready
+  | done
   | look
   | offer(side: Side, camel: Camel, other: Name, price: Price)
   | withdraw(camel: Camel, other: Name)
@@ -43,6 +44,7 @@ fn parse_move(line: Str) -> Move {
   match line.words().list() {
     ["who"] => :who
     ["ready"] => :ready
+    ["done"] => :done
     ["look"] => :look
     ["buy", camel, other, price] =>
       :offer(:buy, parse_camel(camel), parse_name(other), parse_price(price))

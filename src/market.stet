@@ -6,6 +6,8 @@ import ./day { Day }
 import ./refusals { Refusal }
 import ./seats { Place, Seat }
 import ./screens
+import ./closing
+import ./results
 
 // Whoever has each place while no player does.
 const regular_names: List<Name> = [
@@ -19,14 +21,18 @@ pub type PlayerId = distinct Int
 // One or more lines for one player, without the last newline.
 pub data Notice { to: PlayerId, text: Text }
 
+// `is_ready` means ready to open between days, and ready to close during one.
+//
 // Seats are only given out as a day opens. Someone who took one later would learn its prices.
 data Player { id: PlayerId, name: Name, place: Place, seat: Seat? = none, is_ready: Bool = false }
 
-// `today` is none between days.
+// `today` is none between days. `days_played` and `totals` are for the current fair.
 pub type Market {
   name: Name,
   players: List<Player> = [],
   today: Day? = none,
+  days_played: Size = 0,
+  totals: Map<Name, Int> = Map(),
   notices: List<Notice> = [],
 }
 
@@ -89,6 +95,7 @@ pub fn Market.play(edit self, id: PlayerId, move: Move) {
   match move {
     :who => @tell(id, "Playing at {@name}: {@players.map(player => player.name).join(", ")}.")
     :ready => @declare_ready(id)
+    :done => @declare_done(id)
     :look => @tell(id, screens.look(@open_day(), @seat_of(id)))
     :offer(side, camel, other, price) => {
       seat = @seat_of(id)
@@ -114,6 +121,12 @@ fn Market.declare_ready(edit self, id: PlayerId) {
   @announce("{@player(id).name} is ready.")
 }
 
+fn Market.declare_done(edit self, id: PlayerId) {
+  _ = @seat_of(id)
+  @player(id).is_ready = true
+  @announce("{@player(id).name} is done for the day.")
+}
+
 fn Market.make_offer(edit self, offer: Offer) {
   Offer { link, side, .. } = offer
   if @open_day().cloth.offer(offer) is some(price) {
@@ -137,21 +150,50 @@ fn Market.withdraw(edit self, seat: Seat, camel: Camel, other_name: Str) {
 
 // Does whatever has come due.
 fn Market.advance(edit self) {
-  if @today is none and @players.all(player => player.is_ready) { @begin_day() }
+  if @today is none {
+    if @players.any(player => player.is_ready) and @players.all(player => player.is_ready) {
+      @begin_day()
+    }
+  } else if @players.all(player => player.is_ready or player.seat is none) {
+    @end_day()
+  }
 }
 
 fn Market.begin_day(edit self) {
   column_shift = Random.below(seats.row_size)
   var names = regular_names
-  for place, name in regular_names { names[seats.seat_for(place, 0, column_shift)] = name }
+  for place, name in regular_names {
+    names[seats.seat_for(place, @days_played, column_shift)] = name
+  }
+
   for edit player in @players {
-    seat = seats.seat_for(player.place, 0, column_shift)
+    seat = seats.seat_for(player.place, @days_played, column_shift)
     names[seat] = player.name
     player.seat = seat
     player.is_ready = false
   }
 
-  today = Day { number: 1, names, pen: Pen.draw() }
+  today = Day { number: @days_played + 1, names, pen: Pen.draw() }
   for seat in seats.all { @tell_seat(seat, screens.opening(today, seat)) }
   @today = today
+}
+
+fn Market.end_day(edit self) {
+  today = @today.take() else panic("only an open day ends")
+  outcome = closing.close(today.cloth.lift(), today.pen)
+  for seat in seats.all {
+    @totals.get_or_insert(today.names[seat], 0) += outcome.gain(seat, today.pen)
+  }
+
+  @announce(results.announcement(today, outcome))
+  for seat in seats.all { @tell_seat(seat, results.receipt(today, outcome, seat)) }
+  @announce(results.standings(today, outcome, @totals))
+
+  for edit player in @players {
+    player.seat = none
+    player.is_ready = false
+  }
+
+  @days_played = today.number % day.days_per_fair
+  if @days_played == 0 { @totals.clear() }
 }

@@ -1,3 +1,4 @@
+import ./camels { Appraisal }
 import ./fixtures { plain_pen }
 
 // A market in which player i is called "p{i}".
@@ -99,4 +100,142 @@ test "someone who comes during the day can't see into a seat, even under its pla
   market.join(PlayerId(99), "p3")
   expect market.send(99, each("look", "buy dhudi p0 50")) fails :no_seat
   expect market.answers(0, "sell dhudi p3 70") == [(0, "You ask p3 70 for dhudi.")]
+}
+
+fn Market.shake_hands(edit self, camel: Camel, seller: Seat, buyer: Seat, price: Int) {
+  @send(seller, "sell {camel.name} p{buyer} {price}")
+  @send(buyer, "buy {camel.name} p{seller} {price}")
+}
+
+fn Market.all_say(edit self, line: Str) {
+  for id in @players.map(player => player.id) { @send(Int(id), line) }
+}
+
+// All that a player has been told since the notices were last taken.
+fn Market.transcript(self, player: Int) -> Text {
+  @notices.filter(notice => Int(notice.to) == player).map(notice => notice.text).join("\n")
+}
+
+test "the closing call reveals margins, missed trades and what became of each handshake" {
+  var market = full_market()
+  market.shake_hands(:dhudi, 0, 4, 50)
+  market.shake_hands(:dhudi, 4, 7, 70)
+  market.shake_hands(:dhudi, 7, 10, 65)
+  market.shake_hands(:dhudi, 4, 9, 90)
+  market.shake_hands(:gool, 4, 9, 60)
+  market.all_say("done")
+  expect market.transcript(4).cut_text("== The closing call ==\n").1 == """
+    Chains settled, first completed first, with each broker's margin:
+      dhudi  p0 > p4 (+20) > p7 (-5) > p10
+    Good trades that never found a path:
+      cawlo  was worth 40 to p0, but 100 to p9, 120 to p10
+      siigo  was worth 40 to p1, but 100 to p9, 120 to p10
+      gool   was worth 40 to p1, but 100 to p9, 120 to p10
+      xiito  was worth 40 to p2, but 100 to p9, 120 to p10
+      idin   was worth 40 to p2, but 100 to p9, 120 to p10
+    Your handshakes:
+      buy dhudi from p0 for 50: SETTLED
+      sell dhudi to p7 for 70: SETTLED
+      sell dhudi to p9 for 90: void, beaten by an earlier chain
+      sell gool to p9 for 60: void, its chain was never completed
+    Shillings gained after day 1 of 4:
+       1. p10             55   (+55 today as a buyer)
+       2. p4              20   (+20 today as a broker)
+       3. p0              10   (+10 today as a herder)
+       4. p1               0   (0 today as a herder)
+       4. p2               0   (0 today as a herder)
+       4. p3               0   (0 today as a broker)
+       4. p5               0   (0 today as a broker)
+       4. p6               0   (0 today as a broker)
+       4. p8               0   (0 today as a broker)
+       4. p9               0   (0 today as a buyer)
+       4. p11              0   (0 today as a buyer)
+      12. p7              -5   (-5 today as a broker)
+    For the next day, say: ready
+    """
+}
+
+test "a handshake binds someone who has left" {
+  var market = full_market()
+  market.shake_hands(:dhudi, 0, 4, 50)
+  market.shake_hands(:dhudi, 4, 9, 90)
+  market.leave(PlayerId(4))
+  market.all_say("done")
+  expect market.transcript(0).contains("dhudi  p0 > p4 (+40) > p9")
+}
+
+test "gains add up over four days, and then a new fair begins from nothing" {
+  var market = full_market()
+  market.shake_hands(:dhudi, 0, 4, 50)
+  market.shake_hands(:dhudi, 4, 9, 90)
+  for _ in 0..4 {
+    market.all_say("done")
+    market.all_say("ready")
+  }
+
+  expect market.transcript(0).contains("after day 4 of 4:\n   1. p4              40   (0 today")
+  expect market.transcript(0).count("The fair is won by p4 ==") == 1
+  expect market.open_day().number == 1 and market.totals.is_empty()
+}
+
+// ## Secrecy
+
+type Favorite = Camel where it is :dhudi | :gool  // With only two, steps often meet.
+
+// An offer by one side of a link, or with no price, its withdrawal.
+data Step { seller: Seat, customer: u8, camel: Favorite, side: cloth.Side, price: camels.Price? }
+
+fn Step.buyer(self) -> Seat? {
+  customers = seats.customers(@seller)
+  if customers.is_empty() { none } else { customers[@customer % customers.size] }
+}
+
+fn Market.take_step(edit self, step: Step) {
+  buyer = step.buyer() else return
+  (seat, other) = if step.side == :sell { (step.seller, buyer) } else { (buyer, step.seller) }
+  line = match step.price {
+    some(price) => "{step.side.name} {step.camel.name} p{other} {price}"
+    none => "withdraw {step.camel.name} p{other}"
+  }
+
+  @send(seat, line) catch Refusal(refusal) { @tell(PlayerId(seat), refusal.message) }
+}
+
+test "a day looks the same to me, whatever others do between themselves" (
+  me: Seat,
+  steps: List<Step>,
+) {
+  var busy = full_market(), quiet = full_market()
+  for step in steps {
+    busy.take_step(step)
+    if step.seller == me or step.buyer() == me { quiet.take_step(step) }
+  }
+
+  busy.send(me, "look")
+  quiet.send(me, "look")
+  expect busy.transcript(me) == quiet.transcript(me)
+}
+
+// The camel's worths and all of its prices are raised by the same amount.
+fn closed_market(raise: u8) -> Market {
+  var market = full_market()
+  market.open_day().pen.appraisals[0] = Appraisal {
+    grade: :lean,
+    worth: 40 + Int(raise),
+    values: [100 + Int(raise); 3],
+  }
+
+  for (seller, buyer, price) in [(0, 3, 50), (3, 6, 61), (6, 9, 83), (6, 10, 90)] {
+    market.shake_hands(:dhudi, seller, buyer, price + raise)
+  }
+
+  market.all_say("done")
+  market
+}
+
+test "the closing call tells an outsider no price" (raise: u8) {
+  (plain, raised) = (closed_market(0), closed_market(raise))
+  for outsider in [1, 2, 4, 5, 7, 8, 11] {
+    expect plain.transcript(outsider) == raised.transcript(outsider)
+  }
 }

@@ -79,8 +79,11 @@ pub fn offer_received(today: Day, offer: Offer) -> Text {
 }
 
 // For whoever is on this side of the link.
-pub fn handshake(today: Day, link: Link, side: Side, price: Price) -> Text {
+pub fn terms(today: Day, link: Link, side: Side, price: Price) -> Text {
   other = today.names[link.party(side.opposite())]
-  terms = "{side.name} {link.camel.name} {side.preposition} {other} for {price}"
-  "* Handshake: you {terms}, if a chain settles through you both."
+  "{side.name} {link.camel.name} {side.preposition} {other} for {price}"
+}
+
+pub fn handshake(today: Day, link: Link, side: Side, price: Price) -> Text {
+  "* Handshake: you {terms(today, link, side, price)}, if a chain settles through you both."
 }
