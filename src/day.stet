@@ -8,8 +8,29 @@ import ./seats { Seat }
 // A fair is long enough for everyone to sit in every row.
 pub const days_per_fair = seats.row_count
 
+// A day's time is counted in beats, so that it has the same shape however long it is.
+pub const beats_per_day = 24 * seats.count
+pub const warning_beat = beats_per_day * 5 / 6
+
 // `number` counts from 1 in each fair, and `names` has one for each seat.
-pub data Day { number: Size, names: List<Name>, pen: Pen, cloth: Cloth = Cloth() }
+pub data Day {
+  number: Size,
+  names: List<Name>,
+  pen: Pen,
+  opened_at: MonotonicTime,
+  length: Duration,
+  beats_played: Size = 0,
+  cloth: Cloth = Cloth(),
+}
+
+pub fn Day.is_over(self) -> Bool { @beats_played >= beats_per_day }
+
+// The last beat falls exactly at the closing call.
+pub fn Day.next_beat_at(self) -> MonotonicTime {
+  @opened_at + @length * (@beats_played + 1) / beats_per_day
+}
+
+pub fn Day.time_left(self, now: MonotonicTime) -> Duration { @opened_at + @length - now }
 
 // Finds one of a seat's acquaintances by name.
 pub fn Day.acquaintance(self, seat: Seat, name: Str) -> Seat {

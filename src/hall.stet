@@ -6,6 +6,7 @@ import ./commands { Name }
 import ./market { Market, PlayerId }
 
 const max_outbox_size = 64 << 10  // A player who falls further behind than this is disconnected.
+const tick = 200ms
 const output_added = tasks.Notify.new()
 
 pub shared port Shared = SharedState<Hall>
@@ -16,6 +17,7 @@ pub data Outbox { text: Text = "", is_last: Bool = false }
 // A market lasts only while it has a player, so the listener's limit on connections bounds both
 // tables.
 pub type Hall {
+  day_length: Duration,
   markets: Table<Text, Market> = Table(),
   outboxes: Table<PlayerId, Outbox> = Table(),
   joins: Int = 0,
@@ -26,14 +28,16 @@ fn Hall.visit_tables(edit self, edit visitor: Visitor) {
   @outboxes.visit(edit visitor)
 }
 
-pub fn new() -> SharedState<Hall> { shared_state.new(Hall {}, Hall.visit_tables) }
+pub fn new(day_length: Duration) -> SharedState<Hall> {
+  shared_state.new(Hall { day_length }, Hall.visit_tables)
+}
 
 // Opens the market if it's new.
 pub fn Hall.join(edit self, edit tx: Tx, market_name: Name, name: Name) -> PlayerId {
   @joins += 1
   id = PlayerId(@joins)
   @outboxes.put(id, Outbox {})
-  if not @markets.has(market_name) { @markets.put(market_name, Market(market_name)) }
+  if not @markets.has(market_name) { @markets.put(market_name, Market(market_name, @day_length)) }
   @update(edit tx, market_name, market => market.join(id, name))
   id
 }
@@ -68,4 +72,26 @@ pub fn Hall.has_output(self, id: PlayerId) -> Bool { @outboxes.at(id).text != ""
 
 pub fn Hall.take_outbox(edit self, id: PlayerId) -> Outbox {
   replace(edit @outboxes.at_to_edit(id), Outbox {})
+}
+
+// Opens and closes each market's days as they come due, until it's canceled.
+pub fn keep_time() {
+  while tasks.sleep(tick) is :woke {
+    now = Clock.monotonic()
+    due = shared_state.read(
+      Shared,
+      hall => hall.markets.keys_where((_, market) => market.is_due(now)),
+    )
+    for name in due {
+      tasks.isolated(() => advance(name)) catch why { Log.line("a market couldn't advance: {why}") }
+    }
+  }
+}
+
+fn advance(market_name: Str) {
+  shared_state.change(Shared, (hall, tx) => {
+    // Its last player may have left since it was found to be due.
+    if not hall.markets.has(market_name) { return }
+    hall.update(edit tx, market_name, market => market.advance(Clock.monotonic()))
+  })
 }

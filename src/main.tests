@@ -108,3 +108,36 @@ test "an offer that's taken as it's withdrawn is a deal for both, or for neither
     expect heard.all(text => text.contains("Handshake") != was_withdrawn)
   })
 }
+
+test "a silent player delays the opening by 30 seconds, and the closing call not at all"
+    with scenarios {
+  with_server(() => {
+    join("ann")
+    join("bo")
+    expect send("ann", "ready\n").contains("The day opens in 30s")
+    wait(28s)
+    expect receive("ann") == ""
+    wait(2s)
+    expect receive("bo").contains("== Day 1 of 4 is open ==")
+
+    _ = send("ann", "done\n")
+    wait(150s)
+    expect receive("bo").contains("! The closing call is in 0:30.")
+    wait(26s)
+    expect not receive("bo").contains("== The closing call ==")
+    wait(4s)
+    expect receive("bo").contains("== The closing call ==")
+  })
+}
+
+test "someone who comes during a day hears its closing call, and plays the next" with scenarios {
+  with_server(() => {
+    join("ann")
+    _ = send("ann", "ready\n")
+    expect send("bo", "join bo\n").contains("you'll have a seat when the next day opens")
+    close("ann")
+    wait(1s)
+    expect receive("bo").contains("== The closing call ==")
+    expect send("bo", "ready\n").contains("== Day 2 of 4 is open ==")
+  })
+}

@@ -15,6 +15,9 @@ const regular_names: List<Name> = [
   "deeqa",
 ]
 
+// Once one player is ready, this is the longest that the others can keep them waiting.
+const max_wait_for_others = 30s
+
 // Stands for one connection. It's never used again, though a name may be.
 pub type PlayerId = distinct Int
 
@@ -26,17 +29,20 @@ pub data Notice { to: PlayerId, text: Text }
 // Seats are only given out as a day opens. Someone who took one later would learn its prices.
 data Player { id: PlayerId, name: Name, place: Place, seat: Seat? = none, is_ready: Bool = false }
 
-// `today` is none between days. `days_played` and `totals` are for the current fair.
+type Phase = waiting | opening(at: MonotonicTime) | open(Day)
+
+// `days_played` and `totals` are for the current fair.
 pub type Market {
   name: Name,
+  day_length: Duration,
   players: List<Player> = [],
-  today: Day? = none,
+  phase: Phase = :waiting,
   days_played: Size = 0,
   totals: Map<Name, Int> = Map(),
   notices: List<Notice> = [],
 }
 
-pub fn Market.new(take name: Name) -> Market { Market { name } }
+pub fn Market.new(take name: Name, day_length: Duration) -> Market { Market { name, day_length } }
 
 pub fn Market.is_empty(self) -> Bool { @players.is_empty() }
 
@@ -73,7 +79,7 @@ pub fn Market.join(edit self, id: PlayerId, name: Name) {
 
   @announce("{name} has come to the market.")
   @players.push(Player { id, name, place })
-  next_step = if @today is none {
+  next_step = if @phase is not :open(_) {
     "When your friends are here, say: ready"
   } else {
     "Trading is under way, and you'll have a seat when the next day opens."
@@ -86,17 +92,17 @@ pub fn Market.leave(edit self, id: PlayerId) {
   name = @player(id).name
   @players.retain(player => player.id != id)
   @announce("{name} has left.")
-  @advance()
 }
 
 // ## Moves
 
-pub fn Market.play(edit self, id: PlayerId, move: Move) {
+pub fn Market.play(edit self, id: PlayerId, move: Move, now: MonotonicTime) {
+  @advance(now)  // So that a late offer can't get in before the closing call is made.
   match move {
     :who => @tell(id, "Playing at {@name}: {@players.map(player => player.name).join(", ")}.")
-    :ready => @declare_ready(id)
+    :ready => @declare_ready(id, now)
     :done => @declare_done(id)
-    :look => @tell(id, screens.look(@open_day(), @seat_of(id)))
+    :look => @tell(id, screens.look(@open_day(), @seat_of(id), now))
     :offer(side, camel, other, price) => {
       seat = @seat_of(id)
       link = Link.between(seat, side, @open_day().acquaintance(seat, other), camel)
@@ -105,20 +111,31 @@ pub fn Market.play(edit self, id: PlayerId, move: Move) {
     :withdraw(camel, other) => @withdraw(@seat_of(id), camel, other)
   }
 
-  @advance()
+  @advance(now)
 }
 
-fn Market.open_day(self) -> edit Day fails Refusal { @today else fail Refusal.not_open }
+fn Market.open_day(self) -> edit Day fails Refusal {
+  match edit @phase {
+    :open(today) => today
+    :waiting | :opening(_) => fail Refusal.not_open
+  }
+}
 
 fn Market.seat_of(self, id: PlayerId) -> Seat {
-  if @today is none { fail Refusal.not_open }
+  if @phase is not :open(_) { fail Refusal.not_open }
   @player(id).seat else fail Refusal.no_seat
 }
 
-fn Market.declare_ready(edit self, id: PlayerId) {
-  if @today is not none { fail Refusal.already_open }
+fn Market.declare_ready(edit self, id: PlayerId, now: MonotonicTime) {
+  if @phase is :open(_) { fail Refusal.already_open }
   @player(id).is_ready = true
   @announce("{@player(id).name} is ready.")
+  if @phase is :waiting {
+    @phase = :opening(now + max_wait_for_others)
+    if not @is_due(now) {
+      @announce("The day opens in {max_wait_for_others}, or once everyone has said: ready")
+    }
+  }
 }
 
 fn Market.declare_done(edit self, id: PlayerId) {
@@ -148,18 +165,36 @@ fn Market.withdraw(edit self, seat: Seat, camel: Camel, other_name: Str) {
 
 // ## Days
 
-// Does whatever has come due.
-fn Market.advance(edit self) {
-  if @today is none {
-    if @players.any(player => player.is_ready) and @players.all(player => player.is_ready) {
-      @begin_day()
-    }
-  } else if @players.all(player => player.is_ready or player.seat is none) {
-    @end_day()
+// Whether it's time to open the day, or to play its next beat. Nobody is kept waiting for the clock
+// once all are ready, or all who have seats are done.
+pub fn Market.is_due(self, now: MonotonicTime) -> Bool {
+  match @phase {
+    :waiting => false
+    :opening(at) => now >= at or @players.all(player => player.is_ready)
+    :open(today) =>
+      now >= today.next_beat_at() or @players.all(player => player.is_ready or player.seat is none)
   }
 }
 
-fn Market.begin_day(edit self) {
+// Does whatever has come due.
+pub fn Market.advance(edit self, now: MonotonicTime) {
+  while @is_due(now) {
+    if @phase is :open(_) { @play_beat(now) } else { @begin_day(now) }
+  }
+}
+
+fn Market.play_beat(edit self, now: MonotonicTime) {
+  :open(today) = edit @phase else panic("only an open day has beats")
+  is_on_time = today.next_beat_at() <= now < today.opened_at + today.length
+  today.beats_played += 1
+  if today.is_over() {
+    @end_day()
+  } else if today.beats_played == day.warning_beat and is_on_time {
+    @announce("! {screens.countdown(today, now)}")
+  }
+}
+
+fn Market.begin_day(edit self, now: MonotonicTime) {
   column_shift = Random.below(seats.row_size)
   var names = regular_names
   for place, name in regular_names {
@@ -173,13 +208,20 @@ fn Market.begin_day(edit self) {
     player.is_ready = false
   }
 
-  today = Day { number: @days_played + 1, names, pen: Pen.draw() }
+  today = Day {
+    number: @days_played + 1,
+    names,
+    pen: Pen.draw(),
+    opened_at: now,
+    length: @day_length,
+  }
+
   for seat in seats.all { @tell_seat(seat, screens.opening(today, seat)) }
-  @today = today
+  @phase = :open(today)
 }
 
 fn Market.end_day(edit self) {
-  today = @today.take() else panic("only an open day ends")
+  :open(today) = replace(edit @phase, :waiting) else panic("only an open day ends")
   outcome = closing.close(today.cloth.lift(), today.pen)
   for seat in seats.all {
     @totals.get_or_insert(today.names[seat], 0) += outcome.gain(seat, today.pen)

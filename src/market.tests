@@ -3,7 +3,7 @@ import ./fixtures { plain_pen }
 
 // A market in which player i is called "p{i}".
 fn market_of(player_count: Size) -> Market {
-  var market = Market("burco")
+  var market = Market("burco", 3m)
   for i in 0..player_count { market.join(PlayerId(i), "p{i}") }
   market
 }
@@ -21,7 +21,7 @@ fn full_market() -> Market {
 
 fn Market.send(edit self, player: Int, line: Str) {
   some(:play(move)) = commands.parse(line) else panic("not a move: {line}")
-  @play(PlayerId(player), move)
+  @play(PlayerId(player), move, Clock.monotonic())
 }
 
 // Sends a line, and returns who was told what because of it.
@@ -33,7 +33,9 @@ fn Market.answers(edit self, player: Int, line: Str) -> List<(Int, Text)> {
 
 test "the day opens when everyone is ready, and the first to come is a broker" {
   var market = market_of(2)
-  expect market.answers(0, "ready") == [(0, "p0 is ready."), (1, "p0 is ready.")]
+  market.send(0, "ready")
+  expect market.transcript(1)
+    .ends_with("p0 is ready.\nThe day opens in 30s, or once everyone has said: ready")
   expect market.send(0, "look") fails :not_open
   expect market.answers(1, "ready")
     .any(((to, text)) => to == 0 and text.contains("is open ==\nYou are a broker."))
@@ -44,7 +46,8 @@ test "the day opens if the only player who isn't ready leaves" {
   var market = market_of(2)
   market.send(0, "ready")
   market.leave(PlayerId(1))
-  expect market.today is not none
+  market.advance(Clock.monotonic())
+  expect market.phase is :open(_)
 }
 
 test "a player can't have a regular's name" {
@@ -91,6 +94,7 @@ test "look shows a seat its own worths, offers and deals" {
                agreed: you sell to p3 for 70
       cawlo  lean, from p0's herd, worth 40 to you
                p4 bids 45, you ask p4 90
+    The closing call is in 3:00.
     """
 }
 
@@ -176,6 +180,16 @@ test "gains add up over four days, and then a new fair begins from nothing" {
   expect market.transcript(0).contains("after day 4 of 4:\n   1. p4              40   (0 today")
   expect market.transcript(0).count("The fair is won by p4 ==") == 1
   expect market.open_day().number == 1 and market.totals.is_empty()
+}
+
+test "an offer at the closing call is too late, even if the call hasn't been made yet" {
+  var market = full_market()
+  market.send(0, "sell dhudi p4 50")
+  market.send(0, "sell cawlo p4 50")
+  closes_at = market.open_day().opened_at + 3m
+  market.play(PlayerId(4), :offer(:buy, :dhudi, "p0", 50), closes_at - 1ms)
+  expect market.transcript(4).contains("Handshake")
+  expect market.play(PlayerId(4), :offer(:buy, :cawlo, "p0", 50), closes_at) fails :not_open
 }
 
 // ## Secrecy

@@ -12,11 +12,16 @@ table job(role: Role) -> Str {
 }
 
 pub fn opening(today: Day, seat: Seat) -> Text {
-  "\n== Day {today.number} of {day.days_per_fair} is open ==\n{look(today, seat)}"
+  "\n== Day {today.number} of {day.days_per_fair} is open ==\n{look(today, seat, today.opened_at)}"
+}
+
+pub fn countdown(today: Day, now: MonotonicTime) -> Text {
+  seconds = today.time_left(now).ms().ceil_div(1000)
+  "The closing call is in {seconds / 60}:{(seconds % 60).zero_pad(2)}."
 }
 
 // The seat's job, its acquaintances, and each camel with the offers and deals that the seat has.
-pub fn look(today: Day, seat: Seat) -> Text {
+pub fn look(today: Day, seat: Seat, now: MonotonicTime) -> Text {
   role = seats.role(seat)
   var lines: List<Text> = ["You are a {role.name}. {job(role)}"]
   if role != :herder {
@@ -36,6 +41,7 @@ pub fn look(today: Day, seat: Seat) -> Text {
     }
   }
 
+  lines.push(countdown(today, now))
   lines.join("\n")
 }
 

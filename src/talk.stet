@@ -42,7 +42,11 @@ pub fn handle_connection(edit connection: listener.Connection) {
       match read_command(edit connection, member) else continue {
         :join(_, _) => fail Refusal.already_joined
         :play(move) => shared_state.change(Shared, (state, tx) => {
-          state.update(edit tx, member.market, market => market.play(member.id, move))
+          state.update(
+            edit tx,
+            member.market,
+            market => market.play(member.id, move, Clock.monotonic()),
+          )
         })
         :quit => return
       }
