@@ -1,21 +1,24 @@
 // One day's trading: who sits where, the camels, and the bargaining so far.
-import ./camels { Pen }
-import ./cloth { Cloth }
+import ./camels { Camel, Pen }
+import ./cloth { Cloth, Offer }
 import ./commands { Name }
 import ./refusals { Refusal }
+import ./regulars { Greed }
 import ./seats { Seat }
 
 // A fair is long enough for everyone to sit in every row.
 pub const days_per_fair = seats.row_count
 
-// A day's time is counted in beats, so that it has the same shape however long it is.
+// A day's time is counted in beats, so that it has the same shape however long it is. Each beat
+// is one seat's turn, which is only used if a regular has the seat.
 pub const beats_per_day = 24 * seats.count
 pub const warning_beat = beats_per_day * 5 / 6
 
-// `number` counts from 1 in each fair, and `names` has one for each seat.
+// `number` counts from 1 in each fair, and `names` and `greeds` have one for each seat.
 pub data Day {
   number: Size,
   names: List<Name>,
+  greeds: List<Greed>,
   pen: Pen,
   opened_at: MonotonicTime,
   length: Duration,
@@ -36,4 +39,17 @@ pub fn Day.time_left(self, now: MonotonicTime) -> Duration { @opened_at + @lengt
 pub fn Day.acquaintance(self, seat: Seat, name: Str) -> Seat {
   seats.all.first_where(other => @names[other] == name and seats.are_acquainted(seat, other))
     else fail Refusal.stranger
+}
+
+pub fn Day.whose_turn(self) -> Seat { regulars.turn_order[@beats_played % seats.count] }
+
+// What a regular in this seat would offer now.
+pub fn Day.regular_offers(self, seat: Seat) -> List<Offer> {
+  require not @is_over()
+
+  view = @cloth.seen_by(seat)
+  stage = @beats_played * regulars.stage_count / beats_per_day
+  Camel.all.flat_map(
+    camel => regulars.offers(view, camel, @pen.secret(camel, seat), @greeds[seat], stage)
+  )
 }

@@ -8,6 +8,7 @@ import ./seats { Place, Seat }
 import ./screens
 import ./closing
 import ./results
+import ./regulars
 
 // Whoever has each place while no player does.
 const regular_names: List<Name> = [
@@ -80,7 +81,7 @@ pub fn Market.join(edit self, id: PlayerId, name: Name) {
   @announce("{name} has come to the market.")
   @players.push(Player { id, name, place })
   next_step = if @phase is not :open(_) {
-    "When your friends are here, say: ready"
+    "Regulars take any empty seats. When your friends are here, say: ready"
   } else {
     "Trading is under way, and you'll have a seat when the next day opens."
   }
@@ -106,7 +107,7 @@ pub fn Market.play(edit self, id: PlayerId, move: Move, now: MonotonicTime) {
     :offer(side, camel, other, price) => {
       seat = @seat_of(id)
       link = Link.between(seat, side, @open_day().acquaintance(seat, other), camel)
-      @make_offer(Offer { link, side, price })
+      @make_offers([Offer { link, side, price }])
     }
     :withdraw(camel, other) => @withdraw(@seat_of(id), camel, other)
   }
@@ -144,14 +145,24 @@ fn Market.declare_done(edit self, id: PlayerId) {
   @announce("{@player(id).name} is done for the day.")
 }
 
-fn Market.make_offer(edit self, offer: Offer) {
-  Offer { link, side, .. } = offer
-  if @open_day().cloth.offer(offer) is some(price) {
-    @tell_seat(link.seller, screens.handshake(@open_day(), link, :sell, price))
-    @tell_seat(link.buyer, screens.handshake(@open_day(), link, :buy, price))
-  } else {
-    @tell_seat(link.party(side), screens.offer_made(@open_day(), offer))
-    @tell_seat(link.party(side.opposite()), screens.offer_received(@open_day(), offer))
+// Players and regulars both bargain through this. Each acquaintance gets one line for all of the
+// offers that are left standing.
+fn Market.make_offers(edit self, offers: [Offer]) {
+  var standing = List<Offer>()
+  for offer in offers {
+    link = offer.link
+    if @open_day().cloth.offer(offer) is some(price) {
+      @tell_seat(link.seller, screens.handshake(@open_day(), link, :sell, price))
+      @tell_seat(link.buyer, screens.handshake(@open_day(), link, :buy, price))
+    } else {
+      @tell_seat(link.party(offer.side), screens.offer_made(@open_day(), offer))
+      standing.push(offer)
+    }
+  }
+
+  for seat in seats.all {
+    received = standing.filter(offer => offer.link.party(offer.side.opposite()) == seat)
+    if screens.offers_received(@open_day(), received) is some(line) { @tell_seat(seat, line) }
   }
 }
 
@@ -184,6 +195,11 @@ pub fn Market.advance(edit self, now: MonotonicTime) {
 }
 
 fn Market.play_beat(edit self, now: MonotonicTime) {
+  seat = @open_day().whose_turn()
+  if not @players.any(player => player.seat == seat) {
+    @make_offers(@open_day().regular_offers(seat))
+  }
+
   :open(today) = edit @phase else panic("only an open day has beats")
   is_on_time = today.next_beat_at() <= now < today.opened_at + today.length
   today.beats_played += 1
@@ -211,6 +227,7 @@ fn Market.begin_day(edit self, now: MonotonicTime) {
   today = Day {
     number: @days_played + 1,
     names,
+    greeds: seats.all.map(_ => regulars.draw_greed()),
     pen: Pen.draw(),
     opened_at: now,
     length: @day_length,

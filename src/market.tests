@@ -1,5 +1,6 @@
 import ./camels { Appraisal }
 import ./fixtures { plain_pen }
+import ./chains
 
 // A market in which player i is called "p{i}".
 fn market_of(player_count: Size) -> Market {
@@ -192,6 +193,58 @@ test "an offer at the closing call is too late, even if the call hasn't been mad
   expect market.play(PlayerId(4), :offer(:buy, :cawlo, "p0", 50), closes_at) fails :not_open
 }
 
+// ## Regulars
+
+// Plays a day in which the only player does nothing, and returns it as it stood at the last beat.
+fn day_among_regulars() -> Day {
+  var market = market_of(1)
+  market.send(0, "ready")
+  market.advance(market.open_day().opened_at + 3m - 1ms)
+  market.open_day()
+}
+
+test "regulars sell most of the camels between them, and none of them ever loses by it" {
+  var sold = 0
+  for _ in 0..100 {
+    today = day_among_regulars()
+    outcome = closing.close(today.cloth.lift(), today.pen)
+    sold += outcome.settled.size
+    for chain in outcome.settled {
+      expect chain.herder_price() > today.pen.worth(chain.camel())
+      expect chain.buyer_price() < today.pen.value(chain.camel(), chain.buyer())
+      expect chain.margins().all(margin => margin.amount > 0)
+    }
+  }
+
+  expect 300 < sold < 600
+}
+
+test "a regular never bargains for a player who's there, and takes over from one who leaves" {
+  var market = full_market()
+  opened_at = market.open_day().opened_at
+  market.advance(opened_at + 1m)
+  expect market.take_notices().is_empty()
+
+  market.leave(PlayerId(0))
+  market.advance(opened_at + 70s)
+  expect market.transcript(3).contains("p0 asks")
+}
+
+test "whatever players offer, a regular broker never takes a loss" (steps: List<Step>) {
+  var market = full_market()
+  for regular in [4, 6] { market.leave(PlayerId(regular)) }
+  var now = market.open_day().opened_at
+  for step in steps.first_items(30) {
+    if step.maker() is not some(4 | 6) { market.take_step(step) }
+    now += 5s
+    market.advance(now)
+  }
+
+  for chain in chains.trace(market.open_day().cloth.lift()) {
+    expect chain.margins().all(margin => margin.seat is not (4 | 6) or margin.amount > 0)
+  }
+}
+
 // ## Secrecy
 
 type Favorite = Camel where it is :dhudi | :gool  // With only two, steps often meet.
@@ -202,6 +255,10 @@ data Step { seller: Seat, customer: u8, camel: Favorite, side: cloth.Side, price
 fn Step.buyer(self) -> Seat? {
   customers = seats.customers(@seller)
   if customers.is_empty() { none } else { customers[@customer % customers.size] }
+}
+
+fn Step.maker(self) -> Seat? {
+  if @side == :sell { @seller } else { @buyer() }
 }
 
 fn Market.take_step(edit self, step: Step) {

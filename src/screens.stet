@@ -77,11 +77,13 @@ pub fn offer_made(today: Day, offer: Offer) -> Text {
   "You {offer.side.verb} {other} {offer.price} for {offer.link.camel.name}."
 }
 
-pub fn offer_received(today: Day, offer: Offer) -> Text {
-  maker = today.names[offer.link.party(offer.side)]
-  camel = offer.link.camel.name
-  answer = "{offer.side.opposite().name} {camel} {maker} {offer.price}"
-  "{maker} {offer.side.verb}s {offer.price} for {camel}. To agree: {answer}"
+// For offers that one person has just made to another. Returns none if there are none.
+pub fn offers_received(today: Day, offers: [Offer]) -> Text? {
+  Offer { link, side, price } = try offers.first()
+  maker = today.names[link.party(side)]
+  listing = offers.map(offer => "{offer.price} for {offer.link.camel.name}").join(", ")
+  if offers.size > 1 { return "{maker} {side.verb}s {listing}." }
+  "{maker} {side.verb}s {listing}. To agree: {side.opposite().name} {link.camel.name} {maker} {price}"
 }
 
 // For whoever is on this side of the link.

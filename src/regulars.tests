@@ -1,0 +1,40 @@
+import ./cloth { Cloth, Link }
+
+// What the seat would offer for dhudi with a greed of 30, as each side, other seat and price.
+fn plan(bargaining: Cloth, seat: Seat, secret: Price?, stage: Stage) -> List<(Side, Seat, Price)> {
+  offers(bargaining.seen_by(seat), :dhudi, secret, 30, stage)
+    .map(offer => (offer.side, offer.link.party(offer.side.opposite()), offer.price))
+}
+
+fn cloth_with(steps: [(Seat, Side, Seat, Price)]) -> Cloth {
+  var made = Cloth()
+  for (seat, side, other, price) in steps {
+    _ = made.offer(Offer { link: Link.between(seat, side, other, :dhudi), side, price })
+  }
+
+  made
+}
+
+test "a herder asks less as the day goes on, and a buyer bids more" {
+  expect plan(Cloth(), 0, 50, 0) == [(:sell, 3, 80), (:sell, 4, 80)]
+  expect plan(Cloth(), 0, 50, 5) == [(:sell, 3, 55), (:sell, 4, 55)]
+  expect plan(Cloth(), 11, 100, 0) == [(:buy, 7, 70), (:buy, 8, 70)]
+  expect plan(Cloth(), 11, 100, 5) == [(:buy, 7, 95), (:buy, 8, 95)]
+}
+
+test "haggling pays, up to a point" {
+  expect plan(cloth_with([(3, :buy, 0, 70)]), 0, 50, 0).has((:sell, 3, 70))
+  expect plan(cloth_with([(3, :buy, 0, 69)]), 0, 50, 0).has((:sell, 3, 80))
+}
+
+test "a broker passes prices on with its margin, and takes both once they're far enough apart" {
+  expect plan(Cloth(), 5, none, 0).is_empty()
+  heard = cloth_with([(0, :sell, 4, 80), (9, :buy, 4, 90)])
+  expect plan(heard, 4, none, 0) == [(:buy, 0, 60), (:sell, 7, 110), (:sell, 9, 110)]
+  expect plan(heard, 4, none, 3) == [(:buy, 0, 80), (:sell, 7, 90), (:sell, 9, 90)]
+}
+
+test "a broker won't sell for less than the dearest purchase that it has agreed" {
+  bought = cloth_with([(4, :sell, 7, 50), (7, :buy, 4, 50), (6, :sell, 7, 95), (7, :buy, 6, 95)])
+  expect plan(bought, 7, none, 0).is_empty()
+}
