@@ -88,13 +88,14 @@ test "look shows a seat its own worths, offers and deals" {
   market.send(3, "sell dhudi p6 88")
   market.send(0, "sell cawlo p4 90")
   market.send(4, "buy cawlo p0 45")
+  market.send(3, "buy cawlo p0 50")
   expect market.answers(0, "look")[0].1 == """
     You are a herder. Sell your two camels for more than they're worth to you.
     You sell to p3 (broker), p4 (broker).
       dhudi  lean, from p0's herd, worth 40 to you
                agreed: you sell to p3 for 70
       cawlo  lean, from p0's herd, worth 40 to you
-               p4 bids 45, you ask p4 90
+               p3 bids 50 | p4 bids 45, you ask p4 90
     The closing call is in 3:00.
     """
 }

@@ -28,7 +28,8 @@ pub fn offers(view: View, camel: Camel, secret: Price?, greed: Greed, stage: Sta
   var made = List<Offer>()
   for link in cloth.links_of(view.seat, camel) {
     side = link.side_of(view.seat)
-    price = Price.of(quote(side, cost, income, hope) else continue) else continue
+    heard = view.standing(link, side.opposite())
+    price = Price.of(quote(side, heard, cost, income, hope) else continue) else continue
     offer = Offer { link, side, price }
     is_new = view.agreed(link) is none and view.standing(link, side) != price
     if is_new and not could_lose(offer, view, made) { made.push(offer) }
@@ -45,10 +46,13 @@ fn prices(view: View, camel: Camel, side: Side) -> List<Price> {
 }
 
 // A regular agrees to the best prices it has heard if they leave it two thirds of what it hoped
-// for. Otherwise it names its own, if it has anything to go on.
-fn quote(side: Side, cost: Price?, income: Price?, hope: Int) -> Int? {
+// for. It asks its other acquaintances to beat them, so that it doesn't repeat a private price.
+// Otherwise it names its own, if it has anything to go on. `heard` is this acquaintance's offer.
+fn quote(side: Side, heard: Price?, cost: Price?, income: Price?, hope: Int) -> Int? {
   if cost is some(low) and income is some(high) and (high - low) * 3 >= hope * 2 {
-    return if side == :sell { high } else { low }
+    best = if side == :sell { high } else { low }
+    if heard == best { return best }
+    return if side == :sell { best + hope / 3 } else { best - hope / 3 }
   }
 
   match side {

@@ -31,10 +31,16 @@ test "a broker passes prices on with its margin, and takes both once they're far
   expect plan(Cloth(), 5, none, 0).is_empty()
   heard = cloth_with([(0, :sell, 4, 80), (9, :buy, 4, 90)])
   expect plan(heard, 4, none, 0) == [(:buy, 0, 60), (:sell, 7, 110), (:sell, 9, 110)]
-  expect plan(heard, 4, none, 3) == [(:buy, 0, 80), (:sell, 7, 90), (:sell, 9, 90)]
+  expect plan(heard, 4, none, 3) == [(:buy, 0, 80), (:sell, 7, 95), (:sell, 9, 90)]
 }
 
 test "a broker won't sell for less than the dearest purchase that it has agreed" {
   bought = cloth_with([(4, :sell, 7, 50), (7, :buy, 4, 50), (6, :sell, 7, 95), (7, :buy, 6, 95)])
   expect plan(bought, 7, none, 0).is_empty()
+}
+
+test "a regular doesn't quote one acquaintance the price that it agreed with another" {
+  sold = cloth_with([(3, :buy, 0, 83), (0, :sell, 3, 83)])
+  expect plan(sold, 0, 50, 0) == [(:sell, 4, 93)]
+  expect plan(sold, 0, 50, 5) == [(:sell, 4, 84)]
 }

@@ -36,9 +36,8 @@ pub fn look(today: Day, seat: Seat, now: MonotonicTime) -> Text {
   for camel in Camel.all {
     if role == :herder and camel.herder != seat { continue }
     lines.push(describe_camel(today, seat, camel))
-    for link in cloth.links_of(seat, camel) {
-      if describe_link(today.names, view, link) is some(state) { lines.push("           {state}") }
-    }
+    states = cloth.links_of(seat, camel).filter_map(link => describe_link(today.names, view, link))
+    if not states.is_empty() { lines.push("           {states.join(" | ")}") }
   }
 
   lines.push(countdown(today, now))
