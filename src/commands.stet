@@ -5,6 +5,23 @@ import ./refusals { Refusal }
 
 const default_market = "burco"
 
+pub const help = """
+  Camels pass from herders, through brokers, to buyers. You can deal only with your
+  acquaintances, and only the two of you know your price. A handshake counts for
+  nothing unless it's part of a complete chain at the closing call. Each camel goes
+  down the first of its chains to be completed, if that buyer has room for it.
+    join NAME [MARKET]       take a place in a market
+    who                      list the players in your market
+    ready                    ask for the next day to open
+    look                     show the camels, your offers and deals, and the time left
+    buy CAMEL NAME PRICE     bid. If it meets their price, you shake hands
+    sell CAMEL NAME PRICE    ask. If it meets their price, you shake hands
+    withdraw CAMEL NAME      take back your offer. A handshake can't be taken back
+    say NAME MESSAGE         whisper to an acquaintance
+    done                     ask for the closing call, which comes once all are done
+    quit                     leave
+  """
+
 // The name of a player or a market. Others see it, so it can't pass for anything else.
 pub type Name = Text where is_name(it)
 
@@ -14,7 +31,7 @@ fn is_name(word: Str) -> Bool {
     and word.bytes.all(byte => byte is 'a'..='z' | '0'..='9')
 }
 
-pub type Command = join(name: Name, market: Name) | play(Move) | quit
+pub type Command = join(name: Name, market: Name) | play(Move) | help | quit
 
 // What a player can do in a market.
 pub type Move =
@@ -24,6 +41,7 @@ pub type Move =
   | look
   | offer(side: Side, camel: Camel, other: Name, price: Price)
   | withdraw(camel: Camel, other: Name)
+  | say(other: Name, message: Text)
 
 // Returns none for a blank line.
 pub fn parse(line: [u8]) -> Command? {
@@ -35,7 +53,9 @@ pub fn parse(line: [u8]) -> Command? {
     [] => none
     ["join", name] => :join(parse_name(name), default_market)
     ["join", name, market] => :join(parse_name(name), parse_name(market))
+    ["help"] => :help
     ["quit"] => :quit
+    ["say", other, _, ..] => :play(:say(parse_name(other), after_word(after_word(text))))
     else => :play(parse_move(lowered))
   }
 }
@@ -52,9 +72,14 @@ fn parse_move(line: Str) -> Move {
       :offer(:sell, parse_camel(camel), parse_name(other), parse_price(price))
     ["withdraw", camel, other] => :withdraw(parse_camel(camel), parse_name(other))
     ["buy", ..] | ["sell", ..] => fail Refusal.offer_usage
+    ["withdraw", ..] => fail Refusal.withdraw_usage
+    ["say", ..] => fail Refusal.say_usage
+    ["join", ..] => fail Refusal.join_usage
     else => fail Refusal.unknown_command
   }
 }
+
+fn after_word(text: Str) -> Str { (text.trim().cut(' ').1 else "").trim() }
 
 fn parse_camel(word: Str) -> Camel { Camel.from_name(word) else fail Refusal.unknown_camel }
 

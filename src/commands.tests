@@ -23,3 +23,10 @@ test "a price is a whole number from 1 to 999" {
   price = each("0", "1000", "-5", "+5", "5.0", "99999999999999999999999")
   expect parse("buy gool bo {price}") fails :bad_price
 }
+
+expect parse(" SAY  Bo  Nabad,  Saaxiib! ") == :play(:say("bo", "Nabad,  Saaxiib!"))
+expect parse("say bo ") fails :say_usage
+
+test "any line is parsed or refused" (line: List<u8>) {
+  _ = parse(line) catch _ { none }
+}

@@ -141,3 +141,36 @@ test "someone who comes during a day hears its closing call, and plays the next"
     expect send("bo", "ready\n").contains("== Day 2 of 4 is open ==")
   })
 }
+
+test "help works before and after joining" with scenarios {
+  with_server(() => {
+    expect send("ann", "help\n").contains("buy CAMEL NAME PRICE")
+    join("ann")
+    expect send("ann", "help\n").contains("buy CAMEL NAME PRICE")
+  })
+}
+
+test "a flood of moves is slowed down, and none is lost" with scenarios {
+  with_server(() => {
+    open_day_for_three()
+    _ = send("ann", "say bo hello\n".repeat(100))
+    early = receive("bo").count("ann whispers: hello")
+    expect 25 < early < 45
+    wait(15s)
+    expect early + receive("bo").count("ann whispers: hello") == 100
+  })
+}
+
+test "a player who stops reading is dropped, and the others play on" with scenarios {
+  with_server(() => {
+    open_day_for_three()
+    var heard = ""
+    for _ in 0..16 {
+      heard += send("ann", "say bo {"x".repeat(240)}\n".repeat(50))
+      wait(10s)
+    }
+
+    expect (heard + receive("ann")).contains("bo has left.")
+    expect send("cy", "who\n").ends_with("Playing at burco: ann, cy.\n")
+  })
+}

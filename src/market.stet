@@ -70,6 +70,8 @@ fn Market.player(self, id: PlayerId) -> edit Player {
     else panic("a player only acts in their own market")
 }
 
+fn Market.has_player(self, seat: Seat) -> Bool { @players.any(player => player.seat == seat) }
+
 pub fn Market.join(edit self, id: PlayerId, name: Name) {
   if regular_names.has(name) or @players.any(player => player.name == name) {
     fail Refusal.name_taken
@@ -110,6 +112,7 @@ pub fn Market.play(edit self, id: PlayerId, move: Move, now: MonotonicTime) {
       @make_offers([Offer { link, side, price }])
     }
     :withdraw(camel, other) => @withdraw(@seat_of(id), camel, other)
+    :say(other, message) => @whisper(@seat_of(id), other, message)
   }
 
   @advance(now)
@@ -174,6 +177,13 @@ fn Market.withdraw(edit self, seat: Seat, camel: Camel, other_name: Str) {
   @tell_seat(other, "{@open_day().names[seat]} withdraws the offer for {camel.name}.")
 }
 
+fn Market.whisper(edit self, seat: Seat, other_name: Str, message: Str) {
+  other = @open_day().acquaintance(seat, other_name)
+  if not @has_player(other) { fail Refusal.not_listening }
+  @tell_seat(seat, "You whisper to {other_name}: {message}")
+  @tell_seat(other, "{@open_day().names[seat]} whispers: {message}")
+}
+
 // ## Days
 
 // Whether it's time to open the day, or to play its next beat. Nobody is kept waiting for the clock
@@ -196,9 +206,7 @@ pub fn Market.advance(edit self, now: MonotonicTime) {
 
 fn Market.play_beat(edit self, now: MonotonicTime) {
   seat = @open_day().whose_turn()
-  if not @players.any(player => player.seat == seat) {
-    @make_offers(@open_day().regular_offers(seat))
-  }
+  if not @has_player(seat) { @make_offers(@open_day().regular_offers(seat)) }
 
   :open(today) = edit @phase else panic("only an open day has beats")
   is_on_time = today.next_beat_at() <= now < today.opened_at + today.length

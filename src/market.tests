@@ -75,6 +75,16 @@ test "a stranger is refused in the same words as someone who doesn't exist" {
   expect market.send(0, "sell dhudi {each("p9", "p0", "nobody")} 70") fails :stranger
 }
 
+test "a whisper reaches one acquaintance" {
+  var market = full_market()
+  expect market.answers(0, "say p3 Psst")
+    == [(0, "You whisper to p3: Psst"), (3, "p0 whispers: Psst")]
+  expect market.send(0, "say p9 Psst") fails :stranger
+
+  market.leave(PlayerId(3))
+  expect market.send(0, "say p3 Psst") fails :not_listening
+}
+
 test "nobody can withdraw the other side's offer" {
   var market = full_market()
   market.send(0, "sell dhudi p3 70")

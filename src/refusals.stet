@@ -7,14 +7,18 @@ pub table Refusal | message: Str {
   bad_name        | "a name is 2 to 12 letters or digits, and begins with a letter."
   name_taken      | "someone in that market has that name."
   market_full     | "that market is full. Start another, with: join NAME MARKET"
-  unknown_command | "that isn't a command."
+  unknown_command | "that isn't a command. For a list, say: help"
   offer_usage     | "write it as: buy CAMEL NAME PRICE, or: sell CAMEL NAME PRICE"
+  withdraw_usage  | "write it as: withdraw CAMEL NAME"
+  say_usage       | "write it as: say NAME MESSAGE"
+  join_usage      | "write it as: join NAME, or: join NAME MARKET"
   unknown_camel   | "there's no camel of that name."
   bad_price       | "a price is a whole number of shillings, from 1 to 999."
   not_open        | "the market isn't open. For the next day, say: ready"
   already_open    | "the market is already open."
   no_seat         | "you'll have a seat when the next day opens."
   stranger        | "you don't know anyone of that name."
+  not_listening   | "a regular has that seat, and only talks in prices."
   wrong_way       | "you can only buy from your suppliers, and sell to your customers."
   wrong_herder    | "that camel belongs to another herder."
   already_agreed  | "you two have already shaken hands on that camel."

@@ -1,18 +1,23 @@
 // Handles one connection: it reads each line, and sends the player's outbox.
 import net
+import rate_limit
 import shared_state
 import tasks
 import server/listener
-import ./commands { Command }
+import ./commands { Command, Move }
 import ./hall { Shared }
 import ./market { PlayerId }
 import ./refusals { Refusal }
 
 const max_line_size = 256
 
+// A faster player is slowed down, so that they can't bury an acquaintance in notices.
+const pace = rate_limit.BucketLimit { n: 5, per: 1s, burst: 30 }
+
 const greeting = """
   PRICES UNDER THE CLOTH
   Take a place with: join NAME, or for a market of your own: join NAME MARKET
+  For the rules and the commands, say: help
   """
 
 pub const options: listener.Options = listener.Options {
@@ -33,6 +38,7 @@ fn leave(market_name: Str, id: PlayerId) {
 pub fn handle_connection(edit connection: listener.Connection) {
   connection.send("{greeting}\n")
   member = admit(edit connection) else return
+  var allowance = rate_limit.Bucket.full(pace, Clock.monotonic())
   loop {
     outbox = shared_state.change(Shared, (state, _) => state.take_outbox(member.id))
     connection.send(outbox.text)
@@ -41,13 +47,8 @@ pub fn handle_connection(edit connection: listener.Connection) {
     {
       match read_command(edit connection, member) else continue {
         :join(_, _) => fail Refusal.already_joined
-        :play(move) => shared_state.change(Shared, (state, tx) => {
-          state.update(
-            edit tx,
-            member.market,
-            market => market.play(member.id, move, Clock.monotonic()),
-          )
-        })
+        :play(move) => make_move(edit connection, edit allowance, member, move)
+        :help => connection.send("{commands.help}\n")
         :quit => return
       }
     } catch Refusal(refusal) {
@@ -68,6 +69,7 @@ fn admit(edit connection: listener.Connection) -> Member? {
           return Member { market: market_name, id }
         }
         :play(_) => fail Refusal.join_first
+        :help => connection.send("{commands.help}\n")
         :quit => return none
       }
     } catch Refusal(refusal) {
@@ -88,6 +90,22 @@ fn read_command(edit connection: listener.Connection, member: Member) -> Command
   }
 
   commands.parse(try line)
+}
+
+fn make_move(
+  edit connection: listener.Connection,
+  edit allowance: rate_limit.Bucket,
+  member: Member,
+  move: Move,
+) {
+  while allowance.try_take(pace, Clock.monotonic()) is :wait(delay) {
+    connection.flush()
+    if tasks.sleep(delay) is not :woke { fail listener.EndReason.draining }
+  }
+
+  shared_state.change(Shared, (state, tx) => {
+    state.update(edit tx, member.market, market => market.play(member.id, move, Clock.monotonic()))
+  })
 }
 
 fn skip_long_line(edit connection: listener.Connection) -> never {
