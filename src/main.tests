@@ -174,3 +174,26 @@ test "a player who stops reading is dropped, and the others play on" with scenar
     expect send("cy", "who\n").ends_with("Playing at burco: ann, cy.\n")
   })
 }
+
+test "four players carry a camel from herder to buyer" with scenarios {
+  with_server(() => {
+    names = ["ann", "bo", "cy", "di"]
+    for name in names { join(name) }
+    for name in names { _ = send(name, "ready\n") }
+    screen = send("di", "look\n")
+    herd_line =
+      screen.lines().first_where(line => line.contains("di's herd")) else panic("no camel")
+    camel = herd_line.trim().cut(' ').0
+
+    for (seller, buyer, price) in [("bo", "cy", 777), ("di", "ann", 555), ("ann", "bo", 600)] {
+      _ = send(seller, "sell {camel} {buyer} {price}\n")
+      expect send(buyer, "buy {camel} {seller} {price}\n").contains("Handshake")
+    }
+
+    wait(3m)
+    report = receive("di")
+    expect report.contains("di > ann (+45) > bo (+177) > cy\n")
+    expect report.contains("sell {camel} to ann for 555: SETTLED\n")
+    expect not report.contains("600") and not report.contains("777")
+  })
+}

@@ -4,7 +4,9 @@ import exec
 import net
 import settings
 
-const player_count = 120
+const full_market_count = 25
+const solo_market_count = 100
+const camels: List<Text> = ["dhudi", "cawlo", "siigo", "gool", "xiito", "idin"]
 
 // Reads until the text that has arrived contains `wanted`, and returns that text.
 fn read_until(client: net.Conn, wanted: Str) -> Text {
@@ -16,18 +18,60 @@ fn read_until(client: net.Conn, wanted: Str) -> Text {
   bytes.utf8_lossy()
 }
 
+// The names on the line of a player's opening screen that begins with `prefix`.
+fn names_after(screen: Str, prefix: Str) -> List<Text> {
+  line = screen.lines().first_where(line => line.starts_with(prefix)) else return []
+  line.trim_prefix(prefix).words().filter(word => not word.starts_with("(")).map(word => "{word}")
+}
+
+// The busiest day that there can be: twelve players agree on every camel along every link.
+fn play_full_markets(port: net.Port) {
+  var clients = List<net.Conn>()
+  for _ in 0..12 * full_market_count { clients.push(net.connect("127.0.0.1", port)) }
+  for i, client in clients { client.add("join player{i} full{i / 12}\n".bytes) }
+  for client in clients { _ = read_until(client, "Welcome") }
+  for client in clients { client.add("ready\n".bytes) }
+
+  for client in clients {
+    screen = read_until(client, "The closing call is in")
+    var lines = ""
+    for camel in camels {
+      for name in names_after(screen, "You buy from ") { lines.add("buy {camel} {name} 100\n") }
+      for name in names_after(screen, "You sell to ") { lines.add("sell {camel} {name} 100\n") }
+    }
+
+    client.add("{lines}done\n".bytes)
+  }
+
+  for client in clients {
+    report = read_until(client, "For the next day")
+    sold =
+      report.lines().filter(line => line.contains(" > ")).map(line => "{line.trim().cut(' ').0}")
+    if sold.sorted() != camels.sorted() { panic("each camel should be sold once: {report}") }
+  }
+}
+
+// The most work for the server: eleven regulars play out four days at once, in each market.
+fn play_solo_fairs(port: net.Port) {
+  var clients = List<net.Conn>()
+  for _ in 0..solo_market_count { clients.push(net.connect("127.0.0.1", port)) }
+  for i, client in clients {
+    client.add("join ann solo{i}\n{"ready\ndone\n".repeat(4)}".bytes)
+  }
+
+  for client in clients { _ = read_until(client, "The fair is won by") }
+}
+
 fn main() {
   program = Env.get("PROGRAM") else panic("PROGRAM isn't set")
   port = settings.port("PORT") else panic("PORT isn't set")
-  command = exec.any_program(program, ["--listen", "127.0.0.1:{port}"])
+  command = exec.any_program(program, ["--listen", "127.0.0.1:{port}", "--day", "10m"])
   :started(server) = exec.start(command, exec.Start { output: :pipe, error: :inherit })
     else panic("the server didn't start")
   if Exec.stream(server, :output)?.next() is none { panic("the server didn't start") }
 
-  var clients = List<net.Conn>()
-  for _ in 0..player_count { clients.push(net.connect("127.0.0.1", port)) }
-  for i, client in clients { client.add("join player{i} market{i / 12}\n".bytes) }
-  for client in clients { _ = read_until(client, "Welcome") }
+  play_full_markets(port)
+  play_solo_fairs(port)
 
   if exec.stop(server, :term, 10s) is not :exited(0) { panic("the server didn't stop cleanly") }
 }
