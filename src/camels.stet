@@ -1,5 +1,4 @@
 // The camels, and what they're secretly worth on one day.
-import arrays
 import ./seats { Seat }
 
 // In shillings.
@@ -25,17 +24,18 @@ pub table Grade | base_price: Price {
 // `worth` is what the camel is worth to its herder, and `values` what it's worth to each buyer.
 pub data Appraisal { grade: Grade, worth: Price, values: [Price; 3] }
 
-pub data Pen { appraisals: [Appraisal; 6] }
+pub data Pen { appraisals: List<Appraisal> } where appraisals.size == Camel.all.size
 
 // Most trades are worth making, but not all.
 fn appraise() -> Appraisal {
   grade = Grade.all[Random.below(Grade.all.size)]
   worth = grade.base_price - 20 + Random.below(41)
-  values = arrays.map(seats.buyers, _ => Price(grade.base_price + Random.below(101)))
+  var values: [Price; 3] = [grade.base_price; 3]
+  for edit value in values { value += Random.below(101) }
   Appraisal { grade, worth, values }
 }
 
-pub fn Pen.draw() -> Pen { Pen { appraisals: arrays.map(Camel.all, _ => appraise()) } }
+pub fn Pen.draw() -> Pen { Pen { appraisals: Camel.all.map(_ => appraise()) } }
 
 pub fn Pen.grade(self, camel: Camel) -> Grade { @appraisals[Int(camel)].grade }
 

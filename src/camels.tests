@@ -1,7 +1,10 @@
 expect Camel.all.all(camel => seats.role(camel.herder) == :herder)
 
 test "a seat learns only what a camel is worth to itself" {
-  pen = Pen { appraisals: [Appraisal { grade: :lean, worth: 40, values: [70, 80, 90] }; 6] }
+  pen = Pen {
+    appraisals: List.filled(6, Appraisal { grade: :lean, worth: 40, values: [70, 80, 90] }),
+  }
+
   expect seats.all.map(seat => pen.secret(:siigo, seat))
     == [none, 40, none, none, none, none, none, none, none, 70, 80, 90]
 }

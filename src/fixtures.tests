@@ -18,5 +18,5 @@ pub fn hands(chain: Chain) -> List<Seat> {
 
 // Every camel is worth 40 to its herder, and 100, 120 and 40 to the three buyers.
 pub const plain_pen = Pen {
-  appraisals: [Appraisal { grade: :lean, worth: 40, values: [100, 120, 40] }; 6],
+  appraisals: List.filled(6, Appraisal { grade: :lean, worth: 40, values: [100, 120, 40] }),
 }
