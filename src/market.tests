@@ -152,7 +152,7 @@ test "the closing call reveals margins, missed trades and what became of each ha
     Your handshakes:
       buy dhudi from p0 for 50: SETTLED
       sell dhudi to p7 for 70: SETTLED
-      sell dhudi to p9 for 90: void, beaten by an earlier chain
+      sell dhudi to p9 for 90: void, earlier chains took the camel or filled its buyer
       sell gool to p9 for 60: void, its chain was never completed
     Shillings gained after day 1 of 4:
        1. p10             55   (+55 today as a buyer)

@@ -59,7 +59,7 @@ pub fn receipt(today: Day, outcome: Closing, seat: Seat) -> Text {
 fn fate(outcome: Closing, deal: Deal) -> Str {
   if outcome.settled.any(chain => chain.deals.has(deal)) { return "SETTLED" }
   if outcome.beaten.any(chain => chain.deals.has(deal)) {
-    return "void, beaten by an earlier chain"
+    return "void, earlier chains took the camel or filled its buyer"
   }
 
   "void, its chain was never completed"
