@@ -135,6 +135,7 @@ pub spec fn is_made_of(route: [Deal], deals: [Deal]) -> Bool {
 // Every way to a buyer that begins with `first`.
 fn routes_from(first: Deal, deals: [Deal]) -> List<List<Deal>> {
   proved require deals.has(first)
+  decreases seats.count - first.link.buyer  // A camel only moves to a higher seat.
   claim every route in result {
     reaches_a_buyer(route) and route[0] == first and is_made_of(route, deals)
   }

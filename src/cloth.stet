@@ -21,8 +21,15 @@ fn can_promise(seller: Seat, camel: Camel) -> Bool {
   seats.role(seller) == :broker or camel.herder == seller
 }
 
+spec fn can_deal(seller: Seat, buyer: Seat, camel: Camel) -> Bool {
+  seats.sells_to(seller, buyer) and (seats.role(seller) != :herder or camel.herder == seller)
+}
+
 // The link on which `seat` would take this side against `other`.
 pub fn Link.between(seat: Seat, side: Side, other: Seat, camel: Camel) -> Link {
+  // **Acquaintances.** It exists exactly when one of the two can sell that camel to the other.
+  claim succeeds
+    == if side == :sell { can_deal(seat, other, camel) } else { can_deal(other, seat, camel) }
   claim if succeeds {
     result.camel == camel and result.party(side) == seat and result.party(side.opposite()) == other
   }

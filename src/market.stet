@@ -1,14 +1,14 @@
 // One market: who is playing in it, what they may do, and what each of them is told.
 import ./camels { Camel, Pen }
+import ./closing
 import ./cloth { Link, Offer }
 import ./commands { Move, Name }
 import ./day { Day }
 import ./refusals { Refusal }
-import ./seats { Place, Seat }
-import ./screens
-import ./closing
-import ./results
 import ./regulars
+import ./results
+import ./screens
+import ./seats { Place, Seat }
 
 // Whoever has each place while no player does.
 const regular_names: List<Name> = [

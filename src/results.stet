@@ -5,8 +5,8 @@ import ./closing { Closing }
 import ./cloth { Deal }
 import ./commands { Name }
 import ./day { Day }
-import ./seats { Seat }
 import ./screens
+import ./seats { Seat }
 
 // What everyone hears.
 pub fn announcement(today: Day, outcome: Closing) -> Text {

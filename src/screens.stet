@@ -1,9 +1,9 @@
 // What one seat is shown during the day.
 import ./camels { Camel, Price }
 import ./cloth { Link, Offer, Side, View }
+import ./commands { Name }
 import ./day { Day }
 import ./seats { Role, Seat }
-import ./commands
 
 table job(role: Role) -> Str {
   :herder => "Sell your two camels for more than they're worth to you."
@@ -55,7 +55,7 @@ fn describe_camel(today: Day, seat: Seat, camel: Camel) -> Text {
 }
 
 // Returns none if nothing is standing or agreed there.
-fn describe_link(names: [commands.Name], view: View, link: Link) -> Text? {
+fn describe_link(names: [Name], view: View, link: Link) -> Text? {
   side = link.side_of(view.seat)
   other = names[link.party(side.opposite())]
   if view.agreed(link) is some(price) {
