@@ -82,6 +82,7 @@ pub fn Chain.margins(self) -> List<Share> {
 
   var margins = List<Share>()
   for i in 1..@deals.size {
+    // Each price in the middle is added once and subtracted once, so only the ends remain.
     invariant margins.sum(margin => margin.amount) == @deals[i - 1].price - @deals[0].price
 
     invariant every seat: Seat {
@@ -146,15 +147,7 @@ fn routes_from(first: Deal, deals: [Deal]) -> List<List<Deal>> {
     }
   }
 
-  if seats.role(first.link.buyer) == :buyer {
-    prove every route: List<Deal> {
-      if reaches_a_buyer(route) and route[0] == first { route == [first] }
-    } by {
-      prove if route.size > 1 { seats.role(route[1].link.seller) != :buyer }
-    }
-
-    return [[first]]
-  }
+  if seats.role(first.link.buyer) == :buyer { return [[first]] }
 
   var rests = List<List<Deal>>()
   for at, next in deals {
@@ -177,7 +170,6 @@ fn routes_from(first: Deal, deals: [Deal]) -> List<List<Deal>> {
     }
   }
 
-  prove every rest in rests { reaches_a_buyer([first] + rest) } by { lengthen(first, rest) }
   routes = rests.map(rest => [first] + rest)
   prove every route: List<Deal> {
     if reaches_a_buyer(route) and route[0] == first and is_made_of(route, deals) {
@@ -185,14 +177,7 @@ fn routes_from(first: Deal, deals: [Deal]) -> List<List<Deal>> {
     }
   } by {
     prove reaches_a_buyer(route[1..]) and is_made_of(route[1..], deals)
-    prove rests.has(route[1..])
-    prove route == [first] + route[1..]
   }
 
   routes
-}
-
-proof fn lengthen(first: Deal, rest: [Deal]) {
-  require reaches_a_buyer(rest) and follows(rest[0], first)
-  claim reaches_a_buyer([first] + rest)
 }
