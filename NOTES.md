@@ -1,15 +1,32 @@
 # Notes
 
 ## Open questions
-- **Do prices stay secret after the closing call?** SPEC.md says that only two people know each price, and also that margins are revealed. Here no price is ever announced, but each margin is. So someone in a settled chain can work out its other prices from their own.
+- **Do prices stay secret after the closing call?** SPEC.md says that only two people know each price, and also that margins are revealed. Here no price is ever announced, but each margin is. So someone in a settled chain can work out its other prices from their own, and anyone can estimate them from the camel's grade and the standings.
 - **Which chain is first when one handshake completes several?** SPEC.md doesn't say. Here it's the one whose previous handshake came first, and so on back.
 - **Do chains compete only for a camel?** Here they also compete for a buyer, who has room for two camels.
 
 ## Rules that must always hold
-1. Until the closing call, nothing that I'm sent depends on a price between two other people. The closing call gives margins, and none of their prices.
+1. The server never tells me a price between two other people. Until the closing call, it doesn't even tell me that they've dealt.
 2. I deal only with my acquaintances, and I'm never bound to a price that's worse than the one I named.
 3. A chain settles whole or leaves everyone in it untouched.
 4. No camel is sold to two final buyers.
 5. My chain loses only to chains that were completed before it.
 6. The margins along a chain add up to exactly the buyer's price minus the herder's.
 7. Every good trade that never found a path is revealed, and no other is called one.
+
+## Other rules
+- Nobody is told during the day that a chain is complete.
+- Camels move one way between two acquaintances. Everyone has two to four, and a chain has one to three brokers.
+- Two people shake hands on a camel once at most, and can't change the price afterward.
+- A player may agree to a price that loses them money, and isn't warned.
+- A missed trade reveals what the unsold camel was worth to its herder and to that buyer. A sold camel's worths are never shown.
+- An offer that arrives at the closing call or after it is refused. There's a warning when a sixth of the day is left.
+- `done` can't be taken back, but a player who is done can still trade until the call.
+- Someone who joins during a day hears its closing call, and gets a seat when the next opens.
+- If a player leaves or is cut off, their offers and handshakes stand, and a regular plays their seat for the rest of the day. They can't get that seat back, since nothing proves who they are.
+- A fair's totals go by name, so someone who comes back under the same name keeps theirs. Players who tie all win.
+- A market ends when its last player leaves. Anyone who knows its name can join it, and nothing stops one person from taking several places.
+- A name is 2 to 12 ASCII letters or digits, and begins with a letter. Case is ignored, and the twelve regulars' names are taken.
+- A regular knows only what a player in its seat would. It takes a turn 24 times a day, and asks for less as the day goes on.
+- A refused line gets a reply that begins with `No:`, and changes nothing. A line may have 256 bytes, and no control characters.
+- After a burst of 30 moves, a player is slowed to five a second. One who's silent for 30 minutes, or stops reading, is disconnected.
