@@ -34,6 +34,10 @@ pub fn Link.between(seat: Seat, side: Side, other: Seat, camel: Camel) -> Link {
     result.camel == camel and result.party(side) == seat and result.party(side.opposite()) == other
   }
 
+  claim if succeeds {
+    result.seller == if side == :sell { seat } else { other }
+  }
+
   (seller, buyer) = if side == :sell { (seat, other) } else { (other, seat) }
   if not seats.are_acquainted(seat, other) { fail Refusal.stranger }
   if not seats.sells_to(seller, buyer) { fail Refusal.wrong_way }
@@ -78,6 +82,18 @@ pub type Cloth { offers: List<Offer> = [], deals: List<Deal> = [] }
   claim every a in @deals, b in @deals {
     if a.link == b.link { a == b }
   }
+  // Each side has one price standing on a link at most, and none once they've shaken hands.
+  claim every a in @offers, b in @offers {
+    if a.link == b.link and a.side == b.side { a == b }
+  }
+  claim every offer in @offers, deal in @deals { offer.link != deal.link }
+
+// The two offers are from the two ends of one link, and the bid is at least the ask.
+spec fn meet(a: Offer, b: Offer) -> Bool {
+  a.link == b.link
+    and a.side != b.side
+    and (if a.side == :sell { a.price <= b.price } else { b.price <= a.price })
+}
 
 pub fn Cloth.new() -> Cloth { Cloth {} }
 
@@ -96,6 +112,18 @@ pub fn Cloth.offer(edit self, offer: Offer) -> Price? {
         and (if offer.side == :sell { price >= offer.price } else { price <= offer.price })
     } else {
       @deals == old @deals and @offers.has(offer)
+    }
+  }
+
+  // Offers that meet always become a deal.
+  claim if succeeds {
+    (result is not none) == (old @offers).any(standing => meet(standing, offer))
+  }
+
+  // **Offers stand.** Only its maker's next offer or a handshake on its link ends one.
+  claim every standing in old @offers {
+    if standing.link != offer.link or (standing.side != offer.side and @deals == old @deals) {
+      @offers.has(standing)
     }
   }
 
@@ -126,9 +154,16 @@ pub fn Cloth.offer(edit self, offer: Offer) -> Price? {
 
 // Takes back a standing offer. A deal can't be taken back.
 pub fn Cloth.withdraw(edit self, link: Link, side: Side) {
+  claim succeeds == (old @offers).any(standing => standing.link == link and standing.side == side)
+  claim if fails { identical(self, old self) }
   claim @deals == old @deals
   claim every standing in @offers {
     (old @offers).has(standing) and not (standing.link == link and standing.side == side)
+  }
+
+  // **Offers stand.** Every other offer is still there, including the other side's on this link.
+  claim every standing in old @offers {
+    if standing.link != link or standing.side != side { @offers.has(standing) }
   }
 
   if standing_price(@offers, link, side) is none { fail Refusal.no_offer }
@@ -144,6 +179,7 @@ pub data View { seat: Seat, offers: List<Offer>, deals: List<Deal> }
 
 pub fn Cloth.seen_by(self, seat: Seat) -> View {
   // **Secrecy.** A seat sees its own offers and deals, and nobody else's.
+  claim result.seat == seat
   claim result.offers == @offers.filter(it => it.link.seller == seat or it.link.buyer == seat)
   claim result.deals == @deals.filter(it => it.link.seller == seat or it.link.buyer == seat)
 

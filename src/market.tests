@@ -91,6 +91,16 @@ test "nobody can withdraw the other side's offer" {
   expect market.send(3, "withdraw dhudi p0") fails :no_offer
 }
 
+test "withdrawing my offer leaves the other side's standing, and my other offers too" {
+  var market = full_market()
+  market.send(0, "sell dhudi p3 70")
+  market.send(0, "sell cawlo p3 75")
+  market.send(3, "buy dhudi p0 60")
+  market.send(0, "withdraw dhudi p3")
+  expect market.answers(0, "sell dhudi p3 55")[0].1.contains("you sell dhudi to p3 for 60")
+  expect market.answers(3, "buy cawlo p0 80")[0].1.contains("you sell cawlo to p3 for 75")
+}
+
 test "look shows a seat its own worths, offers and deals" {
   var market = full_market()
   market.send(0, "sell dhudi p3 70")
