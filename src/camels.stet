@@ -37,12 +37,45 @@ fn appraise() -> Appraisal {
 
 pub fn Pen.draw() -> Pen { Pen { appraisals: Camel.all.map(_ => appraise()) } }
 
-pub fn Pen.grade(self, camel: Camel) -> Grade { @appraisals[Int(camel)].grade }
+// The claims on gains and missed trades call the lookups below, and so would share a slip in one.
+// This spells out whose appraisal is whose, without them.
+spec fn appraisal_of(camel: Camel, pen: Pen) -> Appraisal {
+  match camel {
+    :dhudi => pen.appraisals[0]
+    :cawlo => pen.appraisals[1]
+    :siigo => pen.appraisals[2]
+    :gool => pen.appraisals[3]
+    :xiito => pen.appraisals[4]
+    :idin => pen.appraisals[5]
+  }
+}
 
-pub fn Pen.worth(self, camel: Camel) -> Price { @appraisals[Int(camel)].worth }
+// What a seat is meant to know of a camel's worth.
+pub spec fn worth_to(seat: Seat, camel: Camel, pen: Pen) -> Price? {
+  appraisal = appraisal_of(camel, pen)
+  match seat {
+    9 => appraisal.values[0]
+    10 => appraisal.values[1]
+    11 => appraisal.values[2]
+    else => if seat == camel.herder { appraisal.worth } else { none }
+  }
+}
+
+pub fn Pen.grade(self, camel: Camel) -> Grade {
+  claim result == appraisal_of(camel, self).grade
+
+  @appraisals[Int(camel)].grade
+}
+
+pub fn Pen.worth(self, camel: Camel) -> Price {
+  claim worth_to(camel.herder, camel, self) == result
+
+  @appraisals[Int(camel)].worth
+}
 
 pub fn Pen.value(self, camel: Camel, buyer: Seat) -> Price {
   require seats.role(buyer) == :buyer
+  claim worth_to(buyer, camel, self) == result
 
   @appraisals[Int(camel)].values[buyer - seats.buyers[0]]
 }
@@ -50,6 +83,8 @@ pub fn Pen.value(self, camel: Camel, buyer: Seat) -> Price {
 // What the camel is worth to this seat, which is all that the seat may know of it. It's none for a
 // broker, and for another herder's camel.
 pub fn Pen.secret(self, camel: Camel, seat: Seat) -> Price? {
+  claim result == worth_to(seat, camel, self)
+
   match seats.role(seat) {
     :herder => if camel.herder == seat { @worth(camel) } else { none }
     :broker => none

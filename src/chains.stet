@@ -25,11 +25,23 @@ fn Chain.first(self) -> Deal { @deals[0] }
 
 fn Chain.last(self) -> Deal { @deals[@deals.size - 1] }
 
-pub fn Chain.camel(self) -> Camel { @first().link.camel }
+pub fn Chain.camel(self) -> Camel {
+  claim every deal in @deals { deal.link.camel == result }
 
-pub fn Chain.herder(self) -> Seat { @first().link.seller }
+  @first().link.camel
+}
 
-pub fn Chain.buyer(self) -> Seat { @last().link.buyer }
+pub fn Chain.herder(self) -> Seat {
+  claim result == @camel().herder
+
+  @first().link.seller
+}
+
+pub fn Chain.buyer(self) -> Seat {
+  claim seats.role(result) == :buyer and @deals.any(deal => deal.link.buyer == result)
+
+  @last().link.buyer
+}
 
 pub fn Chain.herder_price(self) -> Price { @first().price }
 

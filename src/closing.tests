@@ -1,8 +1,10 @@
 import random
 import ./camels { Price }
-import ./fixtures { deals_of, hands, plain_pen }
+import ./fixtures { deals_of, hands, plain_pen, varied_pen }
 
-fn gains(closing: Closing) -> List<Int> { seats.all.map(seat => closing.gain(seat, plain_pen)) }
+fn gains(closing: Closing, pen: Pen = plain_pen) -> List<Int> {
+  seats.all.map(seat => closing.gain(seat, pen))
+}
 
 test "a complete chain pays everyone in it, and a broken one pays nobody" {
   deals = deals_of([(:dhudi, 0, 4, 50), (:dhudi, 4, 9, 75), (:idin, 2, 5, 60), (:idin, 5, 8, 70)])
@@ -48,9 +50,11 @@ fn shuffled_deals(seed: Int) -> List<Deal> {
   deals_of(steps)
 }
 
-// Lists every path from a herder to a buyer, and then settles them with cash, deal by deal. Returns
-// the paths that settle, and each seat's gain.
-fn model(deals: [Deal]) -> (List<List<Deal>>, List<Int>) {
+data ModelClosing { settled: List<List<Deal>>, gains: List<Int>, missed: List<Trade> }
+
+// Lists every path from a herder to a buyer, and then settles them with cash, deal by deal. It
+// reads the appraisals itself, and not through the pen's lookups.
+fn model(deals: [Deal], pen: Pen) -> ModelClosing {
   var unfinished = List<List<Deal>>(), paths = List<List<Deal>>()
   for deal in deals {
     if deal.link.seller < 3 { unfinished.push([deal]) }
@@ -80,8 +84,9 @@ fn model(deals: [Deal]) -> (List<List<Deal>>, List<Int>) {
     if sold.has(end.camel) or bought[end.buyer] == 2 { continue }
     _ = sold.add(end.camel)
     bought[end.buyer] += 1
-    cash[path[0].link.seller] -= 40
-    cash[end.buyer] += [100, 120, 40][end.buyer - 9]
+    appraisal = pen.appraisals[Int(end.camel)]
+    cash[path[0].link.seller] -= appraisal.worth
+    cash[end.buyer] += appraisal.values[end.buyer - 9]
     for deal in path {
       cash[deal.link.seller] += deal.price
       cash[deal.link.buyer] -= deal.price
@@ -90,14 +95,28 @@ fn model(deals: [Deal]) -> (List<List<Deal>>, List<Int>) {
     settled.push(path)
   }
 
-  (settled, cash)
+  var missed = List<Trade>()
+  for at, appraisal in pen.appraisals {
+    camel = Camel.all[at]
+    for buyer in 9..12 {
+      is_good = appraisal.values[buyer - 9] > appraisal.worth
+      if is_good and not sold.has(camel) and bought[buyer] < 2 {
+        missed.push(Trade { camel, buyer })
+      }
+    }
+  }
+
+  ModelClosing { settled, gains: cash, missed }
 }
 
 test "the closing call agrees with a plain model, from no deals to every possible one" {
   for seed in 0..1000 {
     all_deals = shuffled_deals(seed)
     deals = all_deals[..seed % (all_deals.size + 1)]
-    closing = close(deals, plain_pen)
-    expect (closing.settled.map(chain => chain.deals), gains(closing)) == model(deals)
+    pen = varied_pen(seed)
+    (closing, expected) = (close(deals, pen), model(deals, pen))
+    expect closing.settled.map(chain => chain.deals) == expected.settled
+    expect gains(closing, pen) == expected.gains
+    expect closing.missed == expected.missed
   }
 }

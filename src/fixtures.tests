@@ -1,5 +1,6 @@
 // Helpers that several modules' tests share.
-import ./camels { Appraisal, Camel, Pen, Price }
+import random
+import ./camels { Appraisal, Camel, Grade, Pen, Price }
 import ./chains { Chain }
 import ./cloth { Deal, Link }
 import ./seats { Seat }
@@ -19,4 +20,19 @@ pub fn hands(chain: Chain) -> List<Seat> {
 // Every camel is worth 40 to its herder, and 100, 120 and 40 to the three buyers.
 pub const plain_pen = Pen {
   appraisals: List.filled(6, Appraisal { grade: :lean, worth: 40, values: [100, 120, 40] }),
+}
+
+// Each camel has its own grade and worths. They're close together, so that a buyer often values a
+// camel less than its herder does, and sometimes exactly the same.
+pub fn varied_pen(seed: Int) -> Pen {
+  var rng = random.new(seed), appraisals = List<Appraisal>()
+  for _ in Camel.all {
+    appraisals.push(Appraisal {
+      grade: Grade.all[rng.below(3)],
+      worth: rng.between(40, 55),
+      values: [rng.between(40, 65), rng.between(40, 65), rng.between(40, 65)],
+    })
+  }
+
+  Pen { appraisals }
 }
