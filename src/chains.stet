@@ -120,9 +120,7 @@ pub fn trace(deals: [Deal]) -> List<Chain> {
     if is_complete(route) and is_made_of(route, deals) { result.any(chain => chain.deals == route) }
   }
 
-  claim every i in 0..result.size, j in 0..i {
-    result[j].completed_at() <= result[i].completed_at()
-  }
+  claim are_in_order(result)
 
   var chains = List<Chain>()
   for at, first in deals {
@@ -139,6 +137,10 @@ pub fn trace(deals: [Deal]) -> List<Chain> {
   chains.sort_by(chain => chain.deals.map(deal => deal.number).sorted().reversed())
   chains.sort_by(chain => chain.completed_at())
   chains
+}
+
+pub spec fn are_in_order(chains: [Chain]) -> Bool {
+  every i in 0..chains.size, j in 0..i { chains[j].completed_at() <= chains[i].completed_at() }
 }
 
 pub spec fn is_made_of(route: [Deal], deals: [Deal]) -> Bool {

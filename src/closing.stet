@@ -28,6 +28,11 @@ pub fn close(deals: [Deal], pen: Pen) -> Closing {
   }
 
   claim every chain in result.settled { chains.is_made_of(chain.deals, deals) }
+  claim chains.are_in_order(result.settled)
+
+  // **Beaten chains.** They're the complete chains that didn't settle, and each did lose that way.
+  claim is_permutation(result.settled + result.beaten, chains.trace(deals))
+  claim every chain in result.beaten { was_beaten(chain, result.settled) }
 
   // **Missed trades.** All are revealed, and none of them had a complete chain.
   claim every camel: Camel, buyer: Seat {
@@ -66,10 +71,10 @@ fn is_open(camel: Camel, buyer: Seat, settled: [Chain]) -> Bool {
 
 // Returns the chains that settle, and those that don't.
 fn take_in_order(complete: [Chain]) -> (List<Chain>, List<Chain>) {
-  proved require every i in 0..complete.size, j in 0..i {
-    complete[j].completed_at() <= complete[i].completed_at()
-  }
-
+  proved require chains.are_in_order(complete)
+  claim chains.are_in_order(result.0)
+  claim is_permutation(result.0 + result.1, complete)
+  claim every chain in result.1 { was_beaten(chain, result.0) }
   claim every camel: Camel { result.0.count(chain => chain.camel() == camel) <= 1 }
   claim every buyer: Seat { result.0.count(chain => chain.buyer() == buyer) <= 2 }
   claim every chain in result.0 { complete.has(chain) }
@@ -81,6 +86,9 @@ fn take_in_order(complete: [Chain]) -> (List<Chain>, List<Chain>) {
   var settled = List<Chain>(), beaten = List<Chain>()
   for at, chain in complete {
     invariant every earlier in settled { complete[..at].has(earlier) }
+    invariant chains.are_in_order(settled)
+    invariant is_permutation(settled + beaten, complete[..at])
+    invariant every earlier in beaten { was_beaten(earlier, settled) }
     invariant every earlier in complete[..at] {
       settled.has(earlier) or was_beaten(earlier, settled)
     }
@@ -110,6 +118,34 @@ fn missed_trades(settled: [Chain], pen: Pen) -> List<Trade> {
     pen.value(trade.camel, trade.buyer) > pen.worth(trade.camel)
       and is_open(trade.camel, trade.buyer, settled)
   })
+}
+
+// What became of one handshake.
+pub type Fate = settled | beaten | never_completed
+
+pub fn Closing.fate(self, deal: Deal) -> Fate {
+  if @settled.any(chain => chain.deals.has(deal)) { return :settled }
+  if @beaten.any(chain => chain.deals.has(deal)) { :beaten } else { :never_completed }
+}
+
+// **Fates.** A handshake is called settled exactly when it's paid, and never completed exactly when
+// no complete chain runs through it. Otherwise every chain through it was beaten.
+pub proof fn fates_are_true(deals: [Deal], pen: Pen, deal: Deal, outcome: Closing) {
+  require outcome == close(deals, pen)
+
+  claim (outcome.fate(deal) == :settled) == outcome.settled.any(chain => chain.deals.has(deal))
+  claim (outcome.fate(deal) == :never_completed) == not is_in_a_complete_chain(deal, deals)
+  claim if outcome.fate(deal) == :beaten {
+    every chain in chains.trace(deals) {
+      if chain.deals.has(deal) { was_beaten(chain, outcome.settled) }
+    }
+  }
+}
+
+spec fn is_in_a_complete_chain(deal: Deal, deals: [Deal]) -> Bool {
+  any route: List<Deal> {
+    chains.is_complete(route) and chains.is_made_of(route, deals) and route.has(deal)
+  }
 }
 
 // What everyone in a chain makes if it settles: the herder, each broker, and then the buyer.

@@ -50,7 +50,13 @@ fn shuffled_deals(seed: Int) -> List<Deal> {
   deals_of(steps)
 }
 
-data ModelClosing { settled: List<List<Deal>>, gains: List<Int>, missed: List<Trade> }
+// `fates` has one for each deal.
+data ModelClosing {
+  settled: List<List<Deal>>,
+  fates: List<Fate>,
+  gains: List<Int>,
+  missed: List<Trade>,
+}
 
 // Lists every path from a herder to a buyer, and then settles them with cash, deal by deal. It
 // reads the appraisals itself, and not through the pen's lookups.
@@ -79,6 +85,11 @@ fn model(deals: [Deal], pen: Pen) -> ModelClosing {
 
   var settled = List<List<Deal>>(), cash = List.filled(12, 0)
   var sold = Set<Camel>(), bought = List.filled(12, 0)
+  var fates = List.filled(deals.size, Fate.never_completed)
+  for path in paths {
+    for deal in path { fates[deal.number] = :beaten }
+  }
+
   for path in paths {
     end = path[path.size - 1].link
     if sold.has(end.camel) or bought[end.buyer] == 2 { continue }
@@ -90,6 +101,7 @@ fn model(deals: [Deal], pen: Pen) -> ModelClosing {
     for deal in path {
       cash[deal.link.seller] += deal.price
       cash[deal.link.buyer] -= deal.price
+      fates[deal.number] = :settled
     }
 
     settled.push(path)
@@ -106,7 +118,7 @@ fn model(deals: [Deal], pen: Pen) -> ModelClosing {
     }
   }
 
-  ModelClosing { settled, gains: cash, missed }
+  ModelClosing { settled, fates, gains: cash, missed }
 }
 
 test "the closing call agrees with a plain model, from no deals to every possible one" {
@@ -116,6 +128,7 @@ test "the closing call agrees with a plain model, from no deals to every possibl
     pen = varied_pen(seed)
     (closing, expected) = (close(deals, pen), model(deals, pen))
     expect closing.settled.map(chain => chain.deals) == expected.settled
+    expect deals.map(deal => closing.fate(deal)) == expected.fates
     expect gains(closing, pen) == expected.gains
     expect closing.missed == expected.missed
   }

@@ -1,8 +1,7 @@
 // What's announced at the closing call. It names no price, except to the two who agreed on it.
 import ./camels { Camel }
 import ./chains { Chain }
-import ./closing { Closing }
-import ./cloth { Deal }
+import ./closing { Closing, Fate }
 import ./commands { Name }
 import ./day { Day }
 import ./screens
@@ -50,19 +49,16 @@ fn describe_missed(today: Day, outcome: Closing, camel: Camel) -> Text? {
 pub fn receipt(today: Day, outcome: Closing, seat: Seat) -> Text {
   lines = today.cloth.seen_by(seat).deals.map(deal => {
     terms = screens.terms(today, deal.link, deal.link.side_of(seat), deal.price)
-    "{terms}: {fate(outcome, deal)}"
+    "{terms}: {describe_fate(outcome.fate(deal))}"
   })
 
   section("Your handshakes:", lines)
 }
 
-fn fate(outcome: Closing, deal: Deal) -> Str {
-  if outcome.settled.any(chain => chain.deals.has(deal)) { return "SETTLED" }
-  if outcome.beaten.any(chain => chain.deals.has(deal)) {
-    return "void, earlier chains took the camel or filled its buyer"
-  }
-
-  "void, its chain was never completed"
+table describe_fate(fate: Fate) -> Str {
+  :settled         => "SETTLED"
+  :beaten          => "void, earlier chains took the camel or filled its buyer"
+  :never_completed => "void, its chain was never completed"
 }
 
 // `totals` has what each name has gained in this fair, including today.
