@@ -204,6 +204,58 @@ test "gains add up over four days, and then a new fair begins from nothing" {
   expect market.open_day().number == 1 and market.totals.is_empty()
 }
 
+// Closes the open day, and then plays days in which no player does anything.
+fn Market.idle_through(edit self, days: Size) {
+  @all_say("done")
+  for _ in 0..days {
+    @all_say("ready")
+    @all_say("done")
+  }
+}
+
+// In order of name, since the order that they're announced in depends on the last day's seats.
+fn Market.named_winners(self) -> List<Text> {
+  heard = @transcript(0)
+  names = heard.cut_text("The fair is won by ").1 else panic("the fair hasn't ended")
+  names.cut_text(" ==").0.split_text(" and ").map(name => "{name}").sorted()
+}
+
+test "players who tie for the most all win, and someone a shilling behind doesn't" {
+  var market = full_market()
+  market.open_day().pen.appraisals[0].values[0] = 99
+  market.shake_hands(:dhudi, 0, 4, 60)
+  market.shake_hands(:dhudi, 4, 9, 80)
+  market.idle_through(3)
+  expect market.transcript(1).contains("\n   3. p9              19 ")
+  expect market.named_winners() == ["p0", "p4"]
+}
+
+test "if nobody gains anything, everyone wins" {
+  var market = full_market()
+  market.idle_through(3)
+  expect market.named_winners() == seats.all.map(i => "p{i}").sorted()
+}
+
+test "a total stays with its name, and only those who have a seat are ranked" {
+  var market = full_market()
+  market.shake_hands(:dhudi, 0, 4, 50)
+  market.shake_hands(:dhudi, 4, 9, 90)
+  market.all_say("done")
+  market.leave(PlayerId(4))
+  market.join(PlayerId(98), "other")
+  market.all_say("ready")
+  market.all_say("done")
+  second_day = market.transcript(0).cut_text("after day 2 of 4:").1 else panic("no standings")
+  expect second_day.contains(". other            0 ") and not second_day.contains("p4")
+
+  market.leave(PlayerId(98))
+  market.join(PlayerId(99), "p4")
+  market.all_say("ready")
+  market.idle_through(1)
+  expect market.transcript(0).contains("after day 4 of 4:\n   1. p4              40 ")
+  expect market.transcript(0).contains("== The fair is won by p4 ==")
+}
+
 test "an offer at the closing call is too late, even if the call hasn't been made yet" {
   var market = full_market()
   market.send(0, "sell dhudi p4 50")

@@ -61,6 +61,20 @@ table describe_fate(fate: Fate) -> Str {
   :never_completed => "void, its chain was never completed"
 }
 
+// `totals` has one for each seat.
+fn winners(totals: [Int]) -> List<Seat> {
+  require totals.size == seats.count
+
+  // **Winners.** Everyone whom nobody has outdone wins, however many of them there are.
+  claim every seat: Seat {
+    result.has(seat) == totals.all(total => total <= totals[seat])
+  }
+
+  prove every seat: Seat { seats.all.has(seat) }
+  most = totals.max() else panic("a market has seats")
+  seats.all.filter(seat => totals[seat] == most)
+}
+
 // `totals` has what each name has gained in this fair, including today.
 pub fn standings(today: Day, outcome: Closing, totals: Map<Name, Int>) -> Text {
   total_by_seat = today.names.map(name => totals[name])
@@ -75,7 +89,6 @@ pub fn standings(today: Day, outcome: Closing, totals: Map<Name, Int>) -> Text {
   scoreboard = section("Shillings gained after day {today.number} of {day.days_per_fair}:", lines)
   if today.number < day.days_per_fair { return "{scoreboard}\nFor the next day, say: ready" }
 
-  winners = ranked.filter(seat => total_by_seat[seat] == total_by_seat[ranked[0]])
-  winner_names = winners.map(seat => today.names[seat]).join(" and ")
+  winner_names = winners(total_by_seat).map(seat => today.names[seat]).join(" and ")
   "{scoreboard}\n== The fair is won by {winner_names} ==\nFor a new fair, say: ready"
 }
