@@ -115,6 +115,13 @@ pub fn Cloth.offer(edit self, offer: Offer) -> Price? {
     }
   }
 
+  // **Secrecy.** Nobody else can tell that it was made.
+  claim every seat: Seat {
+    if seat != offer.link.seller and seat != offer.link.buyer {
+      @seen_by(seat) == (old self).seen_by(seat)
+    }
+  }
+
   // Offers that meet always become a deal.
   claim if succeeds {
     (result is not none) == (old @offers).any(standing => meet(standing, offer))
@@ -139,6 +146,12 @@ pub fn Cloth.offer(edit self, offer: Offer) -> Price? {
   }
 
   Offer { link, side, .. } = offer
+  proof others_see_no_removal(@offers, link, standing => standing.link != link)
+  proof others_see_no_removal(
+    @offers,
+    link,
+    standing => standing.link != link or standing.side != side,
+  )
   if @deals.any(deal => deal.link == link) { fail Refusal.already_agreed }
 
   if standing_price(@offers, link, side.opposite()) is some(price) and offer.allows(price) {
@@ -166,27 +179,61 @@ pub fn Cloth.withdraw(edit self, link: Link, side: Side) {
     if standing.link != link or standing.side != side { @offers.has(standing) }
   }
 
+  // **Secrecy.** Nobody else can tell that it was withdrawn.
+  claim every seat: Seat {
+    if seat != link.seller and seat != link.buyer { @seen_by(seat) == (old self).seen_by(seat) }
+  }
+
   if standing_price(@offers, link, side) is none { fail Refusal.no_offer }
+  proof others_see_no_removal(
+    @offers,
+    link,
+    standing => standing.link != link or standing.side != side,
+  )
   @offers.retain(standing => standing.link != link or standing.side != side)
+}
+
+// Removing offers from one link changes nothing for a seat that isn't on it.
+proof fn others_see_no_removal(offers: [Offer], link: Link, is_kept: fn(Offer) -> Bool) {
+  require every offer in offers { offer.link == link or is_kept(offer) }
+
+  claim every seat: Seat {
+    if not link.involves(seat) {
+      offers.filter(is_kept).filter(offer => offer.link.involves(seat))
+        == offers.filter(offer => offer.link.involves(seat))
+    }
+  }
+
+  if offers.size > 0 {
+    others_see_no_removal(offers[..offers.size - 1], link, is_kept)
+  }
 }
 
 fn standing_price(offers: [Offer], link: Link, side: Side) -> Price? {
   offers.first_where(offer => offer.link == link and offer.side == side)?.price
 }
 
+// A deal as its two people know it. Its number would tell them how often others have dealt.
+pub data Terms { link: Link, price: Price }
+
+pub fn Deal.terms(self) -> Terms { Terms { link: @link, price: @price } }
+
 // All that one seat knows of the bargaining.
-pub data View { seat: Seat, offers: List<Offer>, deals: List<Deal> }
+pub data View { seat: Seat, offers: List<Offer>, deals: List<Terms> }
 
 pub fn Cloth.seen_by(self, seat: Seat) -> View {
   // **Secrecy.** A seat sees its own offers and deals, and nobody else's.
   claim result.seat == seat
   claim result.offers == @offers.filter(it => it.link.seller == seat or it.link.buyer == seat)
-  claim result.deals == @deals.filter(it => it.link.seller == seat or it.link.buyer == seat)
+  claim result.deals
+    == @deals
+      .filter(it => it.link.seller == seat or it.link.buyer == seat)
+      .map(it => Terms { link: it.link, price: it.price })
 
   View {
     seat,
     offers: @offers.filter(offer => offer.link.involves(seat)),
-    deals: @deals.filter(deal => deal.link.involves(seat)),
+    deals: @deals.filter(deal => deal.link.involves(seat)).map(deal => deal.terms()),
   }
 }
 

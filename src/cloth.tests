@@ -39,3 +39,12 @@ test "only the two people on a link see its prices" {
   _ = cloth.bid(50)
   expect seats.all.filter(seat => cloth.seen_by(seat).agreed(link) == 50) == [0, 3]
 }
+
+test "my view doesn't show that others shook hands before I did" {
+  var busy = Cloth(), quiet = Cloth()
+  other_link = Link { camel: :gool, seller: 1, buyer: 5 }
+  for side in Side.all { _ = busy.offer(Offer { link: other_link, side, price: 80 }) }
+  expect busy.ask(50) is none and busy.bid(50) == 50
+  expect quiet.ask(50) is none and quiet.bid(50) == 50
+  expect busy.seen_by(0) == quiet.seen_by(0)
+}

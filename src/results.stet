@@ -47,7 +47,7 @@ fn describe_missed(today: Day, outcome: Closing, camel: Camel) -> Text? {
 
 // What became of one seat's own deals.
 pub fn receipt(today: Day, outcome: Closing, seat: Seat) -> Text {
-  lines = today.cloth.seen_by(seat).deals.map(deal => {
+  lines = today.cloth.lift().filter(deal => deal.link.involves(seat)).map(deal => {
     terms = screens.terms(today, deal.link, deal.link.side_of(seat), deal.price)
     "{terms}: {describe_fate(outcome.fate(deal))}"
   })
