@@ -91,3 +91,10 @@ pub fn Pen.secret(self, camel: Camel, seat: Seat) -> Price? {
     :buyer => @value(camel, seat)
   }
 }
+
+// All that one seat knows of a camel.
+pub data Sighting { camel: Camel, grade: Grade, secret: Price? }
+
+pub fn Pen.seen_by(self, seat: Seat) -> List<Sighting> {
+  Camel.all.map(camel => Sighting { camel, grade: @grade(camel), secret: @secret(camel, seat) })
+}

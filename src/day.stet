@@ -24,7 +24,7 @@ pub data Day {
   length: Duration,
   beats_played: Size = 0,
   cloth: Cloth = Cloth(),
-}
+} where names.size == seats.count and greeds.size == seats.count
 
 pub fn Day.is_over(self) -> Bool { @beats_played >= beats_per_day }
 

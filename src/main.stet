@@ -6,6 +6,7 @@ import net
 import tasks
 import server/listener
 import ./hall { Shared }
+import ./secrecy
 import ./talk
 
 // At its longest, a day still ends before a silent player is disconnected.

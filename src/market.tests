@@ -1,5 +1,5 @@
 import ./camels { Appraisal }
-import ./fixtures { plain_pen }
+import ./fixtures { plain_pen, varied_pen }
 import ./chains
 
 // A market in which player i is called "p{i}".
@@ -345,11 +345,26 @@ fn Market.take_step(edit self, step: Step) {
   @send(seat, line) catch Refusal(refusal) { @tell(PlayerId(seat), refusal.message) }
 }
 
-test "a day looks the same to me, whatever others do between themselves" (
+// A pen in which only the grades, and what each camel is worth to `me`, are as in this one.
+fn redrawn_around(me: Seat, pen: Pen, seed: Int) -> Pen {
+  var other = varied_pen(seed)
+  for at, known in pen.appraisals {
+    edit appraisal = other.appraisals[at]
+    appraisal.grade = known.grade
+    if me == at / 2 { appraisal.worth = known.worth }
+    if me >= 9 { appraisal.values[me - 9] = known.values[me - 9] }
+  }
+
+  other
+}
+
+test "a day looks the same to me, whatever others' worths are and whatever they do" (
   me: Seat,
   steps: List<Step>,
+  seed: Int,
 ) {
   var busy = full_market(), quiet = full_market()
+  busy.open_day().pen = redrawn_around(me, plain_pen, seed)
   for step in steps {
     busy.take_step(step)
     if step.seller == me or step.buyer() == me { quiet.take_step(step) }
@@ -358,6 +373,43 @@ test "a day looks the same to me, whatever others do between themselves" (
   busy.send(me, "look")
   quiet.send(me, "look")
   expect busy.transcript(me) == quiet.transcript(me)
+}
+
+test "a regular bargains the same way, whatever others' worths and greeds are" (
+  regular: Seat,
+  steps: List<Step>,
+  seed: Int,
+) {
+  var first = full_market(), second = full_market()
+  second.open_day().pen = redrawn_around(regular, plain_pen, seed)
+  second.open_day().greeds[regular] = first.open_day().greeds[regular]
+  var markets = [first, second]
+  for edit market in markets {
+    market.leave(PlayerId(regular))
+    for step in steps {
+      if step.maker() != regular { market.take_step(step) }
+    }
+
+    market.advance(market.open_day().opened_at + 40s)
+  }
+
+  expect markets[0].notices == markets[1].notices
+}
+
+test "as a day opens, each player is shown their own seat, and no other" {
+  var market = market_of(each(1, 5, 12))
+  for _ in 0..4 {
+    market.all_say("ready")
+    openings = market.take_notices().filter(notice => notice.text.contains("You are a "))
+    expect openings.size == market.players.size
+    for player in market.players {
+      seat = market.open_day().names.find(player.name) else panic("a player has no seat")
+      expect player.seat == seat
+      expect openings.has(Notice { to: player.id, text: screens.opening(market.open_day(), seat) })
+    }
+
+    market.all_say("done")
+  }
 }
 
 // The camel's worths and all of its prices are raised by the same amount.

@@ -1,5 +1,5 @@
 // What one seat is shown during the day.
-import ./camels { Camel, Price }
+import ./camels { Price, Sighting }
 import ./cloth { Link, Offer, Side, View }
 import ./commands { Name }
 import ./day { Day }
@@ -22,36 +22,42 @@ pub fn countdown(today: Day, now: MonotonicTime) -> Text {
 
 // The seat's job, its acquaintances, and each camel with the offers and deals that the seat has.
 pub fn look(today: Day, seat: Seat, now: MonotonicTime) -> Text {
+  screen = describe_seat(today.names, today.cloth.seen_by(seat), today.pen.seen_by(seat))
+  "{screen}\n{countdown(today, now)}"
+}
+
+// It's given only what the seat may know, so it has no secret to show.
+fn describe_seat(names: [Name], view: View, sightings: [Sighting]) -> Text {
+  seat = view.seat
   role = seats.role(seat)
   var lines: List<Text> = ["You are a {role.name}. {job(role)}"]
   if role != :herder {
-    lines.push("You buy from {list_people(today, seats.suppliers(seat))}.")
+    lines.push("You buy from {list_people(names, seats.suppliers(seat))}.")
   }
 
   if role != :buyer {
-    lines.push("You sell to {list_people(today, seats.customers(seat))}.")
+    lines.push("You sell to {list_people(names, seats.customers(seat))}.")
   }
 
-  view = today.cloth.seen_by(seat)
-  for camel in Camel.all {
+  for sighting in sightings {
+    camel = sighting.camel
     if role == :herder and camel.herder != seat { continue }
-    lines.push(describe_camel(today, seat, camel))
-    states = cloth.links_of(seat, camel).filter_map(link => describe_link(today.names, view, link))
+    lines.push(describe_camel(names, sighting))
+    states = cloth.links_of(seat, camel).filter_map(link => describe_link(names, view, link))
     if not states.is_empty() { lines.push("           {states.join(" | ")}") }
   }
 
-  lines.push(countdown(today, now))
   lines.join("\n")
 }
 
-fn list_people(today: Day, people: [Seat]) -> Text {
-  people.map(seat => "{today.names[seat]} ({seats.role(seat).name})").join(", ")
+fn list_people(names: [Name], people: [Seat]) -> Text {
+  people.map(seat => "{names[seat]} ({seats.role(seat).name})").join(", ")
 }
 
-fn describe_camel(today: Day, seat: Seat, camel: Camel) -> Text {
-  grade = today.pen.grade(camel).name
-  line = "  {camel.name.pad_end(6)} {grade}, from {today.names[camel.herder]}'s herd"
-  if today.pen.secret(camel, seat) is some(worth) { "{line}, worth {worth} to you" } else { line }
+fn describe_camel(names: [Name], sighting: Sighting) -> Text {
+  Sighting { camel, grade, secret } = sighting
+  line = "  {camel.name.pad_end(6)} {grade.name}, from {names[camel.herder]}'s herd"
+  if secret is some(worth) { "{line}, worth {worth} to you" } else { line }
 }
 
 // Returns none if nothing is standing or agreed there.
