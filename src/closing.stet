@@ -1,7 +1,7 @@
 // The closing call: which chains settle, what each seat gains, and which trades were missed.
 import ./camels { Camel, Pen }
 import ./chains { Chain, Share }
-import ./cloth { Deal }
+import ./cloth { Deal, Terms }
 import ./seats { Seat }
 
 pub const camels_per_buyer = 2
@@ -126,6 +126,16 @@ pub type Fate = settled | beaten | never_completed
 pub fn Closing.fate(self, deal: Deal) -> Fate {
   if @settled.any(chain => chain.deals.has(deal)) { return :settled }
   if @beaten.any(chain => chain.deals.has(deal)) { :beaten } else { :never_completed }
+}
+
+// One seat's handshakes, each with what became of it.
+pub fn Closing.fates_of(self, deals: [Deal], seat: Seat) -> List<(Terms, Fate)> {
+  claim every (terms, _) in result { terms.link.seller == seat or terms.link.buyer == seat }
+  claim every deal in deals {
+    if deal.link.involves(seat) { result.has((deal.terms(), @fate(deal))) }
+  }
+
+  deals.filter(deal => deal.link.involves(seat)).map(deal => (deal.terms(), @fate(deal)))
 }
 
 // **Fates.** A handshake is called settled exactly when it's paid, and never completed exactly when

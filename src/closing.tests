@@ -1,6 +1,5 @@
-import random
 import ./camels { Price }
-import ./fixtures { deals_of, hands, plain_pen, varied_pen }
+import ./fixtures { deals_of, hands, plain_pen, shuffled_deals, varied_pen }
 
 fn gains(closing: Closing, pen: Pen = plain_pen) -> List<Int> {
   seats.all.map(seat => closing.gain(seat, pen))
@@ -32,22 +31,6 @@ test "a camel whose first buyer is full goes to the next" {
   // 9 is full, and 11 values a camel no more than its herder does.
   expect closing.missed.map(trade => (trade.camel, trade.buyer))
     == [(:siigo, 10), (:xiito, 10), (:idin, 10)]
-}
-
-// Every deal that the rules allow, in a random order and at random prices.
-fn shuffled_deals(seed: Int) -> List<Deal> {
-  var rng = random.new(seed), steps = List<(Camel, Seat, Seat, Price)>()
-  for camel in Camel.all {
-    for seller in seats.all {
-      if seats.role(seller) == :herder and seller != camel.herder { continue }
-      for buyer in seats.customers(seller) {
-        steps.push((camel, seller, buyer, rng.between(1, 999)))
-      }
-    }
-  }
-
-  rng.shuffle(edit steps)
-  deals_of(steps)
 }
 
 // `fates` has one for each deal.

@@ -36,3 +36,19 @@ pub fn varied_pen(seed: Int) -> Pen {
 
   Pen { appraisals }
 }
+
+// Every deal that the rules allow, in a random order and at random prices.
+pub fn shuffled_deals(seed: Int) -> List<Deal> {
+  var rng = random.new(seed), steps = List<(Camel, Seat, Seat, Price)>()
+  for camel in Camel.all {
+    for seller in seats.all {
+      if seats.role(seller) == :herder and seller != camel.herder { continue }
+      for buyer in seats.customers(seller) {
+        steps.push((camel, seller, buyer, rng.between(1, 999)))
+      }
+    }
+  }
+
+  rng.shuffle(edit steps)
+  deals_of(steps)
+}

@@ -248,13 +248,12 @@ fn Market.begin_day(edit self, now: MonotonicTime) {
 fn Market.end_day(edit self) {
   :open(today) = replace(edit @phase, :waiting) else panic("only an open day ends")
   outcome = closing.close(today.cloth.lift(), today.pen)
-  for seat in seats.all {
-    @totals.get_or_insert(today.names[seat], 0) += outcome.gain(seat, today.pen)
-  }
+  gains = seats.all.map(seat => outcome.gain(seat, today.pen))
+  for seat, gain in gains { @totals.get_or_insert(today.names[seat], 0) += gain }
 
   @announce(results.announcement(today, outcome))
   for seat in seats.all { @tell_seat(seat, results.receipt(today, outcome, seat)) }
-  @announce(results.standings(today, outcome, @totals))
+  @announce(results.standings(today, gains, @totals))
 
   for edit player in @players {
     player.seat = none

@@ -1,5 +1,6 @@
 import ./camels { Appraisal }
-import ./fixtures { plain_pen, varied_pen }
+import ./fixtures { plain_pen, shuffled_deals, varied_pen }
+import ./cloth { Deal }
 import ./chains
 
 // A market in which player i is called "p{i}".
@@ -433,5 +434,68 @@ test "the closing call tells an outsider no price" (raise: u8) {
   (plain, raised) = (closed_market(0), closed_market(raise))
   for outsider in [1, 2, 4, 5, 7, 8, 11] {
     expect plain.transcript(outsider) == raised.transcript(outsider)
+  }
+}
+
+// Up to 60 of the possible deals, at prices that leave room to be raised.
+fn draw_deals(seed: Int) -> List<Deal> {
+  shuffled_deals(seed)
+    .first_items(seed % 61)
+    .map(deal => Deal { ..deal, price: deal.price / 2 + 1 })
+}
+
+fn closed_after(deals: [Deal], pen: Pen) -> Market {
+  var market = full_market()
+  market.open_day().pen = pen
+  for deal in deals {
+    market.shake_hands(deal.link.camel, deal.link.seller, deal.link.buyer, deal.price)
+  }
+
+  market.all_say("done")
+  market
+}
+
+// Changes every price and worth that `me` may not know, as far as the margins, the gains and the
+// missed trades allow. Others' deals that were in no complete chain are left out altogether.
+fn disguise(me: Seat, deals: [Deal], pen: Pen) -> (List<Deal>, Pen) {
+  outcome = closing.close(deals, pen)
+  var other_deals = copy deals, other_pen = copy pen
+  for at, edit appraisal in other_pen.appraisals {
+    chain = outcome.settled.first_where(chain => Int(chain.camel()) == at)
+    missed_by = outcome.missed.filter(trade => Int(trade.camel) == at).map(trade => trade.buyer)
+    for buyer in seats.buyers {
+      if buyer != me and not missed_by.has(buyer) and chain?.buyer() != buyer {
+        appraisal.values[buyer - 9] = 1
+      }
+    }
+
+    if chain is some(sold) {
+      if sold.deals.any(deal => deal.link.involves(me)) { continue }
+      appraisal.worth += 200
+      appraisal.values[sold.buyer() - 9] += 200
+      for deal in sold.deals { other_deals[deal.number].price += 200 }
+    } else if missed_by.is_empty() and me != at / 2 {
+      appraisal.worth = 999
+    }
+  }
+
+  for deal in deals {
+    if not deal.link.involves(me) and outcome.fate(deal) == :beaten {
+      other_deals[deal.number].price += 300
+    }
+  }
+
+  other_deals.retain(
+    deal => deal.link.involves(me) or outcome.fate(deals[deal.number]) != :never_completed
+  )
+  (other_deals, other_pen)
+}
+
+test "I hear the same day and closing call, whatever the prices and worths that I may not know" {
+  for seed in 0..360 {
+    (me, deals, pen) = (Seat(seed % 12), draw_deals(seed), varied_pen(seed))
+    (other_deals, other_pen) = disguise(me, deals, pen)
+    expect closed_after(deals, pen).transcript(me)
+      == closed_after(other_deals, other_pen).transcript(me)
   }
 }

@@ -1,7 +1,9 @@
 // What's announced at the closing call. It names no price, except to the two who agreed on it.
-import ./camels { Camel }
+part closing_secrecy
+
+import ./camels { Camel, Pen, Price }
 import ./chains { Chain }
-import ./closing { Closing, Fate }
+import ./closing { Closing, Fate, Trade }
 import ./commands { Name }
 import ./day { Day }
 import ./screens
@@ -15,7 +17,7 @@ pub fn announcement(today: Day, outcome: Closing) -> Text {
   )
   missed = section(
     "Good trades that never found a path:",
-    Camel.all.filter_map(camel => describe_missed(today, outcome, camel)),
+    describe_missed(today.names, outcome.missed.map(trade => disclose(trade, today.pen))),
   )
   "\n== The closing call ==\n{settled}\n{missed}"
 }
@@ -35,21 +37,29 @@ fn describe_chain(names: [Name], chain: Chain) -> Text {
   "{chain.camel().name.pad_end(6)} {path}"
 }
 
-// The camel wasn't sold, so its worth gives away no price.
-fn describe_missed(today: Day, outcome: Closing, camel: Camel) -> Text? {
-  buyers = outcome.missed.filter(trade => trade.camel == camel).map(trade => trade.buyer)
-  if buyers.is_empty() { return none }
+// A missed trade, with what the camel was worth to its herder and to that buyer.
+data Disclosure { trade: Trade, worth: Price, value: Price }
 
-  values = buyers.map(buyer => "{today.pen.value(camel, buyer)} to {today.names[buyer]}")
-  worth = "{today.pen.worth(camel)} to {today.names[camel.herder]}"
-  "{camel.name.pad_end(6)} was worth {worth}, but {values.join(", ")}"
+// The camel wasn't sold, so its worth gives away no price.
+fn disclose(trade: Trade, pen: Pen) -> Disclosure {
+  Disclosure { trade, worth: pen.worth(trade.camel), value: pen.value(trade.camel, trade.buyer) }
+}
+
+// Returns a line for each camel that has a missed trade.
+fn describe_missed(names: [Name], missed: [Disclosure]) -> List<Text> {
+  Camel.all.filter_map(camel => {
+    own = missed.filter(it => it.trade.camel == camel)
+    worth = "{(try own.first()).worth} to {names[camel.herder]}"
+    values = own.map(it => "{it.value} to {names[it.trade.buyer]}")
+    "{camel.name.pad_end(6)} was worth {worth}, but {values.join(", ")}"
+  })
 }
 
 // What became of one seat's own deals.
 pub fn receipt(today: Day, outcome: Closing, seat: Seat) -> Text {
-  lines = today.cloth.lift().filter(deal => deal.link.involves(seat)).map(deal => {
+  lines = outcome.fates_of(today.cloth.lift(), seat).map(((deal, fate)) => {
     terms = screens.terms(today, deal.link, deal.link.side_of(seat), deal.price)
-    "{terms}: {describe_fate(outcome.fate(deal))}"
+    "{terms}: {describe_fate(fate)}"
   })
 
   section("Your handshakes:", lines)
@@ -75,14 +85,14 @@ fn winners(totals: [Int]) -> List<Seat> {
   seats.all.filter(seat => totals[seat] == most)
 }
 
-// `totals` has what each name has gained in this fair, including today.
-pub fn standings(today: Day, outcome: Closing, totals: Map<Name, Int>) -> Text {
+// `gains` has what each seat gained today, and `totals` what each name has in this fair so far.
+pub fn standings(today: Day, gains: [Int], totals: Map<Name, Int>) -> Text {
   total_by_seat = today.names.map(name => totals[name])
   ranked = seats.all.sorted_by(seat => -total_by_seat[seat])
   lines = ranked.map(seat => {
     rank = 1 + total_by_seat.count(total => total > total_by_seat[seat])
     who = "{"{rank}.".pad_start(3)} {today.names[seat].pad_end(12)}"
-    gain = "{signed(outcome.gain(seat, today.pen))} today as a {seats.role(seat).name}"
+    gain = "{signed(gains[seat])} today as a {seats.role(seat).name}"
     "{who} {"{total_by_seat[seat]}".pad_start(5)}   ({gain})"
   })
 
