@@ -46,6 +46,7 @@ pub fn Day.whose_turn(self) -> Seat { regulars.turn_order[@beats_played % seats.
 // What a regular in this seat would offer now.
 pub fn Day.regular_offers(self, seat: Seat) -> List<Offer> {
   require not @is_over()
+  claim every offer in result { offer.link.party(offer.side) == seat }
 
   view = @cloth.seen_by(seat)
   stage = @beats_played * regulars.stage_count / beats_per_day

@@ -5,9 +5,16 @@ import cli
 import net
 import tasks
 import server/listener
+import ./cloth
 import ./hall { Shared }
+import ./market
 import ./secrecy
 import ./talk
+
+// The claims on these functions cover every way to bargain, and to see everyone's deals.
+claim never uses cloth.Cloth.offer except [market.Market.make_move, market.Market.play_beat]
+claim never uses cloth.Cloth.withdraw except [market.Market.make_move]
+claim never uses cloth.Cloth.lift except [market.Market.end_day]
 
 // At its longest, a day still ends before a silent player is disconnected.
 type DayLength = Duration where 1s <= it <= 20m

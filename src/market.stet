@@ -1,7 +1,7 @@
 // One market: who is playing in it, what they may do, and what each of them is told.
 import ./camels { Camel, Pen }
 import ./closing
-import ./cloth { Link, Offer }
+import ./cloth { Cloth, Link, Offer }
 import ./commands { Move, Name }
 import ./day { Day }
 import ./refusals { Refusal }
@@ -101,6 +101,30 @@ pub fn Market.leave(edit self, id: PlayerId) {
 
 pub fn Market.play(edit self, id: PlayerId, move: Move, now: MonotonicTime) {
   @advance(now)  // So that a late offer can't get in before the closing call is made.
+  @make_move(id, move, now)
+  @advance(now)
+}
+
+fn Market.make_move(edit self, id: PlayerId, move: Move, now: MonotonicTime) {
+  // **Own seat.** A move offers just what its line said, and only from its player's seat.
+  claim before Cloth.offer(_, offer) {
+    move is :offer(side, camel, other, price)
+      and offer.side == side
+      and offer.link.camel == camel
+      and offer.price == price
+      and is_seated(id, offer.link.party(side), old @players)
+      and (old @phase) is :open(today)
+      and today.names[offer.link.party(side.opposite())] == other
+  }
+
+  claim before Cloth.withdraw(_, link, side) {
+    move is :withdraw(camel, other)
+      and link.camel == camel
+      and is_seated(id, link.party(side), old @players)
+      and (old @phase) is :open(today)
+      and today.names[link.party(side.opposite())] == other
+  }
+
   match move {
     :who => @tell(id, "Playing at {@name}: {@players.map(player => player.name).join(", ")}.")
     :ready => @declare_ready(id, now)
@@ -114,8 +138,10 @@ pub fn Market.play(edit self, id: PlayerId, move: Move, now: MonotonicTime) {
     :withdraw(camel, other) => @withdraw(@seat_of(id), camel, other)
     :say(other, message) => @whisper(@seat_of(id), other, message)
   }
+}
 
-  @advance(now)
+spec fn is_seated(id: PlayerId, seat: Seat, players: [Player]) -> Bool {
+  players.any(player => player.id == id and player.seat == seat)
 }
 
 fn Market.open_day(self) -> edit Day fails Refusal {
@@ -205,6 +231,13 @@ pub fn Market.advance(edit self, now: MonotonicTime) {
 }
 
 fn Market.play_beat(edit self, now: MonotonicTime) {
+  // **Own seat.** A regular never makes an offer from a seat that a player has.
+  claim before Cloth.offer(_, offer) {
+    every player in old @players { player.seat != offer.link.party(offer.side) }
+  }
+
+  claim Cloth.withdraw never called
+
   seat = @open_day().whose_turn()
   if not @has_player(seat) { @make_offers(@open_day().regular_offers(seat)) }
 

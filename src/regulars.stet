@@ -21,6 +21,8 @@ pub const turn_order: List<Seat> = seats.all.sorted_by(seat => seats.role(seat) 
 // Returns the offers that a regular makes for one camel on its turn. `secret` is what the camel is
 // worth to it.
 pub fn offers(view: View, camel: Camel, secret: Price?, greed: Greed, stage: Stage) -> List<Offer> {
+  claim every offer in result { offer.link.party(offer.side) == view.seat }
+
   hope = greed * (stage_count - stage) / stage_count
   cost = if seats.role(view.seat) == :herder { secret } else { prices(view, camel, :buy).min() }
   income = if seats.role(view.seat) == :buyer { secret } else { prices(view, camel, :sell).max() }
