@@ -42,6 +42,12 @@ pub type Market {
   totals: Map<Name, Int> = Map(),
   notices: List<Notice> = [],
 }
+  // **One to a seat.** Two players in one seat would see each other's prices.
+  claim every i, a in @players, j, b in @players {
+    if i != j {
+      a.place != b.place and a.name != b.name and (a.seat is none or a.seat != b.seat)
+    }
+  }
 
 pub fn Market.new(take name: Name, day_length: Duration) -> Market { Market { name, day_length } }
 
@@ -56,6 +62,15 @@ fn Market.tell(edit self, to: PlayerId, text: Str) { @notices.push(Notice { to, 
 
 // Does nothing if no player has the seat.
 fn Market.tell_seat(edit self, seat: Seat, text: Str) {
+  claim identical(self, Market { ..old self, notices: @notices })
+  claim if @has_player(seat) {
+    @players.any(
+      player => player.seat == seat and @notices == old @notices + [Notice { to: player.id, text }]
+    )
+  } else {
+    @notices == old @notices
+  }
+
   if @players.first_where(player => player.seat == seat) is some(player) { @tell(player.id, text) }
 }
 
@@ -125,6 +140,15 @@ fn Market.make_move(edit self, id: PlayerId, move: Move, now: MonotonicTime) {
       and today.names[link.party(side.opposite())] == other
   }
 
+  // **Audience.** A player is shown only their own seat. Unless a move is `ready` or `done`, only
+  // its player and the person that it names are told anything.
+  claim before screens.look(_, seat, _) { is_seated(id, seat, old @players) }
+  claim if move is not (:ready | :done) {
+    every at, notice in @notices {
+      if at >= old @notices.size { may_hear(notice.to, id, move, old self) }
+    }
+  }
+
   match move {
     :who => @tell(id, "Playing at {@name}: {@players.map(player => player.name).join(", ")}.")
     :ready => @declare_ready(id, now)
@@ -138,6 +162,15 @@ fn Market.make_move(edit self, id: PlayerId, move: Move, now: MonotonicTime) {
     :withdraw(camel, other) => @withdraw(@seat_of(id), camel, other)
     :say(other, message) => @whisper(@seat_of(id), other, message)
   }
+}
+
+spec fn may_hear(listener: PlayerId, mover: PlayerId, move: Move, market: Market) -> Bool {
+  listener == mover
+    or (move is (:offer(_, _, other, _) | :withdraw(_, other) | :say(other, _))
+      and market.phase is :open(today)
+      and market.players.any(
+        player => player.id == listener and player.seat is some(seat) and today.names[seat] == other
+      ))
 }
 
 spec fn is_seated(id: PlayerId, seat: Seat, players: [Player]) -> Bool {
@@ -177,8 +210,27 @@ fn Market.declare_done(edit self, id: PlayerId) {
 // Players and regulars both bargain through this. Each acquaintance gets one line for all of the
 // offers that are left standing.
 fn Market.make_offers(edit self, offers: [Offer]) {
+  // **Audience.** The words for an offer or a handshake go only to a seat on its link.
+  claim before Market.tell_seat(_, seat, text) {
+    (last screens.handshake(_, link, side, _) returned line
+        and line == text
+        and link.party(side) == seat)
+      or (last screens.offer_made(_, offer) returned line
+        and line == text
+        and offer.link.party(offer.side) == seat)
+      or (last screens.offers_received(_, received) returned line
+        and line == text
+        and every offer in received { offer.link.party(offer.side.opposite()) == seat })
+  }
+
+  claim identical(@players, old @players)
+  claim reach_only_parties(@notices, old @notices.size, offers, @players)
+
   var standing = List<Offer>()
   for offer in offers {
+    invariant reach_only_parties(@notices, old @notices.size, offers, @players)
+    invariant every made in standing { offers.has(made) }
+
     link = offer.link
     if @open_day().cloth.offer(offer) is some(price) {
       @tell_seat(link.seller, screens.handshake(@open_day(), link, :sell, price))
@@ -190,8 +242,26 @@ fn Market.make_offers(edit self, offers: [Offer]) {
   }
 
   for seat in seats.all {
+    invariant reach_only_parties(@notices, old @notices.size, offers, @players)
+
     received = standing.filter(offer => offer.link.party(offer.side.opposite()) == seat)
     if screens.offers_received(@open_day(), received) is some(line) { @tell_seat(seat, line) }
+  }
+}
+
+// Each notice from `start` on is for a player at one end of one of these offers.
+spec fn reach_only_parties(
+  notices: [Notice],
+  start: Int,
+  offers: [Offer],
+  players: [Player],
+) -> Bool {
+  every at, notice in notices {
+    at < start
+      or offers.any(
+        offer => is_seated(notice.to, offer.link.seller, players)
+          or is_seated(notice.to, offer.link.buyer, players)
+      )
   }
 }
 
