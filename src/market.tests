@@ -121,6 +121,20 @@ test "look shows a seat its own worths, offers and deals" {
     """
 }
 
+test "look shows a buyer each camel's own grade and worth, and a broker no worth" (seed: Int) {
+  var market = full_market()
+  pen = varied_pen(seed)
+  market.open_day().pen = pen
+  buyer = each(seats.buyers)
+  screen = market.answers(buyer, "look")[0].1
+  for at, appraisal in pen.appraisals {
+    camel = "{Camel.all[at].name.pad_end(6)} {appraisal.grade.name}, from p{at / 2}'s herd"
+    expect screen.contains("{camel}, worth {appraisal.values[buyer - 9]} to you\n")
+  }
+
+  expect not market.answers(4, "look")[0].1.contains("worth")
+}
+
 test "someone who comes during the day can't see into a seat, even under its player's name" {
   var market = full_market()
   market.leave(PlayerId(3))
@@ -255,6 +269,56 @@ test "a total stays with its name, and only those who have a seat are ranked" {
   market.idle_through(1)
   expect market.transcript(0).contains("after day 4 of 4:\n   1. p4              40 ")
   expect market.transcript(0).contains("== The fair is won by p4 ==")
+}
+
+test "a player who is done can still trade, and doesn't close the day for the others" {
+  var market = full_market()
+  for player in 0..11 { market.send(player, "done") }
+  market.shake_hands(:dhudi, 0, 4, 50)
+  market.shake_hands(:dhudi, 4, 9, 90)
+  expect not market.transcript(0).contains("== The closing call ==")
+  market.send(11, "done")
+  expect market.transcript(0).contains("dhudi  p0 > p4 (+40) > p9")
+}
+
+// One line of the standings.
+data Standing { rank: Int, name: Text, total: Int, today: Int }
+
+fn read_number(word: Str) -> Int { word.to_int() else panic("not a number: {word}") }
+
+fn read_standings(text: Str) -> List<Standing> {
+  text.lines().filter(line => line.contains(" today as a ")).map(line => {
+    words = line.words().list()
+    Standing {
+      rank: read_number(words[0].trim_suffix(".")),
+      name: words[1],
+      total: read_number(words[2]),
+      today: read_number(words[3].trim_prefix("(")),
+    }
+  })
+}
+
+test "in a busy fair, each total is the sum of its days, and the best come first" {
+  var market = market_of(1)
+  for _ in 0..5 {
+    var sums = Map<Text, Int>()
+    for _ in 0..4 {
+      _ = market.take_notices()
+      market.all_say("ready")
+      market.all_say("done")
+      standings = read_standings(market.transcript(0))
+      expect standings.size == 12 and standings.map(line => -line.total).is_sorted()
+      for line in standings {
+        sums.get_or_insert(line.name, 0) += line.today
+        expect line.total == sums[line.name]
+        expect standings.find_where(other => other.total == line.total) == line.rank - 1
+      }
+    }
+
+    most = sums.values().max()
+    expect most != 0
+    expect market.named_winners() == sums.keys().filter(name => sums[name] == most).sorted()
+  }
 }
 
 test "an offer at the closing call is too late, even if the call hasn't been made yet" {
@@ -453,6 +517,50 @@ fn closed_after(deals: [Deal], pen: Pen) -> Market {
 
   market.all_say("done")
   market
+}
+
+fn expected_chain_line(deals: [Deal]) -> Text {
+  var line = "  {deals[0].link.camel.name.pad_end(6)} p{deals[0].link.seller}"
+  for at, deal in deals {
+    line.add(" > p{deal.link.buyer}")
+    margin = (deals.get(at + 1) else continue).price - deal.price
+    line.add(if margin > 0 { " (+{margin})" } else { " ({margin})" })
+  }
+
+  line
+}
+
+fn expected_missed_line(at: Size, pen: Pen, outcome: closing.Closing) -> Text? {
+  (camel, appraisal) = (Camel.all[at], pen.appraisals[at])
+  values = seats.buyers
+    .filter(buyer => outcome.missed.has(closing.Trade { camel, buyer }))
+    .map(buyer => "{appraisal.values[buyer - 9]} to p{buyer}")
+  if values.is_empty() { return none }
+  "  {camel.name.pad_end(6)} was worth {appraisal.worth} to p{at / 2}, but {values.join(", ")}"
+}
+
+test "on any day, the closing call's text says just what was worked out" {
+  for seed in 0..360 {
+    (me, deals, pen) = (Seat(seed % 12), draw_deals(seed), varied_pen(seed))
+    outcome = closing.close(deals, pen)
+    heard = closed_after(deals, pen).transcript(me)
+    lines = heard.lines().map(line => "{line}")
+    expect lines.filter(line => line.contains(" > "))
+      == outcome.settled.map(chain => expected_chain_line(chain.deals))
+    expect lines.filter(line => line.contains(" was worth "))
+      == Camel.all.filter_map(camel => expected_missed_line(Int(camel), pen, outcome))
+
+    mine = deals.filter(deal => deal.link.involves(me))
+    receipt = lines.filter(line => line.starts_with("  buy ") or line.starts_with("  sell "))
+    expect receipt.size == mine.size
+    for at, deal in mine {
+      words = ["SETTLED", "void, earlier chains", "void, its chain was never"]
+      expect receipt[at].contains(" for {deal.price}: {words[Int(outcome.fate(deal))]}")
+    }
+
+    gains = Map.of(read_standings(heard), line => (line.name, line.today))
+    for seat in seats.all { expect gains["p{seat}"] == outcome.gain(seat, pen) }
+  }
 }
 
 // Changes every price and worth that `me` may not know, as far as the margins, the gains and the
