@@ -197,3 +197,45 @@ test "four players carry a camel from herder to buyer" with scenarios {
     expect not report.contains("600") and not report.contains("777")
   })
 }
+
+test "a client can quit before it joins" with scenarios {
+  with_server(() => { expect write_bytes("ann", "quit\n", 1s).is_closed() })
+}
+
+test "a player who's silent for 30 minutes is dropped, even while others talk" with scenarios {
+  with_server(() => {
+    join("ann")
+    join("bo")
+    wait(29m)
+    expect send("bo", "ready\n").contains("bo is ready.")
+    wait(50s)
+    expect not receive("bo").contains("ann has left.")
+    wait(20s)
+    expect receive("bo").contains("ann has left.")
+    expect receive("ann").ends_with("You have been silent for too long. Goodbye.\n")
+  })
+}
+
+test "players who bargain at once in two markets, under the same names, hear only their own"
+    with scenarios {
+  with_server(() => {
+    markets = [("burco", 771), ("berbera", 882)]
+    for (market_name, _) in markets {
+      for name in ["ann", "bo"] {
+        _ = send("{name}-{market_name}", "join {name} {market_name}\n")
+      }
+
+      for name in ["ann", "bo"] { _ = send("{name}-{market_name}", "ready\n") }
+    }
+
+    lines = markets.flat_map(((market_name, price)) => [
+      ("ann-{market_name}", "sell gool bo {price}\n"),
+      ("bo-{market_name}", "buy gool ann {price}\n"),
+    ])
+    heard =
+      simulate(only: [], () => tasks.map(lines, ((name, line)) => send(name, line) + receive(name)))
+    expect heard.map(text => text.count("Handshake")) == [1, 1, 1, 1]
+    expect heard.map(text => text.contains("771")) == [true, true, false, false]
+    expect heard.map(text => text.contains("882")) == [false, false, true, true]
+  })
+}
