@@ -48,6 +48,13 @@ pub fn Day.regular_offers(self, seat: Seat) -> List<Offer> {
   require not @is_over()
   claim every offer in result { offer.link.party(offer.side) == seat }
 
+  // Whatever it has been offered, a regular herder or buyer never names a price that loses money.
+  claim every offer in result {
+    if camels.worth_to(seat, offer.link.camel, @pen) is some(worth) {
+      regulars.gains_on(offer, worth)
+    }
+  }
+
   view = @cloth.seen_by(seat)
   stage = @beats_played * regulars.stage_count / beats_per_day
   Camel.all.flat_map(

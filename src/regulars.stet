@@ -22,6 +22,10 @@ pub const turn_order: List<Seat> = seats.all.sorted_by(seat => seats.role(seat) 
 // worth to it.
 pub fn offers(view: View, camel: Camel, secret: Price?, greed: Greed, stage: Stage) -> List<Offer> {
   claim every offer in result { offer.link.party(offer.side) == view.seat }
+  claim every offer in result { offer.link.camel == camel }
+  claim if seats.role(view.seat) != :broker and secret is some(worth) {
+    every offer in result { gains_on(offer, worth) }
+  }
 
   hope = greed * (stage_count - stage) / stage_count
   cost = if seats.role(view.seat) == :herder { secret } else { prices(view, camel, :buy).min() }
@@ -38,6 +42,10 @@ pub fn offers(view: View, camel: Camel, secret: Price?, greed: Greed, stage: Sta
   }
 
   made
+}
+
+pub spec fn gains_on(offer: Offer, worth: Price) -> Bool {
+  if offer.side == :sell { offer.price > worth } else { offer.price < worth }
 }
 
 // The prices at which the seat could take this side now, or already has.
