@@ -26,10 +26,6 @@ pub proof fn announcement_shows_no_secret(a: Day, a_close: Closing, b: Day, b_cl
     if announcement(b, b_close) returns heard_instead { heard == heard_instead }
   }
 
-  prove every i, chain in a_close.settled {
-    describe_chain(a.names, chain) == describe_chain(b.names, b_close.settled[i])
-  }
-
   prove a_close.settled.map(chain => describe_chain(a.names, chain))
     == b_close.settled.map(chain => describe_chain(b.names, chain))
   prove a_close.missed.map(trade => disclose(trade, a.pen))

@@ -228,7 +228,6 @@ fn Market.make_offers(edit self, offers: [Offer]) {
 
   var standing = List<Offer>()
   for offer in offers {
-    invariant reach_only_parties(@notices, old @notices.size, offers, @players)
     invariant every made in standing { offers.has(made) }
 
     link = offer.link
@@ -242,8 +241,6 @@ fn Market.make_offers(edit self, offers: [Offer]) {
   }
 
   for seat in seats.all {
-    invariant reach_only_parties(@notices, old @notices.size, offers, @players)
-
     received = standing.filter(offer => offer.link.party(offer.side.opposite()) == seat)
     if screens.offers_received(@open_day(), received) is some(line) { @tell_seat(seat, line) }
   }

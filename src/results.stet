@@ -80,7 +80,6 @@ fn winners(totals: [Int]) -> List<Seat> {
     result.has(seat) == totals.all(total => total <= totals[seat])
   }
 
-  prove every seat: Seat { seats.all.has(seat) }
   most = totals.max() else panic("a market has seats")
   seats.all.filter(seat => totals[seat] == most)
 }
