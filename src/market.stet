@@ -88,6 +88,8 @@ fn Market.player(self, id: PlayerId) -> edit Player {
 fn Market.has_player(self, seat: Seat) -> Bool { @players.any(player => player.seat == seat) }
 
 pub fn Market.join(edit self, id: PlayerId, name: Name) {
+  claim identical(@phase, old @phase)
+
   if regular_names.has(name) or @players.any(player => player.name == name) {
     fail Refusal.name_taken
   }
@@ -107,6 +109,8 @@ pub fn Market.join(edit self, id: PlayerId, name: Name) {
 }
 
 pub fn Market.leave(edit self, id: PlayerId) {
+  claim identical(@phase, old @phase)  // So their offers and handshakes stand.
+
   name = @player(id).name
   @players.retain(player => player.id != id)
   @announce("{name} has left.")

@@ -1,3 +1,4 @@
+import random
 import ./camels { Appraisal }
 import ./fixtures { plain_pen, shuffled_deals, varied_pen }
 import ./cloth { Deal }
@@ -368,6 +369,31 @@ test "a regular never bargains for a player who's there, and takes over from one
   expect market.transcript(3).contains("p0 asks")
 }
 
+test "a regular's offers come on one line, each with its own price" {
+  var market = full_market()
+  market.open_day().pen.appraisals[1].worth = 47
+  market.open_day().greeds[0] = 30
+  market.leave(PlayerId(0))
+  market.advance(market.open_day().opened_at + 1s)
+  expect market.transcript(3) == "p0 has left.\np0 asks 70 for dhudi, 77 for cawlo."
+}
+
+test "each camel's worths, and each seat's greed, are drawn anew every day" {
+  var market = market_of(1), appraisals = List<Appraisal>(), greeds = List<List<regulars.Greed>>()
+  for _ in 0..4 {
+    market.all_say("ready")
+    today = market.open_day()
+    for appraisal in today.pen.appraisals {
+      expect not appraisals.has(appraisal)
+      appraisals.push(appraisal)
+    }
+
+    expect today.greeds.min() != today.greeds.max() and not greeds.has(today.greeds)
+    greeds.push(today.greeds)
+    market.all_say("done")
+  }
+}
+
 test "whatever players offer, a regular broker never takes a loss" (steps: List<Step>) {
   var market = full_market()
   for regular in [4, 6] { market.leave(PlayerId(regular)) }
@@ -383,7 +409,7 @@ test "whatever players offer, a regular broker never takes a loss" (steps: List<
   }
 }
 
-// ## Secrecy
+// ## Bargaining, against a plain model
 
 type Favorite = Camel where it is :dhudi | :gool  // With only two, steps often meet.
 
@@ -409,6 +435,118 @@ fn Market.take_step(edit self, step: Step) {
 
   @send(seat, line) catch Refusal(refusal) { @tell(PlayerId(seat), refusal.message) }
 }
+
+// What there is between two people for one camel.
+data Haggle { ask: Int? = none, bid: Int? = none, agreed: Int? = none }
+
+// Takes a step, and returns who should be told what. It's empty if the step should be refused.
+fn Haggle.take_step(edit self, step: Step, buyer: Seat) -> List<(Int, Text)> {
+  (seller, camel) = (step.seller, step.camel.name)
+  if @agreed is not none or (seller < 3 and seller != step.camel.herder) { return [] }
+
+  is_sale = step.side == :sell
+  (me, other) = if is_sale { (seller, buyer) } else { (buyer, seller) }
+  (verb, answer) = if is_sale { ("ask", "buy") } else { ("bid", "sell") }
+  last = if is_sale { replace(edit @ask, step.price) } else { replace(edit @bid, step.price) }
+  price = step.price else {
+    if last is none { return [] }
+    return [
+      (me, "You withdraw your offer to p{other} for {camel}."),
+      (other, "p{me} withdraws the offer for {camel}."),
+    ]
+  }
+
+  if @ask is some(ask) and @bid is some(bid) and ask <= bid {
+    agreed = if is_sale { bid } else { ask }
+    self = Haggle { agreed }
+    ending = "for {agreed}, if a chain settles through you both."
+    return [
+      (seller, "* Handshake: you sell {camel} to p{buyer} {ending}"),
+      (buyer, "* Handshake: you buy {camel} from p{seller} {ending}"),
+    ]
+  }
+
+  [
+    (me, "You {verb} p{other} {price} for {camel}."),
+    (other, "p{me} {verb}s {price} for {camel}. To agree: {answer} {camel} p{me} {price}"),
+  ]
+}
+
+// What `look` should show of it to the seller, and to the buyer.
+fn Haggle.shown(self, seller: Seat, buyer: Seat) -> (List<Text>, List<Text>) {
+  if @agreed is some(price) {
+    return (
+      ["agreed: you sell to p{buyer} for {price}"],
+      ["agreed: you buy from p{seller} for {price}"],
+    )
+  }
+
+  var to_seller = List<Text>(), to_buyer = List<Text>()
+  if @ask is some(price) {
+    to_seller.push("you ask p{buyer} {price}")
+    to_buyer.push("p{seller} asks {price}")
+  }
+
+  if @bid is some(price) {
+    to_seller.push("p{buyer} bids {price}")
+    to_buyer.push("you bid p{seller} {price}")
+  }
+
+  (to_seller, to_buyer)
+}
+
+// Each offer and deal that `look` shows, after the name of the camel that it's under.
+fn read_look(screen: Str) -> List<Text> {
+  var items = List<Text>(), camel = ""
+  for line in screen.lines() {
+    if line.contains("'s herd") { camel = line.trim().cut(' ').0 }
+    if not line.starts_with("      ") { continue }
+    for item in line.replace(" |", ",").split(',') { items.push("{camel} {item.trim()}") }
+  }
+
+  items
+}
+
+// With so few prices, offers often meet exactly, or miss by a shilling.
+fn draw_step(edit rng: random.Rng) -> Step {
+  Step {
+    seller: rng.below(9),
+    customer: u8(rng.below(6)),
+    camel: if rng.below(2) == 0 { :dhudi } else { :gool },
+    side: cloth.Side.all[rng.below(2)],
+    price: if rng.below(4) == 0 { none } else { rng.between(50, 55) },
+  }
+}
+
+test "every reply to a bargain, and every look afterward, agrees with a plain model" (seed: Int) {
+  var market = full_market(), rng = random.new(seed), model = Map<(Camel, Seat, Seat), Haggle>()
+  for _ in 0..150 {
+    step = draw_step(edit rng)
+    buyer = step.buyer() else panic("only buyers have no customers")
+    expected =
+      model.get_or_insert((step.camel, step.seller, buyer), Haggle {}).take_step(step, buyer)
+    market.take_step(step)
+    told = market.take_notices().map(notice => (Int(notice.to), notice.text))
+    if expected.is_empty() {
+      expect told.size == 1 and Refusal.all.any(refusal => refusal.message == told[0].1)
+    } else {
+      expect told == expected
+    }
+  }
+
+  var shown = List.filled(12, List<Text>())
+  for (camel, seller, buyer), haggle in model {
+    (to_seller, to_buyer) = haggle.shown(seller, buyer)
+    shown[seller].append(to_seller.map(item => "{camel.name} {item}"))
+    shown[buyer].append(to_buyer.map(item => "{camel.name} {item}"))
+  }
+
+  for seat, items in shown {
+    expect read_look(market.answers(seat, "look")[0].1).sorted() == items.sorted()
+  }
+}
+
+// ## Secrecy
 
 // A pen in which only the grades, and what each camel is worth to `me`, are as in this one.
 fn redrawn_around(me: Seat, pen: Pen, seed: Int) -> Pen {
