@@ -130,10 +130,9 @@ pub fn Closing.fate(self, deal: Deal) -> Fate {
 
 // One seat's handshakes, each with what became of it.
 pub fn Closing.fates_of(self, deals: [Deal], seat: Seat) -> List<(Terms, Fate)> {
-  claim every (terms, _) in result { terms.link.seller == seat or terms.link.buyer == seat }
-  claim every deal in deals {
-    if deal.link.involves(seat) { result.has((deal.terms(), @fate(deal))) }
-  }
+  claim result == deals
+    .filter(it => it.link.seller == seat or it.link.buyer == seat)
+    .map(it => (Terms { link: it.link, price: it.price }, @fate(it)))
 
   deals.filter(deal => deal.link.involves(seat)).map(deal => (deal.terms(), @fate(deal)))
 }
