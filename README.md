@@ -47,18 +47,41 @@ You may promise one camel to several people, since only the first chain to be co
 | `who`, `help`, `quit` | Lists the players, explains the game, or leaves |
 
 ## What's proved
-- **Tracing** finds every complete chain among the day's deals, and nothing else (src/chains.stet).
-- **A chain settles whole or leaves everyone in it untouched.** What a seat gains in a day comes from all of its deals in settled chains, and from no other deal (src/closing.stet).
+The proofs cover the calls that return, and don't rule out a panic. They take as given the tables of who has which role, who knows whom and whose each camel is.
+
+**The closing call** (src/chains.stet, src/closing.stet)
+- **Tracing** finds every complete chain among the day's deals, and nothing else.
+- **A chain settles whole or leaves everyone in it untouched.** What a seat gains in a day comes from all of its deals in settled chains, at each camel's own worth, and from no other deal.
 - **No camel is sold to two final buyers,** and no buyer gets more than two.
-- **Chains are taken in the order they were completed.** A complete chain settles unless chains that were completed no later took its camel or filled its buyer.
+- **Chains are taken in the order they were completed.** A complete chain settles unless chains that were completed no later took its camel or filled its buyer. Which comes first when one handshake completes several is only tested.
+- **The reason that a handshake is void is true.** It's "never completed" exactly when no complete chain ran through it. Otherwise each chain through it lost in that way.
 - **The margins along a chain add up** to exactly the buyer's price minus the herder's, and each is that broker's sale less their purchase.
 - **The missed trades** are exactly those where the camel is unsold, and the buyer has room and values it above its herder. None of them had a complete chain.
-- **A deal** is between acquaintances, at a price that one had standing, and no worse for the other than the price they named. Later offers and withdrawals never change it (src/cloth.stet).
-- **A seat's view** of the bargaining has its own offers and deals, and nobody else's.
+- **The winners** are all of the seats whose total nobody beats (src/results.stet). Adding up the totals is only tested.
+
+These are about what's worked out. That the text says the same is only tested.
+
+**Bargaining** (src/cloth.stet, src/market.stet)
+- **A deal** is between acquaintances, at a price that one had standing, and no worse for the other than the price they named. Offers that meet always become one, and later offers and withdrawals never change it.
+- **An offer stands** through every other offer and withdrawal, until its maker replaces or withdraws it, or those two shake hands on that camel. Nobody's joining or leaving touches it.
+- **A player offers and withdraws only from their own seat,** for the camel, the person and the price in their move. No two players share a seat, and a regular never offers from a player's. Reading a line as a move, and which player a connection is, are only tested.
+- **A regular herder or buyer never names a price that loses money** (src/day.stet). For a regular broker, that's only tested.
+
+**Secrecy** (src/secrecy.stet, src/closing_secrecy.stet, src/market.stet)
+- **A seat's view** of the bargaining has its own offers and deals, and other people's offers, handshakes and withdrawals leave it unchanged.
+- **The opening screen and `look`** depend on no other seat's worths, offers or deals, and `look` shows a player only their own seat. The words for an offer or a handshake depend only on its terms and on people's names.
+- **An offer, a withdrawal or a whisper** is told to nobody but its maker and the person that it names. The code that tells of a regular's offers reaches only the seats that they're between.
+- **A regular's offers** depend only on its own greed, the time, and what a player in its seat would know.
+- **The closing call's text** depends only on the settled chains' camels, hands and margins, the missed trades with their worths, the gains and totals, and the reader's own handshakes with their fates. NOTES.md says what a player can work out from those.
+
+These are about one screen or one move at a time. That each opening screen and each receipt goes to its own seat, that a refusal or other short reply gives nothing away, and that a notice reaches the right connection are only tested. Nothing checks what a reply's timing gives away.
+
+## What's checked at run time
+A price is from 1 to 999, a name is well formed, and a day has six camels and twelve seats. A panic in a market undoes the change that it was in.
 
 ## What's only tested
-- That the text which is sent says what was worked out, and goes only to the right people. One test replays a day without other people's moves, and expects the same text. Another changes a chain's prices, and expects outsiders to hear the same closing call.
-- That offers which meet become a deal, and that a player acts only for their own seat.
-- Which chain comes first when one handshake completes several. The closing call is compared with a plain model, on days of every size.
-- That regulars sell most of the camels, and don't trade at a loss.
-- Parsing, seating, the clock, totals over a fair, players who act at once, and slow or flooding clients. test/run.stet plays the busiest possible day in 25 full markets, on real sockets.
+- **The text.** Every reply to a bargain, and `look`, are compared with a plain model. So is the closing call, on days of every size and with varied worths, and its text is compared with what was worked out.
+- **Secrecy over a whole day.** Tests replay a day with other people's moves left out, or with the prices and worths that a seat may not know changed, and expect that seat to hear the same.
+- **A fair:** totals, ranks, the winners' names, and players who leave and come back.
+- That regulars sell most of the camels, and that a regular broker doesn't trade at a loss.
+- Parsing, seating, the daily draw, the clock, refusals, players who act at once, and silent, slow or flooding clients. test/run.stet plays the busiest possible day in 25 full markets, on real sockets.

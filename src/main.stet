@@ -8,7 +8,7 @@ import server/listener
 import ./cloth
 import ./hall { Shared }
 import ./market
-import ./secrecy
+import ./secrecy  // Its lemmas are only proved if the program imports it.
 import ./talk
 
 // The claims on these functions cover every way to bargain, and to see everyone's deals.

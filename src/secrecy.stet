@@ -1,7 +1,7 @@
 // Proves that what a seat is shown, and what a regular does in it, depends on nothing that the seat
 // may not know. Each lemma compares two days that differ only in secrets. Nothing calls them.
-import ./camels { Camel, Price }
-import ./cloth { Link, Offer, Side }
+import ./camels { Camel }
+import ./cloth { Offer }
 import ./day { Day }
 import ./screens
 import ./seats { Seat }
@@ -21,6 +21,7 @@ pub spec fn look_alike(a: Day, b: Day, seat: Seat) -> Bool {
     }
 }
 
+// A regular knows only what a player in its seat would, and its own greed.
 pub proof fn regulars_use_no_secret(a: Day, b: Day, seat: Seat) {
   require look_alike(a, b, seat) and a.greeds[seat] == b.greeds[seat] and not a.is_over()
 
@@ -29,6 +30,7 @@ pub proof fn regulars_use_no_secret(a: Day, b: Day, seat: Seat) {
   prove every camel: Camel { a.pen.secret(camel, seat) == b.pen.secret(camel, seat) }
 }
 
+// Add a claim here, or to the next lemma, for each new screen that's given the day.
 pub proof fn screens_show_no_secret(a: Day, b: Day, seat: Seat, now: MonotonicTime) {
   require look_alike(a, b, seat)
 
@@ -39,6 +41,7 @@ pub proof fn screens_show_no_secret(a: Day, b: Day, seat: Seat, now: MonotonicTi
   prove a.pen.seen_by(seat) == b.pen.seen_by(seat)
 }
 
+// These take nothing from the day but its names. src/market.stet proves who is sent them.
 pub proof fn notices_show_no_secret(a: Day, b: Day, offer: Offer, offers: List<Offer>) {
   require a.names == b.names
 
