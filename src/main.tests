@@ -239,3 +239,17 @@ test "players who bargain at once in two markets, under the same names, hear onl
     expect heard.map(text => text.contains("882")) == [false, false, true, true]
   })
 }
+
+test "a buyer who's cut off and comes back herds next, though an earlier place is free"
+    with scenarios {
+  with_server(() => {
+    open_day_for_three()
+    for name in ["ann", "bo", "cy"] { _ = send(name, "done\n") }
+    for name in ["bo", "cy"] { close(name) }
+    wait(1s)
+
+    _ = send("cy-again", "join cy\nready\n")
+    _ = send("ann", "ready\n")
+    expect receive("cy-again").contains("== Day 2 of 4 is open ==\nYou are a herder.")
+  })
+}
