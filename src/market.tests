@@ -272,6 +272,33 @@ test "a total stays with its name, and only those who have a seat are ranked" {
   expect market.transcript(0).contains("== The fair is won by p4 ==")
 }
 
+// One of twelve people leaves if they're in the market, and otherwise joins it.
+fn Market.come_or_go(edit self, person: Int) {
+  id = PlayerId(person)
+  if @players.any(player => player.id == id) { @leave(id) } else { @join(id, "p{person}") }
+}
+
+test "however twelve people come and go, nobody has a job more often than a fair allows" (
+  seed: Int,
+) {
+  var market = market_of(1), rng = random.new(seed)
+  for _ in 0..2 {
+    var jobs = Map<(Text, Text), Int>()
+    for _ in 0..4 {
+      for _ in 0..rng.below(12) { market.come_or_go(rng.between(1, 11)) }
+      market.all_say("ready")
+      for seat, name in market.open_day().names { jobs.increment((name, seats.role(seat).name)) }
+
+      for _ in 0..rng.below(4) { market.come_or_go(rng.between(1, 11)) }
+      market.advance(market.open_day().opened_at + 3m)
+    }
+
+    for (_, job), days in jobs {
+      expect days <= if job == "broker" { 2 } else { 1 }
+    }
+  }
+}
+
 test "a player who is done can still trade, and doesn't close the day for the others" {
   var market = full_market()
   for player in 0..11 { market.send(player, "done") }
