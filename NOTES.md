@@ -25,6 +25,7 @@
 - Someone who joins during a day hears its closing call, and gets a seat when the next opens.
 - If a player leaves or is cut off, their offers and handshakes stand, and a regular plays their seat for the rest of the day. They can't get that seat back, since nothing proves who they are.
 - A fair's totals go by name, so someone who comes back under the same name keeps theirs. Only the twelve who had a seat that day are ranked, so someone who misses the last day can't win. Players who tie all win.
+- An absent player's place is kept until the fair ends, so their jobs carry on in order when they come back. A newcomer gets it only if no other is free. Its owner then gets another, and may have a job again.
 - A market ends when its last player leaves. Anyone who knows its name can join it, and nothing stops one person from taking several places.
 - A name is 2 to 12 ASCII letters or digits, and begins with a letter. Case is ignored, and the twelve regulars' names are taken.
 - A regular knows only what a player in its seat would. It takes a turn 24 times a day, and asks for less as the day goes on.

@@ -32,7 +32,8 @@ data Player { id: PlayerId, name: Name, place: Place, seat: Seat? = none, is_rea
 
 type Phase = waiting | opening(at: MonotonicTime) | open(Day)
 
-// `days_played` and `totals` are for the current fair.
+// `days_played`, `totals` and `kept_places` are for the current fair. A place decides the order of
+// a player's jobs, so `kept_places` has the one from which each name last played.
 pub type Market {
   name: Name,
   day_length: Duration,
@@ -40,6 +41,7 @@ pub type Market {
   phase: Phase = :waiting,
   days_played: Size = 0,
   totals: Map<Name, Int> = Map(),
+  kept_places: Map<Name, Place> = Map(),
   notices: List<Notice> = [],
 }
   // **One to a seat.** Two players in one seat would see each other's prices.
@@ -87,6 +89,14 @@ fn Market.player(self, id: PlayerId) -> edit Player {
 
 fn Market.has_player(self, seat: Seat) -> Bool { @players.any(player => player.seat == seat) }
 
+// Someone who comes back has their own place again. A place that's kept for someone else is given
+// away only if no other is free. Returns none if the market is full.
+fn Market.place_for(self, name: Name) -> Place? {
+  free = seats.places.filter(place => not @players.any(player => player.place == place))
+  if @kept_places.get(name) is some(own) and free.has(own) { return own }
+  free.first_where(place => not @kept_places.any((_, kept) => kept == place)) else free.first()
+}
+
 pub fn Market.join(edit self, id: PlayerId, name: Name) {
   claim identical(@phase, old @phase)
 
@@ -94,8 +104,7 @@ pub fn Market.join(edit self, id: PlayerId, name: Name) {
     fail Refusal.name_taken
   }
 
-  place = seats.places.first_where(free => not @players.any(player => player.place == free))
-    else fail Refusal.market_full
+  place = @place_for(name) else fail Refusal.market_full
 
   @announce("{name} has come to the market.")
   @players.push(Player { id, name, place })
@@ -334,6 +343,7 @@ fn Market.begin_day(edit self, now: MonotonicTime) {
     names[seat] = player.name
     player.seat = seat
     player.is_ready = false
+    @kept_places[player.name] = player.place
   }
 
   today = Day {
@@ -365,5 +375,8 @@ fn Market.end_day(edit self) {
   }
 
   @days_played = today.number % day.days_per_fair
-  if @days_played == 0 { @totals.clear() }
+  if @days_played == 0 {
+    @totals.clear()
+    @kept_places.clear()
+  }
 }

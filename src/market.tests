@@ -299,6 +299,26 @@ test "however twelve people come and go, nobody has a job more often than a fair
   }
 }
 
+test "a kept place turns nobody away, and its owner can still come back to another" {
+  var market = full_market()
+  for absent in [4, 7] { market.leave(PlayerId(absent)) }
+  market.join(PlayerId(98), "other")
+  market.join(PlayerId(99), "p4")
+  expect [98, 99].map(id => market.player(PlayerId(id)).place) == [4, 7]
+  expect market.join(PlayerId(100), "p7") fails :market_full
+}
+
+test "a place is kept only until the fair ends" {
+  var market = market_of(2)
+  for line in ["ready", "done"] { market.all_say(line) }
+  market.leave(PlayerId(1))
+  market.join(PlayerId(98), "early")
+  market.all_say("ready")
+  market.idle_through(2)
+  market.join(PlayerId(99), "late")
+  expect [98, 99].map(id => market.player(PlayerId(id)).place) == [2, 1]
+}
+
 test "a player who is done can still trade, and doesn't close the day for the others" {
   var market = full_market()
   for player in 0..11 { market.send(player, "done") }
