@@ -253,3 +253,12 @@ test "a buyer who's cut off and comes back herds next, though an earlier place i
     expect receive("cy-again").contains("== Day 2 of 4 is open ==\nYou are a herder.")
   })
 }
+
+test "a stranger who keeps reconnecting can't bury a player in notices" with scenarios {
+  with_server(() => {
+    open_day_for_three()
+    for i in 0..200 { _ = write_bytes("visit-{i}", "join pest\nquit\n", 10ms) }
+    expect receive("ann").count("pest") <= 60
+    expect send("ann", "look\n").contains("You are a broker.")
+  })
+}
