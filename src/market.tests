@@ -299,6 +299,25 @@ test "however twelve people come and go, nobody has a job more often than a fair
   }
 }
 
+test "whatever visitors do at one moment, a player hears little of it" (seed: Int) {
+  var market = market_of(1), rng = random.new(seed)
+  if each(false, true) { market.send(0, "ready") }
+  _ = market.take_notices()
+
+  lines = ["ready", "done", "who", "look", "say p0 hi", "buy gool p0 50", "withdraw gool p0"]
+  for _ in 0..600 {
+    visitor = rng.between(1, 11)
+    market.come_or_go(visitor)
+    if not market.players.any(player => Int(player.id) == visitor) { continue }
+    for _ in 0..rng.below(4) {
+      market.send(visitor, lines[rng.below(lines.size)]) catch Refusal(_) {}
+    }
+  }
+
+  // One more may say when the day opens.
+  expect market.transcript(0).lines().size <= 60 + 1
+}
+
 test "a kept place turns nobody away, and its owner can still come back to another" {
   var market = full_market()
   for absent in [4, 7] { market.leave(PlayerId(absent)) }
