@@ -31,3 +31,4 @@
 - A regular knows only what a player in its seat would. It takes a turn 24 times a day, and asks for less as the day goes on.
 - A refused line gets a reply that begins with `No:`, and changes nothing. A line may have 256 bytes, and no control characters.
 - After a burst of 30 moves, a player is slowed to five a second. One who's silent for 30 minutes, or stops reading, is disconnected.
+- A market announces at most 60 arrivals, departures and `ready`s in any 12 seconds. Any more take effect unannounced, and `who` shows who's there. It's always announced when someone leaves a seat.

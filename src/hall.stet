@@ -38,14 +38,14 @@ pub fn Hall.join(edit self, edit tx: Tx, market_name: Name, name: Name) -> Playe
   id = PlayerId(@joins)
   @outboxes.put(id, Outbox {})
   if not @markets.has(market_name) { @markets.put(market_name, Market(market_name, @day_length)) }
-  @update(edit tx, market_name, market => market.join(id, name))
+  @update(edit tx, market_name, market => market.join(id, name, Clock.monotonic()))
   id
 }
 
 // It's safe to call this again, as a cleanup may.
 pub fn Hall.leave(edit self, edit tx: Tx, market_name: Str, id: PlayerId) {
   if not @outboxes.has(id) { return }
-  @update(edit tx, market_name, market => market.leave(id))
+  @update(edit tx, market_name, market => market.leave(id, Clock.monotonic()))
   @outboxes.remove(id)
   if @markets.at(market_name).is_empty() { @markets.remove(market_name) }
 }

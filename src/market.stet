@@ -1,4 +1,5 @@
 // One market: who is playing in it, what they may do, and what each of them is told.
+import rate_limit
 import ./camels { Camel, Pen }
 import ./closing
 import ./cloth { Cloth, Link, Offer }
@@ -18,6 +19,10 @@ const regular_names: List<Name> = [
 
 // Once one player is ready, this is the longest that the others can keep them waiting.
 const max_wait_for_others = 30s
+
+// The most that players are told of who has come, left or is ready. Anyone can cause that news, and
+// a new connection starts with a new allowance of moves, so the market needs a limit of its own.
+const news_limit = rate_limit.WindowLimit { n: 60, per: 12s }
 
 // Stands for one connection. It's never used again, though a name may be.
 pub type PlayerId = distinct Int
@@ -43,6 +48,7 @@ pub type Market {
   totals: Map<Name, Int> = Map(),
   kept_places: Map<Name, Place> = Map(),
   notices: List<Notice> = [],
+  recent_news: rate_limit.Window = rate_limit.Window.new(),
 }
   // **One to a seat.** Two players in one seat would see each other's prices.
   claim every i, a in @players, j, b in @players {
@@ -80,6 +86,11 @@ fn Market.announce(edit self, text: Str) {
   for player in @players { @notices.push(Notice { to: player.id, text }) }
 }
 
+// Counts one piece of news, or returns false if there has been too much of it lately.
+fn Market.allow_news(edit self, now: MonotonicTime) -> Bool {
+  @recent_news.try_take(news_limit, now) is :allowed
+}
+
 // ## Coming and going
 
 fn Market.player(self, id: PlayerId) -> edit Player {
@@ -97,7 +108,7 @@ fn Market.place_for(self, name: Name) -> Place? {
   free.first_where(place => not @kept_places.any((_, kept) => kept == place)) else free.first()
 }
 
-pub fn Market.join(edit self, id: PlayerId, name: Name) {
+pub fn Market.join(edit self, id: PlayerId, name: Name, now: MonotonicTime) {
   claim identical(@phase, old @phase)
 
   if regular_names.has(name) or @players.any(player => player.name == name) {
@@ -106,7 +117,7 @@ pub fn Market.join(edit self, id: PlayerId, name: Name) {
 
   place = @place_for(name) else fail Refusal.market_full
 
-  @announce("{name} has come to the market.")
+  if @allow_news(now) { @announce("{name} has come to the market.") }
   @players.push(Player { id, name, place })
   next_step = if @phase is not :open(_) {
     "Regulars take any empty seats. When your friends are here, say: ready"
@@ -117,12 +128,14 @@ pub fn Market.join(edit self, id: PlayerId, name: Name) {
   @tell(id, "Welcome to the market at {@name}, {name}.\n{next_step}")
 }
 
-pub fn Market.leave(edit self, id: PlayerId) {
+pub fn Market.leave(edit self, id: PlayerId, now: MonotonicTime) {
   claim identical(@phase, old @phase)  // So their offers and handshakes stand.
 
-  name = @player(id).name
+  Player { name, seat, .. } = copy @player(id)
   @players.retain(player => player.id != id)
-  @announce("{name} has left.")
+
+  // A seat is left at most once a day, and the others need to know that a regular now has it.
+  if seat is not none or @allow_news(now) { @announce("{name} has left.") }
 }
 
 // ## Moves
@@ -205,7 +218,8 @@ fn Market.seat_of(self, id: PlayerId) -> Seat {
 fn Market.declare_ready(edit self, id: PlayerId, now: MonotonicTime) {
   if @phase is :open(_) { fail Refusal.already_open }
   @player(id).is_ready = true
-  @announce("{@player(id).name} is ready.")
+  news = "{@player(id).name} is ready."
+  if @allow_news(now) { @announce(news) } else { @tell(id, news) }
   if @phase is :waiting {
     @phase = :opening(now + max_wait_for_others)
     if not @is_due(now) {

@@ -7,7 +7,7 @@ import ./chains
 // A market in which player i is called "p{i}".
 fn market_of(player_count: Size) -> Market {
   var market = Market("burco", 3m)
-  for i in 0..player_count { market.join(PlayerId(i), "p{i}") }
+  for i in 0..player_count { market.arrive(i, "p{i}") }
   market
 }
 
@@ -21,6 +21,14 @@ fn full_market() -> Market {
   _ = market.take_notices()
   market
 }
+
+fn Market.arrive(edit self, player: Int, name: Name) {
+  @join(PlayerId(player), name, Clock.monotonic())
+}
+
+fn Market.depart(edit self, player: Int) { @leave(PlayerId(player), Clock.monotonic()) }
+
+fn Market.is_here(self, player: Int) -> Bool { @players.any(it => Int(it.id) == player) }
 
 fn Market.send(edit self, player: Int, line: Str) {
   some(:play(move)) = commands.parse(line) else panic("not a move: {line}")
@@ -48,14 +56,14 @@ test "the day opens when everyone is ready, and the first to come is a broker" {
 test "the day opens if the only player who isn't ready leaves" {
   var market = market_of(2)
   market.send(0, "ready")
-  market.leave(PlayerId(1))
+  market.depart(1)
   market.advance(Clock.monotonic())
   expect market.phase is :open(_)
 }
 
 test "a player can't have a regular's name" {
   var market = market_of(0)
-  expect market.join(PlayerId(0), "hodan") fails :name_taken
+  expect market.arrive(0, "hodan") fails :name_taken
 }
 
 test "an offer, its withdrawal and a handshake reach just the two people" {
@@ -83,7 +91,7 @@ test "a whisper reaches one acquaintance" {
     == [(0, "You whisper to p3: Psst"), (3, "p0 whispers: Psst")]
   expect market.send(0, "say p9 Psst") fails :stranger
 
-  market.leave(PlayerId(3))
+  market.depart(3)
   expect market.send(0, "say p3 Psst") fails :not_listening
 }
 
@@ -138,8 +146,8 @@ test "look shows a buyer each camel's own grade and worth, and a broker no worth
 
 test "someone who comes during the day can't see into a seat, even under its player's name" {
   var market = full_market()
-  market.leave(PlayerId(3))
-  market.join(PlayerId(99), "p3")
+  market.depart(3)
+  market.arrive(99, "p3")
   expect market.send(99, each("look", "buy dhudi p0 50")) fails :no_seat
   expect market.answers(0, "sell dhudi p3 70") == [(0, "You ask p3 70 for dhudi.")]
 }
@@ -201,7 +209,7 @@ test "a handshake binds someone who has left" {
   var market = full_market()
   market.shake_hands(:dhudi, 0, 4, 50)
   market.shake_hands(:dhudi, 4, 9, 90)
-  market.leave(PlayerId(4))
+  market.depart(4)
   market.all_say("done")
   expect market.transcript(0).contains("dhudi  p0 > p4 (+40) > p9")
 }
@@ -257,15 +265,15 @@ test "a total stays with its name, and only those who have a seat are ranked" {
   market.shake_hands(:dhudi, 0, 4, 50)
   market.shake_hands(:dhudi, 4, 9, 90)
   market.all_say("done")
-  market.leave(PlayerId(4))
-  market.join(PlayerId(98), "other")
+  market.depart(4)
+  market.arrive(98, "other")
   market.all_say("ready")
   market.all_say("done")
   second_day = market.transcript(0).cut_text("after day 2 of 4:").1 else panic("no standings")
   expect second_day.contains(". other            0 ") and not second_day.contains("p4")
 
-  market.leave(PlayerId(98))
-  market.join(PlayerId(99), "p4")
+  market.depart(98)
+  market.arrive(99, "p4")
   market.all_say("ready")
   market.idle_through(1)
   expect market.transcript(0).contains("after day 4 of 4:\n   1. p4              40 ")
@@ -274,8 +282,7 @@ test "a total stays with its name, and only those who have a seat are ranked" {
 
 // One of twelve people leaves if they're in the market, and otherwise joins it.
 fn Market.come_or_go(edit self, person: Int) {
-  id = PlayerId(person)
-  if @players.any(player => player.id == id) { @leave(id) } else { @join(id, "p{person}") }
+  if @is_here(person) { @depart(person) } else { @arrive(person, "p{person}") }
 }
 
 test "however twelve people come and go, nobody has a job more often than a fair allows" (
@@ -308,7 +315,7 @@ test "whatever visitors do at one moment, a player hears little of it" (seed: In
   for _ in 0..600 {
     visitor = rng.between(1, 11)
     market.come_or_go(visitor)
-    if not market.players.any(player => Int(player.id) == visitor) { continue }
+    if not market.is_here(visitor) { continue }
     for _ in 0..rng.below(4) {
       market.send(visitor, lines[rng.below(lines.size)]) catch Refusal(_) {}
     }
@@ -318,23 +325,44 @@ test "whatever visitors do at one moment, a player hears little of it" (seed: In
   expect market.transcript(0).lines().size <= 60 + 1
 }
 
+test "when twelve come, get ready and leave at once, the first hears all of it" {
+  var market = market_of(12)
+  for i in 1..12 { market.send(i, "ready") }
+  for i in 1..12 { market.depart(i) }
+  expect market.transcript(0).count(each("has come", "is ready", "has left")) == 11
+}
+
+test "a flood of news keeps nobody out, hides no seat's leaving, and passes" {
+  var market = market_of(2)
+  for _ in 0..100 { market.come_or_go(2) }
+  expect market.answers(1, "ready")[0] == (1, "p1 is ready.")
+
+  market.send(0, "ready")
+  _ = market.take_notices()
+  market.arrive(2, "p2")
+  market.depart(1)
+  market.join(PlayerId(3), "p3", Clock.monotonic() + 13s)
+  expect market.transcript(2).starts_with("Welcome")
+  expect market.transcript(0) == "p1 has left.\np3 has come to the market."
+}
+
 test "a kept place turns nobody away, and its owner can still come back to another" {
   var market = full_market()
-  for absent in [4, 7] { market.leave(PlayerId(absent)) }
-  market.join(PlayerId(98), "other")
-  market.join(PlayerId(99), "p4")
+  for absent in [4, 7] { market.depart(absent) }
+  market.arrive(98, "other")
+  market.arrive(99, "p4")
   expect [98, 99].map(id => market.player(PlayerId(id)).place) == [4, 7]
-  expect market.join(PlayerId(100), "p7") fails :market_full
+  expect market.arrive(100, "p7") fails :market_full
 }
 
 test "a place is kept only until the fair ends" {
   var market = market_of(2)
   for line in ["ready", "done"] { market.all_say(line) }
-  market.leave(PlayerId(1))
-  market.join(PlayerId(98), "early")
+  market.depart(1)
+  market.arrive(98, "early")
   market.all_say("ready")
   market.idle_through(2)
-  market.join(PlayerId(99), "late")
+  market.arrive(99, "late")
   expect [98, 99].map(id => market.player(PlayerId(id)).place) == [2, 1]
 }
 
@@ -430,7 +458,7 @@ test "a regular never bargains for a player who's there, and takes over from one
   market.advance(opened_at + 1m)
   expect market.take_notices().is_empty()
 
-  market.leave(PlayerId(0))
+  market.depart(0)
   market.advance(opened_at + 70s)
   expect market.transcript(3).contains("p0 asks")
 }
@@ -439,7 +467,7 @@ test "a regular's offers come on one line, each with its own price" {
   var market = full_market()
   market.open_day().pen.appraisals[1].worth = 47
   market.open_day().greeds[0] = 30
-  market.leave(PlayerId(0))
+  market.depart(0)
   market.advance(market.open_day().opened_at + 1s)
   expect market.transcript(3) == "p0 has left.\np0 asks 70 for dhudi, 77 for cawlo."
 }
@@ -462,7 +490,7 @@ test "each camel's worths, and each seat's greed, are drawn anew every day" {
 
 test "whatever players offer, a regular broker never takes a loss" (steps: List<Step>) {
   var market = full_market()
-  for regular in [4, 6] { market.leave(PlayerId(regular)) }
+  for regular in [4, 6] { market.depart(regular) }
   var now = market.open_day().opened_at
   for step in steps.first_items(30) {
     if step.maker() is not some(4 | 6) { market.take_step(step) }
@@ -654,7 +682,7 @@ test "a regular bargains the same way, whatever others' worths and greeds are" (
   second.open_day().greeds[regular] = first.open_day().greeds[regular]
   var markets = [first, second]
   for edit market in markets {
-    market.leave(PlayerId(regular))
+    market.depart(regular)
     for step in steps {
       if step.maker() != regular { market.take_step(step) }
     }
