@@ -244,4 +244,13 @@ pub fn View.agreed(self, link: Link) -> Price? {
 }
 
 // Every deal, in the order of their handshakes. This is only for the closing call.
-pub fn Cloth.lift(self) -> [Deal] { @deals }
+pub fn Cloth.lift(self) -> [Deal] {
+  claim result == @deals
+
+  @deals
+}
+
+// This cloth has every deal that the earlier one had, unchanged and in the same order.
+pub spec fn Cloth.keeps_deals_of(self, earlier: Cloth) -> Bool {
+  @deals.size >= earlier.deals.size and every i, deal in earlier.deals { @deals[i] == deal }
+}

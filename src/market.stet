@@ -175,6 +175,8 @@ fn Market.make_move(edit self, id: PlayerId, move: Move, now: MonotonicTime) {
     }
   }
 
+  claim keeps_deals(old @phase, @phase)
+
   match move {
     :who => @tell(id, "Playing at {@name}: {@players.map(player => player.name).join(", ")}.")
     :ready => @declare_ready(id, now)
@@ -197,6 +199,15 @@ spec fn may_hear(listener: PlayerId, mover: PlayerId, move: Move, market: Market
       and market.players.any(
         player => player.id == listener and player.seat is some(seat) and today.names[seat] == other
       ))
+}
+
+// **Handshakes last.** A day that was open still is, with all of its deals and the same worths.
+spec fn keeps_deals(earlier: Phase, later: Phase) -> Bool {
+  match earlier {
+    :open(was) =>
+      later is :open(today) and today.cloth.keeps_deals_of(was.cloth) and today.pen == was.pen
+    :waiting | :opening(_) => true
+  }
 }
 
 spec fn is_seated(id: PlayerId, seat: Seat, players: [Player]) -> Bool {
@@ -251,11 +262,13 @@ fn Market.make_offers(edit self, offers: [Offer]) {
   }
 
   claim identical(@players, old @players)
+  claim keeps_deals(old @phase, @phase)
   claim reach_only_parties(@notices, old @notices.size, offers, @players)
 
   var standing = List<Offer>()
   for offer in offers {
     invariant every made in standing { offers.has(made) }
+    invariant keeps_deals(old @phase, @phase)
 
     link = offer.link
     if @open_day().cloth.offer(offer) is some(price) {
@@ -332,6 +345,10 @@ fn Market.play_beat(edit self, now: MonotonicTime) {
 
   claim Cloth.withdraw never called
 
+  // The day keeps its deals, unless it's closed with them.
+  claim keeps_deals(old @phase, @phase) or Market.end_day called
+  claim before Market.end_day(market) { keeps_deals(old @phase, market.phase) }
+
   seat = @open_day().whose_turn()
   if not @has_player(seat) { @make_offers(@open_day().regular_offers(seat)) }
 
@@ -374,6 +391,11 @@ fn Market.begin_day(edit self, now: MonotonicTime) {
 }
 
 fn Market.end_day(edit self) {
+  // The closing call is worked out from all of the day's deals, and from its own worths.
+  claim before closing.close(deals, pen) {
+    (old @phase) is :open(today) and deals == today.cloth.lift() and pen == today.pen
+  }
+
   :open(today) = replace(edit @phase, :waiting) else panic("only an open day ends")
   outcome = closing.close(today.cloth.lift(), today.pen)
   gains = seats.all.map(seat => outcome.gain(seat, today.pen))
