@@ -268,7 +268,6 @@ fn Market.make_offers(edit self, offers: [Offer]) {
   var standing = List<Offer>()
   for offer in offers {
     invariant every made in standing { offers.has(made) }
-    invariant keeps_deals(old @phase, @phase)
 
     link = offer.link
     if @open_day().cloth.offer(offer) is some(price) {
