@@ -1,9 +1,13 @@
 # Notes
 
 ## Open questions
+- **May a regular's quotes hint at a private price?** SPEC.md says that only two people know each price. Here a regular asks its other acquaintances to beat the best price that it has, late in the day by just one or two shillings. So if I agree on 220 with a regular herder, my rival is asked 221 or 222. Regular herders and buyers could ignore rival offers, but would bargain worse. A regular broker has to quote from its costs, so it would need a margin that's harder to guess.
 - **Do prices stay secret after the closing call?** SPEC.md says that only two people know each price, and also that margins are revealed. Here no price is ever announced, but each margin is. So someone in a settled chain can work out its other prices from their own, and anyone can estimate them from the camel's grade and the standings.
 - **Which chain is first when one handshake completes several?** SPEC.md doesn't say. Here it's the one whose previous handshake came first, and so on back.
 - **Do chains compete only for a camel?** Here they also compete for a buyer, who has room for two camels.
+- **Is a better trade for a sold camel a missed one?** Here it isn't: only an unsold camel and a buyer with room count as a good trade. Revealing more would show a sold camel's worth, and so its price.
+- **Should a name be protected?** Here anyone who takes an absent player's name gets their total, and a player who's cut off can't get their seat back that day. Someone with several places can also pay themselves: a colluding chain gave one broker 998 in a day, where 30 is usual. A secret word for each name would stop the first two, but not the last.
+- **Can someone win who misses the last day?** Here they can't, even if they lead by far and were cut off only as it opened. The standings could list everyone who has played in the fair.
 
 ## Rules that must always hold
 1. The server never tells me a price between two other people. Until the closing call, it doesn't even tell me that they've dealt.
@@ -23,7 +27,7 @@
 - An offer that arrives at the closing call or after it is refused. There's a warning when a sixth of the day is left.
 - `done` can't be taken back, but a player who is done can still trade until the call.
 - Someone who joins during a day hears its closing call, and gets a seat when the next opens.
-- If a player leaves or is cut off, their offers and handshakes stand, and a regular plays their seat for the rest of the day. They can't get that seat back, since nothing proves who they are.
+- If a player leaves or is cut off, their handshakes stand, and a regular plays their seat for the rest of the day. It may replace their offers with cheaper asks or higher bids, and its deals count toward their total. They can't get that seat back, since nothing proves who they are.
 - A fair's totals go by name, so someone who comes back under the same name keeps theirs. Only the twelve who had a seat that day are ranked, so someone who misses the last day can't win. Players who tie all win.
 - An absent player's place is kept until the fair ends, so their jobs carry on in order when they come back. A newcomer gets it only if no other is free. Its owner then gets another, and may have a job again.
 - A market ends when its last player leaves. Anyone who knows its name can join it, and nothing stops one person from taking several places.

@@ -57,13 +57,13 @@ The proofs cover the calls that return, and don't rule out a panic. They take as
 - **The reason that a handshake is void is true.** It's "never completed" exactly when no complete chain ran through it. Otherwise each chain through it lost in that way.
 - **The margins along a chain add up** to exactly the buyer's price minus the herder's, and each is that broker's sale less their purchase.
 - **The missed trades** are exactly those where the camel is unsold, and the buyer has room and values it above its herder. None of them had a complete chain.
-- **The winners** are all of the seats whose total nobody beats (src/results.stet). Adding up the totals is only tested.
+- **The winners** are all of the last day's twelve whose total none of the others beats (src/results.stet). Adding up the totals is only tested.
 
 These are about what's worked out. That the text says the same is only tested.
 
 **Bargaining** (src/cloth.stet, src/market.stet)
-- **A deal** is between acquaintances, at a price that one had standing, and no worse for the other than the price they named. Offers that meet always become one, and later offers and withdrawals never change it.
-- **An offer stands** through every other offer and withdrawal, until its maker replaces or withdraws it, or those two shake hands on that camel. Nobody's joining or leaving touches it.
+- **A deal** is between acquaintances, at a price that one had standing, and no worse for the other than the price they named. Offers that meet always become one, and no later move, regular's turn, arrival or departure changes it. The closing call is worked out from all of the day's deals.
+- **An offer stands** through every other offer and withdrawal, until its maker replaces or withdraws it, or those two shake hands on that camel. Joining or leaving doesn't touch it, but the regular who takes over a leaver's seat may replace it. That other moves and the clock leave it alone is only tested.
 - **A player offers and withdraws only from their own seat,** for the camel, the person and the price in their move. No two players share a seat, and a regular never offers from a player's. Reading a line as a move, and which player a connection is, are only tested.
 - **A regular herder or buyer never names a price that loses money** (src/day.stet). For a regular broker, that's only tested.
 
@@ -71,7 +71,7 @@ These are about what's worked out. That the text says the same is only tested.
 - **A seat's view** of the bargaining has its own offers and deals, and other people's offers, handshakes and withdrawals leave it unchanged.
 - **The opening screen and `look`** depend on no other seat's worths, offers or deals, and `look` shows a player only their own seat. The words for an offer or a handshake depend only on its terms and on people's names.
 - **An offer, a withdrawal or a whisper** is told to nobody but its maker and the person that it names. The code that tells of a regular's offers reaches only the seats that they're between.
-- **A regular's offers** depend only on its own greed, the time, and what a player in its seat would know.
+- **A regular's offers** depend only on its own greed, the time, and what a player in its seat would know. That includes its own deals, so its quotes to you can hint at its price with someone else (see NOTES.md).
 - **The closing call's text** depends only on the settled chains' camels, hands and margins, the missed trades with their worths, the gains and totals, and the reader's own handshakes with their fates. NOTES.md says what a player can work out from those.
 
 These are about one screen or one move at a time. That each opening screen and each receipt goes to its own seat, that a refusal or other short reply gives nothing away, and that a notice reaches the right connection are only tested. Nothing checks what a reply's timing gives away.
@@ -82,6 +82,6 @@ A price is from 1 to 999, a name is well formed, and a day has six camels and tw
 ## What's only tested
 - **The text.** Every reply to a bargain, and `look`, are compared with a plain model. So is the closing call, on days of every size and with varied worths, and its text is compared with what was worked out.
 - **Secrecy over a whole day.** Tests replay a day with other people's moves left out, or with the prices and worths that a seat may not know changed, and expect that seat to hear the same.
-- **A fair:** totals, ranks, the winners' names, and players who leave and come back.
+- **A fair:** totals, ranks, the winners' names, and the totals and jobs of players who leave and come back.
 - That regulars sell most of the camels, and that a regular broker doesn't trade at a loss.
-- Parsing, seating, the daily draw, the clock, refusals, players who act at once, and silent, slow or flooding clients. test/run.stet plays the busiest possible day in 25 full markets, on real sockets.
+- Parsing, seating, the daily draw, the clock, refusals, players who act at once, and clients that are silent or slow, flood or keep reconnecting. test/run.stet plays the busiest possible day in 25 full markets, on real sockets.

@@ -6,7 +6,7 @@ import ./cloth { Offer, Side, View }
 import ./seats { Seat }
 
 // The gain that a regular first asks for on each camel. It's secret, and differs every day, so that
-// its prices don't give away what a camel is worth to it.
+// no single price gives away what a camel is worth to it.
 pub type Greed = Int where 18 <= it <= 42
 
 pub fn draw_greed() -> Greed { 18 + Random.below(25) }
@@ -56,7 +56,7 @@ fn prices(view: View, camel: Camel, side: Side) -> List<Price> {
 }
 
 // A regular agrees to the best prices it has heard if they leave it two thirds of what it hoped
-// for. It asks its other acquaintances to beat them, so that it doesn't repeat a private price.
+// for. It asks its other acquaintances to beat them, which hints at a private price (NOTES.md).
 // Otherwise it names its own, if it has anything to go on. `heard` is this acquaintance's offer.
 fn quote(side: Side, heard: Price?, cost: Price?, income: Price?, hope: Int) -> Int? {
   if cost is some(low) and income is some(high) and (high - low) * 3 >= hope * 2 {
