@@ -2,11 +2,6 @@
 
 ## Open questions
 - **May a regular's quotes hint at a private price?** SPEC.md says that only two people know each price. Here a regular asks its other acquaintances to beat the best price that it has, late in the day by just one or two shillings. So if I agree on 220 with a regular herder, my rival is asked 221 or 222. Regular herders and buyers could ignore rival offers, but would bargain worse. A regular broker has to quote from its costs, so it would need a margin that's harder to guess.
-- **Do prices stay secret after the closing call?** SPEC.md says that only two people know each price, and also that margins are revealed. Here no price is ever announced, but each margin is. So someone in a settled chain can work out its other prices from their own, and anyone can estimate them from the camel's grade and the standings.
-- **Which chain is first when one handshake completes several?** SPEC.md doesn't say. Here it's the one whose previous handshake came first, and so on back.
-- **Do chains compete only for a camel?** Here they also compete for a buyer, who has room for two camels.
-- **Is a better trade for a sold camel a missed one?** Here it isn't: only an unsold camel and a buyer with room count as a good trade. Revealing more would show a sold camel's worth, and so its price.
-- **Should a name be protected?** Here anyone who takes an absent player's name gets their total, and a player who's cut off can't get their seat back that day. Someone with several places can also pay themselves: a colluding chain gave one broker 998 in a day, where 30 is usual. A secret word for each name would stop the first two, but not the last.
 - **Can someone win who misses the last day?** Here they can't, even if they lead by far and were cut off only as it opened. The standings could list everyone who has played in the fair.
 
 ## Rules that must always hold
@@ -23,6 +18,10 @@
 - Camels move one way between two acquaintances. Everyone has two to four, and a chain has one to three brokers.
 - Two people shake hands on a camel once at most, and can't change the price afterward.
 - A player may agree to a price that loses them money, and isn't warned.
+- If one handshake completes several chains, the first is the one whose previous handshake came first, and so on back.
+- Chains compete for a buyer as well as for a camel, since a buyer has room for two.
+- The closing call announces no price, but it reveals each margin, whatever can be worked out from that. Someone in a settled chain can work out its other prices from their own, and anyone can estimate them from the camel's grade and the standings.
+- Only an unsold camel and a buyer with room make a missed trade. A sold camel has none, even if another buyer valued it more.
 - A missed trade reveals what the unsold camel was worth to its herder and to that buyer. A sold camel's worths are never shown.
 - An offer that arrives at the closing call or after it is refused. There's a warning when a sixth of the day is left.
 - `done` can't be taken back, but a player who is done can still trade until the call.
@@ -30,7 +29,8 @@
 - If a player leaves or is cut off, their handshakes stand, and a regular plays their seat for the rest of the day. It may replace their offers with cheaper asks or higher bids, and its deals count toward their total. They can't get that seat back, since nothing proves who they are.
 - A fair's totals go by name, so someone who comes back under the same name keeps theirs. Only the twelve who had a seat that day are ranked, so someone who misses the last day can't win. Players who tie all win.
 - An absent player's place is kept until the fair ends, so their jobs carry on in order when they come back. A newcomer gets it only if no other is free. Its owner then gets another, and may have a job again.
-- A market ends when its last player leaves. Anyone who knows its name can join it, and nothing stops one person from taking several places.
+- A market ends when its last player leaves. Anyone who knows its name can join it.
+- Names aren't protected for now, so anyone who takes an absent player's name gets their total. One person may take several places, and deal between them.
 - A name is 2 to 12 ASCII letters or digits, and begins with a letter. Case is ignored, and the twelve regulars' names are taken.
 - A regular knows only what a player in its seat would. It takes a turn 24 times a day, and asks for less as the day goes on.
 - A refused line gets a reply that begins with `No:`, and changes nothing. A line may have 256 bytes, and no control characters.
