@@ -503,6 +503,72 @@ test "whatever players offer, a regular broker never takes a loss" (steps: List<
   }
 }
 
+// The seat's player leaves it to a regular with a greed of 30.
+fn Market.hand_over(edit self, seat: Seat) {
+  @open_day().greeds[seat] = 30
+  @depart(seat)
+}
+
+// Lets the rest of the day go by, and returns each price that the player was told for the camel.
+fn Market.listen(edit self, player: Int, camel: Camel) -> List<Int> {
+  _ = @take_notices()
+  @advance(@open_day().opened_at + 3m - 1ms)
+  @transcript(player).lines().filter_map(line => {
+    (before, after) = line.cut_text(" for {camel.name}")
+    if after is none { none } else { read_number(try before.words().last()) }
+  })
+}
+
+// The player makes an offer, and the day's first sixth goes by. Returns whether it was taken.
+fn Market.is_taken_early(edit self, player: Int, line: Str) -> Bool {
+  _ = @take_notices()
+  @send(player, line)
+  @advance(@open_day().opened_at + 30s)
+  @transcript(player).contains("Handshake")
+}
+
+// A regular herds in seat 0, and dhudi is worth 50 to it. p4's rival is p3.
+fn market_with_regular_herder(has_rival_agreed: Bool) -> Market {
+  var market = full_market()
+  market.open_day().pen.appraisals[0].worth = 50
+  if has_rival_agreed { market.shake_hands(:dhudi, 0, 3, 234) }
+  market.hand_over(0)
+  market
+}
+
+test "a regular herder asks me the same, whether or not my rival has agreed" {
+  var market = market_with_regular_herder(each(false, true))
+  expect market.listen(4, :dhudi) == [80, 75, 70, 65, 60, 55]
+}
+
+test "a regular herder takes the same bids from me, though my rival has agreed to more" {
+  var market = market_with_regular_herder(each(false, true))
+  bid = each(69, 70)
+  expect market.is_taken_early(4, "buy dhudi p0 {bid}") == (bid == 70)
+}
+
+test "a regular buyer bids me the same, whether or not my rival has agreed" {
+  var market = full_market()
+  if each(false, true) { market.shake_hands(:gool, 6, 9, 16) }
+  market.hand_over(9)
+  expect market.listen(4, :gool) == [70, 75, 80, 85, 90, 95]
+}
+
+// A regular brokers in seat 4, and has bought gool from its only supplier. p9's rival is p7.
+fn market_with_regular_broker(paid: Int) -> Market {
+  var market = full_market()
+  market.shake_hands(:gool, 1, 4, paid)
+  market.hand_over(4)
+  market
+}
+
+test "a regular broker asks me the same, whether or not my rival has agreed" {
+  var quiet = market_with_regular_broker(114), busy = copy quiet
+  expect busy.is_taken_early(7, "buy gool p4 300")
+  quiet.advance(quiet.open_day().opened_at + 30s)
+  expect busy.listen(9, :gool) == quiet.listen(9, :gool)
+}
+
 // ## Bargaining, against a plain model
 
 type Favorite = Camel where it is :dhudi | :gool  // With only two, steps often meet.
