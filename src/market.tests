@@ -759,6 +759,34 @@ test "a regular bargains the same way, whatever others' worths and greeds are" (
   expect markets[0].notices == markets[1].notices
 }
 
+// An offer or a withdrawal that one of the regular's acquaintances makes to it.
+fn draw_step_toward(regular: Seat, edit rng: random.Rng) -> Step {
+  loop {
+    step = draw_step(edit rng)
+    if step.maker() != regular and (step.seller == regular or step.buyer() == regular) {
+      return Step { ..step, price: if step.price is none { none } else { rng.between(20, 140) } }
+    }
+  }
+}
+
+test "a regular herder or buyer treats me the same all day, whatever my rivals do" (seed: Int) {
+  regular = each(0, 1, 9, 10, 11)
+  var busy = full_market(), rng = random.new(seed)
+  busy.depart(regular)
+  var quiet = copy busy, now = busy.open_day().opened_at
+  me = draw_step_toward(regular, edit rng).maker() else panic("a step has a maker")
+  for _ in 0..35 {
+    step = draw_step_toward(regular, edit rng)
+    busy.take_step(step)
+    if step.maker() == me { quiet.take_step(step) }
+    now += 5s
+    busy.advance(now)
+    quiet.advance(now)
+  }
+
+  expect busy.transcript(me) == quiet.transcript(me)
+}
+
 test "as a day opens, each player is shown their own seat, and no other" {
   var market = market_of(each(1, 5, 12))
   for _ in 0..4 {

@@ -1,7 +1,7 @@
 // Proves that what a seat is shown, and what a regular does in it, depends on nothing that the seat
 // may not know. Each lemma compares two days that differ only in secrets. Nothing calls them.
 import ./camels { Camel }
-import ./cloth { Offer }
+import ./cloth { Link, Offer, View }
 import ./day { Day }
 import ./screens
 import ./seats { Seat }
@@ -28,6 +28,44 @@ pub proof fn regulars_use_no_secret(a: Day, b: Day, seat: Seat) {
   claim a.regular_offers(seat) == b.regular_offers(seat)
 
   prove every camel: Camel { a.pen.secret(camel, seat) == b.pen.secret(camel, seat) }
+}
+
+// The same offers are standing on this link in both views, and the same deal if there is one.
+spec fn stand_alike(a: View, b: View, link: Link) -> Bool {
+  a.agreed(link) == b.agreed(link)
+    and a.standing(link, :sell) == b.standing(link, :sell)
+    and a.standing(link, :buy) == b.standing(link, :buy)
+}
+
+// It's the same moment for the same regular, who may have had quite different dealings.
+spec fn is_same_regular(a: Day, b: Day, seat: Seat, camel: Camel) -> Bool {
+  not a.is_over()
+    and a.beats_played == b.beats_played
+    and a.greeds[seat] == b.greeds[seat]
+    and camels.worth_to(seat, camel, a.pen) == camels.worth_to(seat, camel, b.pen)
+}
+
+// Whether a regular herder or buyer makes me an offer, or takes mine, depends on its dealings with
+// nobody else. A regular takes an offer by making one at the same price.
+pub proof fn herders_and_buyers_bargain_separately(a: Day, b: Day, seat: Seat, offer: Offer) {
+  require seats.role(seat) != :broker and is_same_regular(a, b, seat, offer.link.camel)
+  require stand_alike(a.cloth.seen_by(seat), b.cloth.seen_by(seat), offer.link)
+
+  claim a.regular_offers(seat).has(offer) == b.regular_offers(seat).has(offer)
+}
+
+// A regular broker may hold an offer back. But the price that it names to me, or takes from me,
+// depends only on its dealings with me and with its other side, and not on those with my rivals.
+pub proof fn brokers_use_no_rival_price(a: Day, b: Day, seat: Seat, in_a: Offer, in_b: Offer) {
+  require seats.role(seat) == :broker and is_same_regular(a, b, seat, in_a.link.camel)
+  require in_a.link == in_b.link
+  require every link: Link {
+    if link == in_a.link or link.party(in_a.side.opposite()) == seat {
+      stand_alike(a.cloth.seen_by(seat), b.cloth.seen_by(seat), link)
+    }
+  }
+
+  claim if a.regular_offers(seat).has(in_a) and b.regular_offers(seat).has(in_b) { in_a == in_b }
 }
 
 // Add a claim here, or to the next lemma, for each new screen that's given the day.
