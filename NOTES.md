@@ -1,7 +1,6 @@
 # Notes
 
 ## Open questions
-- **May a regular's quotes hint at a private price?** SPEC.md says that only two people know each price. Here a regular asks its other acquaintances to beat the best price that it has, late in the day by just one or two shillings. So if I agree on 220 with a regular herder, my rival is asked 221 or 222. Regular herders and buyers could ignore rival offers, but would bargain worse. A regular broker has to quote from its costs, so it would need a margin that's harder to guess.
 - **Can someone win who misses the last day?** Here they can't, even if they lead by far and were cut off only as it opened. The standings could list everyone who has played in the fair.
 
 ## Rules that must always hold
@@ -12,6 +11,7 @@
 5. My chain loses only to chains that were completed before it.
 6. The margins along a chain add up to exactly the buyer's price minus the herder's.
 7. Every good trade that never found a path is revealed, and no other is called one.
+8. Nothing that a regular herder or buyer says to me, or takes from me, depends on its dealings with anyone else.
 
 ## Other rules
 - Nobody is told during the day that a chain is complete.
@@ -32,7 +32,8 @@
 - A market ends when its last player leaves. Anyone who knows its name can join it.
 - Names aren't protected for now, so anyone who takes an absent player's name gets their total. One person may take several places, and deal between them.
 - A name is 2 to 12 ASCII letters or digits, and begins with a letter. Case is ignored, and the twelve regulars' names are taken.
-- A regular knows only what a player in its seat would. It takes a turn 24 times a day, and asks for less as the day goes on.
+- A regular knows only what a player in its seat would. It takes a turn 24 times a day, and asks for less as the day goes on. It takes any offer that leaves it two thirds of the gain that it hopes for just then, so it may give me a better price than my rival's.
+- A regular broker works out its asks from the least that it can buy for, and its bids from the most that it can sell for, and never from my rival's price. It holds back an offer that could lose it money.
 - A refused line gets a reply that begins with `No:`, and changes nothing. A line may have 256 bytes, and no control characters.
 - After a burst of 30 moves, a player is slowed to five a second. One who's silent for 30 minutes, or stops reading, is disconnected.
 - A market announces at most 60 arrivals, departures and `ready`s in any 12 seconds. Any more take effect unannounced, and `who` shows who's there. It's always announced when someone leaves a seat.

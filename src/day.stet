@@ -1,6 +1,6 @@
 // One day's trading: who sits where, the camels, and the bargaining so far.
 import ./camels { Camel, Pen }
-import ./cloth { Cloth, Offer }
+import ./cloth { Cloth, Link, Offer }
 import ./commands { Name }
 import ./refusals { Refusal }
 import ./regulars { Greed }
@@ -43,6 +43,20 @@ pub fn Day.acquaintance(self, seat: Seat, name: Str) -> Seat {
 
 pub fn Day.whose_turn(self) -> Seat { regulars.turn_order[@beats_played % seats.count] }
 
+fn Day.stage(self) -> regulars.Stage { @beats_played * regulars.stage_count / beats_per_day }
+
+// What a regular in this seat would offer on one link, if it held nothing back.
+pub spec fn Day.wanted_offer(self, seat: Seat, link: Link) -> Offer? {
+  if @is_over() or not link.involves(seat) { return none }
+  regulars.wanted_offer(
+    @cloth.seen_by(seat),
+    link,
+    @pen.secret(link.camel, seat),
+    @greeds[seat],
+    @stage(),
+  )
+}
+
 // What a regular in this seat would offer now.
 pub fn Day.regular_offers(self, seat: Seat) -> List<Offer> {
   require not @is_over()
@@ -55,8 +69,19 @@ pub fn Day.regular_offers(self, seat: Seat) -> List<Offer> {
     }
   }
 
+  // It bargains over each link separately, which src/secrecy.stet relies on.
+  claim every offer in result { @wanted_offer(seat, offer.link) == offer }
+  claim every offer in result { cloth.links_of(seat, offer.link.camel).has(offer.link) }
+  claim if seats.role(seat) != :broker {
+    every link: Link {
+      if cloth.links_of(seat, link.camel).has(link) and @wanted_offer(seat, link) is some(offer) {
+        result.has(offer)
+      }
+    }
+  }
+
   view = @cloth.seen_by(seat)
-  stage = @beats_played * regulars.stage_count / beats_per_day
+  stage = @stage()
   Camel.all.flat_map(
     camel => regulars.offers(view, camel, @pen.secret(camel, seat), @greeds[seat], stage)
   )

@@ -2,7 +2,7 @@
 // in that seat would. It holds out for a large gain in the morning, and for less as the day goes
 // on.
 import ./camels { Camel, Price }
-import ./cloth { Offer, Side, View }
+import ./cloth { Link, Offer, Side, View }
 import ./seats { Seat }
 
 // The gain that a regular first asks for on each camel. It's secret, and differs every day, so that
@@ -27,18 +27,23 @@ pub fn offers(view: View, camel: Camel, secret: Price?, greed: Greed, stage: Sta
     every offer in result { gains_on(offer, worth) }
   }
 
-  hope = greed * (stage_count - stage) / stage_count
-  cost = if seats.role(view.seat) == :herder { secret } else { prices(view, camel, :buy).min() }
-  income = if seats.role(view.seat) == :buyer { secret } else { prices(view, camel, :sell).max() }
+  // It bargains over each link separately, and only a broker ever holds an offer back.
+  claim every offer in result {
+    wanted_offer(view, offer.link, secret, greed, stage) == offer
+  }
+
+  claim if seats.role(view.seat) != :broker {
+    every link in cloth.links_of(view.seat, camel) {
+      if wanted_offer(view, link, secret, greed, stage) is some(offer) { result.has(offer) }
+    }
+  }
+
+  claim every offer in result { cloth.links_of(view.seat, camel).has(offer.link) }
 
   var made = List<Offer>()
   for link in cloth.links_of(view.seat, camel) {
-    side = link.side_of(view.seat)
-    heard = view.standing(link, side.opposite())
-    price = Price.of(quote(side, heard, cost, income, hope) else continue) else continue
-    offer = Offer { link, side, price }
-    is_new = view.agreed(link) is none and view.standing(link, side) != price
-    if is_new and not could_lose(offer, view, made) { made.push(offer) }
+    offer = wanted_offer(view, link, secret, greed, stage) else continue
+    if not could_lose(offer, view, made) { made.push(offer) }
   }
 
   made
@@ -48,6 +53,26 @@ pub spec fn gains_on(offer: Offer, worth: Price) -> Bool {
   if offer.side == :sell { offer.price > worth } else { offer.price < worth }
 }
 
+// Returns none if the regular has nothing to go on, or nothing new to say on this link.
+pub fn wanted_offer(view: View, link: Link, secret: Price?, greed: Greed, stage: Stage) -> Offer? {
+  side = link.side_of(view.seat)
+  hope = greed * (stage_count - stage) / stage_count
+  limit = try price_limit(view, link.camel, side, secret)
+  price = try Price.of(quote(side, view.standing(link, side.opposite()), limit, hope))
+  is_new = view.agreed(link) is none and view.standing(link, side) != price
+  if is_new { Offer { link, side, price } } else { none }
+}
+
+// The price that a regular adds its hope to when it sells, or takes it from when it buys. It never
+// comes from this side's own prices, or one acquaintance would learn what another had agreed.
+fn price_limit(view: View, camel: Camel, side: Side, secret: Price?) -> Int? {
+  if seats.role(view.seat) != :broker { return secret }
+  match side {
+    :sell => prices(view, camel, :buy).min()
+    :buy => prices(view, camel, :sell).max()
+  }
+}
+
 // The prices at which the seat could take this side now, or already has.
 fn prices(view: View, camel: Camel, side: Side) -> List<Price> {
   cloth.links_of(view.seat, camel)
@@ -55,20 +80,31 @@ fn prices(view: View, camel: Camel, side: Side) -> List<Price> {
     .filter_map(link => view.agreed(link) else view.standing(link, side.opposite()))
 }
 
-// A regular agrees to the best prices it has heard if they leave it two thirds of what it hoped
-// for. It asks its other acquaintances to beat them, which hints at a private price (NOTES.md).
-// Otherwise it names its own, if it has anything to go on. `heard` is this acquaintance's offer.
-fn quote(side: Side, heard: Price?, cost: Price?, income: Price?, hope: Int) -> Int? {
-  if cost is some(low) and income is some(high) and (high - low) * 3 >= hope * 2 {
-    best = if side == :sell { high } else { low }
-    if heard == best { return best }
-    return if side == :sell { best + hope / 3 } else { best - hope / 3 }
+// A broker's limit for one side depends only on its dealings on the other.
+pub proof fn limit_comes_from_other_side(a: View, b: View, camel: Camel, side: Side) {
+  require a.seat == b.seat
+  require every link: Link {
+    if link.party(side.opposite()) == a.seat {
+      a.agreed(link) == b.agreed(link) and a.standing(link, side) == b.standing(link, side)
+    }
   }
 
-  match side {
-    :sell => (try cost) + hope
-    :buy => (try income) - hope
+  claim price_limit(a, camel, side, none) == price_limit(b, camel, side, none)
+
+  prove every price: Price {
+    prices(a, camel, side.opposite()).has(price) == prices(b, camel, side.opposite()).has(price)
   }
+}
+
+// A regular agrees to this acquaintance's offer, `heard`, if it leaves two thirds of what it hoped
+// for. Otherwise it names its own price.
+fn quote(side: Side, heard: Price?, limit: Int, hope: Int) -> Int {
+  if heard is some(price) {
+    gain = if side == :sell { price - limit } else { limit - price }
+    if gain * 3 >= hope * 2 { return price }
+  }
+
+  if side == :sell { limit + hope } else { limit - hope }
 }
 
 // Any of a broker's purchases could end up in a chain with any of its sales. So this looks at all

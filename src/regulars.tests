@@ -39,8 +39,8 @@ test "a broker won't sell for less than the dearest purchase that it has agreed"
   expect plan(bought, 7, none, 0).is_empty()
 }
 
-test "a regular doesn't quote one acquaintance the price that it agreed with another" {
+test "a regular quotes one acquaintance as if it hadn't agreed with another" {
   sold = cloth_with([(3, :buy, 0, 83), (0, :sell, 3, 83)])
-  expect plan(sold, 0, 50, 0) == [(:sell, 4, 93)]
-  expect plan(sold, 0, 50, 5) == [(:sell, 4, 84)]
+  expect plan(sold, 0, 50, 0) == [(:sell, 4, 80)]
+  expect plan(sold, 0, 50, 5) == [(:sell, 4, 55)]
 }

@@ -3,6 +3,7 @@
 import ./camels { Camel }
 import ./cloth { Link, Offer, View }
 import ./day { Day }
+import ./regulars
 import ./screens
 import ./seats { Seat }
 
@@ -52,6 +53,8 @@ pub proof fn herders_and_buyers_bargain_separately(a: Day, b: Day, seat: Seat, o
   require stand_alike(a.cloth.seen_by(seat), b.cloth.seen_by(seat), offer.link)
 
   claim a.regular_offers(seat).has(offer) == b.regular_offers(seat).has(offer)
+
+  prove a.wanted_offer(seat, offer.link) == b.wanted_offer(seat, offer.link)
 }
 
 // A regular broker may hold an offer back. But the price that it names to me, or takes from me,
@@ -66,6 +69,13 @@ pub proof fn brokers_use_no_rival_price(a: Day, b: Day, seat: Seat, in_a: Offer,
   }
 
   claim if a.regular_offers(seat).has(in_a) and b.regular_offers(seat).has(in_b) { in_a == in_b }
+
+  regulars.limit_comes_from_other_side(
+    a.cloth.seen_by(seat),
+    b.cloth.seen_by(seat),
+    in_a.link.camel,
+    in_a.side,
+  )
 }
 
 // Add a claim here, or to the next lemma, for each new screen that's given the day.
