@@ -569,6 +569,13 @@ test "a regular broker asks me the same, whether or not my rival has agreed" {
   expect busy.listen(9, :gool) == quiet.listen(9, :gool)
 }
 
+test "a regular broker's asks don't fall in even steps toward what it paid" {
+  var market = market_with_regular_broker(114)
+  asks = market.listen(9, :gool)
+  step = asks[4] - asks[5]
+  expect asks[5] - step != 114
+}
+
 // ## Bargaining, against a plain model
 
 type Favorite = Camel where it is :dhudi | :gool  // With only two, steps often meet.
