@@ -576,6 +576,33 @@ test "a regular broker's asks don't fall in even steps toward what it paid" {
   expect asks[5] - step != 114
 }
 
+// A regular broker has agreed on this price for every camel, on one side. For each camel, returns
+// how far its quotes to the other side stay from that price, once its hope is taken out.
+fn blur_of_quotes(agreed_side: cloth.Side, price: Int) -> List<Int> {
+  var market = full_market()
+  (seller, buyer, listener) = if agreed_side == :buy { (4, 7, 10) } else { (7, 10, 4) }
+  for camel in Camel.all { market.shake_hands(camel, seller, buyer, price) }
+  market.hand_over(7)
+  Camel.all.map(camel => {
+    var replay = copy market
+    quotes = replay.listen(listener, camel)
+    gaps = quotes.map(quote => if agreed_side == :buy { quote - price } else { price - quote })
+    blur = gaps[0] - 30
+    expect gaps == [30, 25, 20, 15, 10, 5].map(hope => hope + blur)
+    blur
+  })
+}
+
+test "a whole day of a regular broker's quotes leaves ten prices that it could have agreed" {
+  agreed_side = each(cloth.Side.all)
+  days = List.filled_by(25, _ => blur_of_quotes(agreed_side, 50 + Random.below(900)))
+  expect Set.of(days.flat_map(blurs => blurs)).keys().sorted() == [1, 2, 3, 4, 5, 6, 7, 8, 9, 10]
+
+  // Learning it for one camel, or on one day, doesn't give it away for another.
+  for at in 1..6 { expect days.any(blurs => blurs[at] != blurs[at - 1]) }
+  for at in 0..6 { expect days.any(blurs => blurs[at] != days[0][at]) }
+}
+
 // ## Bargaining, against a plain model
 
 type Favorite = Camel where it is :dhudi | :gool  // With only two, steps often meet.
