@@ -34,6 +34,8 @@
 - A name is 2 to 12 ASCII letters or digits, and begins with a letter. Case is ignored, and the twelve regulars' names are taken.
 - A regular knows only what a player in its seat would. It takes a turn 24 times a day, and asks for less as the day goes on. It takes any offer that leaves it two thirds of the gain that it hopes for just then, so it may give me a better price than my rival's.
 - A regular broker works out its asks from the least that it can buy for, and its bids from the most that it can sell for, and never from my rival's price. It holds back an offer that could lose it money.
+- A regular broker keeps a secret margin of 1 to 10 shillings, drawn each day for each camel. It comes on top of its hope, in the prices that it names and takes, and never shrinks.
+- Regulars alone sell 4.5 camels a day or more, on average.
 - A refused line gets a reply that begins with `No:`, and changes nothing. A line may have 256 bytes, and no control characters.
 - After a burst of 30 moves, a player is slowed to five a second. One who's silent for 30 minutes, or stops reading, is disconnected.
 - A market announces at most 60 arrivals, departures and `ready`s in any 12 seconds. Any more take effect unannounced, and `who` shows who's there. It's always announced when someone leaves a seat.

@@ -35,6 +35,8 @@ Say `join ann`, and then `ready`. Regulars, which the server plays, take the emp
 
 You may promise one camel to several people, since only the first chain to be completed can take it. Holding out gets you a better price, unless a rival's chain gets there first. A fair lasts four days, in which everyone herds once, brokers twice and buys once. Whoever gains the most wins.
 
+A regular bargains with each acquaintance separately. A regular broker has to quote from its price on the other side, so it adds a secret margin of 1 to 10 shillings. Its quotes still hint at that price, to within ten shillings.
+
 | Command | What it does |
 |-|-|
 | `join NAME [MARKET]` | Takes a place. Friends who name the same market play together, and the default is `burco` |
@@ -71,7 +73,7 @@ These are about what's worked out. That the text says the same is only tested.
 - **A seat's view** of the bargaining has its own offers and deals, and other people's offers, handshakes and withdrawals leave it unchanged.
 - **The opening screen and `look`** depend on no other seat's worths, offers or deals, and `look` shows a player only their own seat. The words for an offer or a handshake depend only on its terms and on people's names.
 - **An offer, a withdrawal or a whisper** is told to nobody but its maker and the person that it names. The code that tells of a regular's offers reaches only the seats that they're between.
-- **A regular's offers** depend only on its own greed, the time, and what a player in its seat would know.
+- **A regular's offers** depend only on its own greed and secret margins, the time, and what a player in its seat would know.
 - **A regular herder or buyer bargains with you separately.** On any turn, the offers that it makes you and takes from you are the same whatever anyone else has offered or agreed.
 - **A regular broker's price to you doesn't come from your rival's.** Of its dealings, that price depends only on those with you and with its other side: its suppliers if you buy from it, and its customers if you sell to it. Whether it holds the offer back can depend on any of them.
 - **The closing call's text** depends only on the settled chains' camels, hands and margins, the missed trades with their worths, the gains and totals, and the reader's own handshakes with their fates. NOTES.md says what a player can work out from those.
@@ -85,5 +87,5 @@ A price is from 1 to 999, a name is well formed, and a day has six camels and tw
 - **The text.** Every reply to a bargain, and `look`, are compared with a plain model. So is the closing call, on days of every size and with varied worths, and its text is compared with what was worked out.
 - **Secrecy over a whole day.** Tests replay a day with other people's moves left out, or with the prices and worths that a seat may not know changed, and expect that seat to hear the same. One does so with a regular herder or buyer, leaving out the rivals' moves.
 - **A fair:** totals, ranks, the winners' names, and the totals and jobs of players who leave and come back.
-- That regulars sell most of the camels, and that a regular broker doesn't trade at a loss.
+- A regular broker's secret margin, that regulars alone sell 4.5 camels a day or more, and that a regular broker doesn't trade at a loss.
 - Parsing, seating, the daily draw, the clock, refusals, players who act at once, and clients that are silent or slow, flood or keep reconnecting. test/run.stet plays the busiest possible day in 25 full markets, on real sockets.

@@ -3,7 +3,7 @@ import ./camels { Camel, Pen }
 import ./cloth { Cloth, Link, Offer }
 import ./commands { Name }
 import ./refusals { Refusal }
-import ./regulars { Greed }
+import ./regulars { Greed, SecretMargin }
 import ./seats { Seat }
 
 // A fair is long enough for everyone to sit in every row.
@@ -14,17 +14,22 @@ pub const days_per_fair = seats.row_count
 pub const beats_per_day = 24 * seats.count
 pub const warning_beat = beats_per_day * 5 / 6
 
-// `number` counts from 1 in each fair, and `names` and `greeds` have one for each seat.
+// `number` counts from 1 in each fair, and `names`, `greeds` and `secret_margins` have one for each
+// seat. A seat's secret margins are in the order of the camels.
 pub data Day {
   number: Size,
   names: List<Name>,
   greeds: List<Greed>,
+  secret_margins: List<[SecretMargin; 6]>,
   pen: Pen,
   opened_at: MonotonicTime,
   length: Duration,
   beats_played: Size = 0,
   cloth: Cloth = Cloth(),
-} where names.size == seats.count and greeds.size == seats.count
+}
+  where names.size == seats.count
+    and greeds.size == seats.count
+    and secret_margins.size == seats.count
 
 pub fn Day.is_over(self) -> Bool { @beats_played >= beats_per_day }
 
@@ -53,6 +58,7 @@ pub spec fn Day.wanted_offer(self, seat: Seat, link: Link) -> Offer? {
     link,
     @pen.secret(link.camel, seat),
     @greeds[seat],
+    @secret_margins[seat][Int(link.camel)],
     @stage(),
   )
 }
@@ -81,8 +87,8 @@ pub fn Day.regular_offers(self, seat: Seat) -> List<Offer> {
   }
 
   view = @cloth.seen_by(seat)
-  stage = @stage()
-  Camel.all.flat_map(
-    camel => regulars.offers(view, camel, @pen.secret(camel, seat), @greeds[seat], stage)
-  )
+  Camel.all.flat_map(camel => {
+    margin = @secret_margins[seat][Int(camel)]
+    regulars.offers(view, camel, @pen.secret(camel, seat), @greeds[seat], margin, @stage())
+  })
 }

@@ -380,6 +380,7 @@ fn Market.begin_day(edit self, now: MonotonicTime) {
     number: @days_played + 1,
     names,
     greeds: seats.all.map(_ => regulars.draw_greed()),
+    secret_margins: seats.all.map(_ => regulars.draw_secret_margins()),
     pen: Pen.draw(),
     opened_at: now,
     length: @day_length,

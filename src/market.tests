@@ -436,9 +436,9 @@ fn day_among_regulars() -> Day {
   market.open_day()
 }
 
-test "regulars sell most of the camels between them, and none of them ever loses by it" {
+test "regulars sell 4.5 camels a day or more between them, and none of them ever loses by it" {
   var sold = 0
-  for _ in 0..100 {
+  for _ in 0..300 {
     today = day_among_regulars()
     outcome = closing.close(today.cloth.lift(), today.pen)
     sold += outcome.settled.size
@@ -449,7 +449,7 @@ test "regulars sell most of the camels between them, and none of them ever loses
     }
   }
 
-  expect 300 < sold < 600
+  expect 4.5 <= F64(sold) / 300.0 < 6.0
 }
 
 test "a regular never bargains for a player who's there, and takes over from one who leaves" {
@@ -555,8 +555,9 @@ test "a regular buyer bids me the same, whether or not my rival has agreed" {
 }
 
 // A regular brokers in seat 4, and has bought gool from its only supplier. p9's rival is p7.
-fn market_with_regular_broker(paid: Int) -> Market {
+fn market_with_regular_broker(paid: Int, margin: regulars.SecretMargin = 4) -> Market {
   var market = full_market()
+  market.open_day().secret_margins[4][Int(Camel.gool)] = margin
   market.shake_hands(:gool, 1, 4, paid)
   market.hand_over(4)
   market
@@ -574,6 +575,19 @@ test "a regular broker's asks don't fall in even steps toward what it paid" {
   asks = market.listen(9, :gool)
   step = asks[4] - asks[5]
   expect asks[5] - step != 114
+}
+
+test "a regular broker's asks are the same for a lower price and a larger secret margin" {
+  (paid, margin) = each((114, 4), (109, 9))
+  var market = market_with_regular_broker(paid, margin)
+  if each(false, true) { market.send(7, "buy gool p4 300") }
+  expect market.listen(9, :gool) == [148, 143, 138, 133, 128, 123]
+}
+
+test "a regular broker takes a bid that leaves its secret margin, and two thirds of its hope" {
+  var market = market_with_regular_broker(114)
+  bid = each(137, 138)
+  expect market.is_taken_early(9, "buy gool p4 {bid}") == (bid == 138)
 }
 
 // A regular broker has agreed on this price for every camel, on one side. For each camel, returns
@@ -772,7 +786,7 @@ test "a day looks the same to me, whatever others' worths are and whatever they 
   expect busy.transcript(me) == quiet.transcript(me)
 }
 
-test "a regular bargains the same way, whatever others' worths and greeds are" (
+test "a regular bargains the same way, whatever others' worths, greeds and margins are" (
   regular: Seat,
   steps: List<Step>,
   seed: Int,
@@ -780,6 +794,7 @@ test "a regular bargains the same way, whatever others' worths and greeds are" (
   var first = full_market(), second = full_market()
   second.open_day().pen = redrawn_around(regular, plain_pen, seed)
   second.open_day().greeds[regular] = first.open_day().greeds[regular]
+  second.open_day().secret_margins[regular] = first.open_day().secret_margins[regular]
   var markets = [first, second]
   for edit market in markets {
     market.depart(regular)

@@ -11,6 +11,17 @@ pub type Greed = Int where 18 <= it <= 42
 
 pub fn draw_greed() -> Greed { 18 + Random.below(25) }
 
+// What a regular broker keeps on one camel, on top of its hope. Its quotes fall in even steps, and
+// without this they would point to the very price that it has on its other side.
+pub type SecretMargin = Int where 1 <= it <= 10
+
+// One for each camel.
+pub fn draw_secret_margins() -> [SecretMargin; 6] {
+  var margins: [SecretMargin; 6] = [1; 6]
+  for edit margin in margins { margin = 1 + Random.below(10) }
+  margins
+}
+
 // A regular lowers its sights at each stage of the day.
 pub const stage_count = 6
 pub type Stage = Int where 0 <= it < stage_count
@@ -19,8 +30,15 @@ pub type Stage = Int where 0 <= it < stage_count
 pub const turn_order: List<Seat> = seats.all.sorted_by(seat => seats.role(seat) == :broker)
 
 // Returns the offers that a regular makes for one camel on its turn. `secret` is what the camel is
-// worth to it.
-pub fn offers(view: View, camel: Camel, secret: Price?, greed: Greed, stage: Stage) -> List<Offer> {
+// worth to it, and only a broker uses `margin`.
+pub fn offers(
+  view: View,
+  camel: Camel,
+  secret: Price?,
+  greed: Greed,
+  margin: SecretMargin,
+  stage: Stage,
+) -> List<Offer> {
   claim every offer in result { offer.link.party(offer.side) == view.seat }
   claim every offer in result { offer.link.camel == camel }
   claim if seats.role(view.seat) != :broker and secret is some(worth) {
@@ -29,12 +47,12 @@ pub fn offers(view: View, camel: Camel, secret: Price?, greed: Greed, stage: Sta
 
   // It bargains over each link separately, and only a broker ever holds an offer back.
   claim every offer in result {
-    wanted_offer(view, offer.link, secret, greed, stage) == offer
+    wanted_offer(view, offer.link, secret, greed, margin, stage) == offer
   }
 
   claim if seats.role(view.seat) != :broker {
     every link in cloth.links_of(view.seat, camel) {
-      if wanted_offer(view, link, secret, greed, stage) is some(offer) { result.has(offer) }
+      if wanted_offer(view, link, secret, greed, margin, stage) is some(offer) { result.has(offer) }
     }
   }
 
@@ -42,7 +60,7 @@ pub fn offers(view: View, camel: Camel, secret: Price?, greed: Greed, stage: Sta
 
   var made = List<Offer>()
   for link in cloth.links_of(view.seat, camel) {
-    offer = wanted_offer(view, link, secret, greed, stage) else continue
+    offer = wanted_offer(view, link, secret, greed, margin, stage) else continue
     if not could_lose(offer, view, made) { made.push(offer) }
   }
 
@@ -54,10 +72,17 @@ pub spec fn gains_on(offer: Offer, worth: Price) -> Bool {
 }
 
 // Returns none if the regular has nothing to go on, or nothing new to say on this link.
-pub fn wanted_offer(view: View, link: Link, secret: Price?, greed: Greed, stage: Stage) -> Offer? {
+pub fn wanted_offer(
+  view: View,
+  link: Link,
+  secret: Price?,
+  greed: Greed,
+  margin: SecretMargin,
+  stage: Stage,
+) -> Offer? {
   side = link.side_of(view.seat)
   hope = greed * (stage_count - stage) / stage_count
-  limit = try price_limit(view, link.camel, side, secret)
+  limit = try price_limit(view, link.camel, side, secret, margin)
   price = try Price.of(quote(side, view.standing(link, side.opposite()), limit, hope))
   is_new = view.agreed(link) is none and view.standing(link, side) != price
   if is_new { Offer { link, side, price } } else { none }
@@ -65,11 +90,11 @@ pub fn wanted_offer(view: View, link: Link, secret: Price?, greed: Greed, stage:
 
 // The price that a regular adds its hope to when it sells, or takes it from when it buys. It never
 // comes from this side's own prices, or one acquaintance would learn what another had agreed.
-fn price_limit(view: View, camel: Camel, side: Side, secret: Price?) -> Int? {
+fn price_limit(view: View, camel: Camel, side: Side, secret: Price?, margin: SecretMargin) -> Int? {
   if seats.role(view.seat) != :broker { return secret }
   match side {
-    :sell => prices(view, camel, :buy).min()
-    :buy => prices(view, camel, :sell).max()
+    :sell => (try prices(view, camel, :buy).min()) + margin
+    :buy => (try prices(view, camel, :sell).max()) - margin
   }
 }
 
@@ -81,7 +106,13 @@ fn prices(view: View, camel: Camel, side: Side) -> List<Price> {
 }
 
 // A broker's limit for one side depends only on its dealings on the other.
-pub proof fn limit_comes_from_other_side(a: View, b: View, camel: Camel, side: Side) {
+pub proof fn limit_comes_from_other_side(
+  a: View,
+  b: View,
+  camel: Camel,
+  side: Side,
+  margin: SecretMargin,
+) {
   require a.seat == b.seat
   require every link: Link {
     if link.party(side.opposite()) == a.seat {
@@ -89,7 +120,7 @@ pub proof fn limit_comes_from_other_side(a: View, b: View, camel: Camel, side: S
     }
   }
 
-  claim price_limit(a, camel, side, none) == price_limit(b, camel, side, none)
+  claim price_limit(a, camel, side, none, margin) == price_limit(b, camel, side, none, margin)
 
   prove every price: Price {
     prices(a, camel, side.opposite()).has(price) == prices(b, camel, side.opposite()).has(price)

@@ -1,8 +1,9 @@
 import ./cloth { Cloth, Link }
 
-// What the seat would offer for dhudi with a greed of 30, as each side, other seat and price.
+// What the seat would offer for dhudi with a greed of 30 and a secret margin of 4, as each side,
+// other seat and price.
 fn plan(bargaining: Cloth, seat: Seat, secret: Price?, stage: Stage) -> List<(Side, Seat, Price)> {
-  offers(bargaining.seen_by(seat), :dhudi, secret, 30, stage)
+  offers(bargaining.seen_by(seat), :dhudi, secret, 30, 4, stage)
     .map(offer => (offer.side, offer.link.party(offer.side.opposite()), offer.price))
 }
 
@@ -29,9 +30,15 @@ test "haggling pays, up to a point" {
 
 test "a broker passes prices on with its margin, and takes both once they're far enough apart" {
   expect plan(Cloth(), 5, none, 0).is_empty()
-  heard = cloth_with([(0, :sell, 4, 80), (9, :buy, 4, 90)])
-  expect plan(heard, 4, none, 0) == [(:buy, 0, 60), (:sell, 7, 110), (:sell, 9, 110)]
-  expect plan(heard, 4, none, 3) == [(:buy, 0, 80), (:sell, 7, 95), (:sell, 9, 90)]
+  heard = cloth_with([(0, :sell, 4, 80), (9, :buy, 4, 94)])
+  expect plan(heard, 4, none, 0) == [(:buy, 0, 60), (:sell, 7, 114), (:sell, 9, 114)]
+  expect plan(heard, 4, none, 3) == [(:buy, 0, 80), (:sell, 7, 99), (:sell, 9, 94)]
+}
+
+test "a broker takes an ask only if it leaves its secret margin, and two thirds of its hope" {
+  ask = each(76, 77)
+  heard = cloth_with([(9, :buy, 4, 100), (4, :sell, 9, 100), (0, :sell, 4, ask)])
+  expect plan(heard, 4, none, 0)[0] == (:buy, 0, if ask == 76 { 76 } else { 66 })
 }
 
 test "a broker won't sell for less than the dearest purchase that it has agreed" {

@@ -22,9 +22,10 @@ pub spec fn look_alike(a: Day, b: Day, seat: Seat) -> Bool {
     }
 }
 
-// A regular knows only what a player in its seat would, and its own greed.
+// A regular knows only what a player in its seat would, and its own greed and secret margins.
 pub proof fn regulars_use_no_secret(a: Day, b: Day, seat: Seat) {
   require look_alike(a, b, seat) and a.greeds[seat] == b.greeds[seat] and not a.is_over()
+  require a.secret_margins[seat] == b.secret_margins[seat]
 
   claim a.regular_offers(seat) == b.regular_offers(seat)
 
@@ -43,6 +44,7 @@ spec fn is_same_regular(a: Day, b: Day, seat: Seat, camel: Camel) -> Bool {
   not a.is_over()
     and a.beats_played == b.beats_played
     and a.greeds[seat] == b.greeds[seat]
+    and a.secret_margins[seat] == b.secret_margins[seat]
     and camels.worth_to(seat, camel, a.pen) == camels.worth_to(seat, camel, b.pen)
 }
 
@@ -75,6 +77,7 @@ pub proof fn brokers_use_no_rival_price(a: Day, b: Day, seat: Seat, in_a: Offer,
     b.cloth.seen_by(seat),
     in_a.link.camel,
     in_a.side,
+    a.secret_margins[seat][Int(in_a.link.camel)],
   )
 }
 
