@@ -590,6 +590,24 @@ test "a regular broker takes a bid that leaves its secret margin, and two thirds
   expect market.is_taken_early(9, "buy gool p4 {bid}") == (bid == 138)
 }
 
+test "a regular broker that has sold cheaply never bids as much, though it's offered more" {
+  var market = full_market()
+  market.open_day().secret_margins[4][Int(Camel.gool)] = 4
+  market.hand_over(4)
+  market.send(1, "sell gool p4 40")
+  opened_at = market.open_day().opened_at
+  market.advance(opened_at + 7s)
+
+  market.send(1, "sell gool p4 500")
+  expect market.answers(7, "buy gool p4 74")[0].1.contains("you buy gool from p4 for 74")
+  market.advance(opened_at + 14s)
+  expect market.transcript(9).contains("p4 asks 534 for gool")
+
+  // It would go on to bid 74, 79 and 84, if only the 93 counted.
+  market.send(9, "buy gool p4 93")
+  expect market.listen(1, :gool) == [59, 64, 69]
+}
+
 // A regular broker has agreed on this price for every camel, on one side. For each camel, returns
 // how far its quotes to the other side stay from that price, once its hope is taken out.
 fn blur_of_quotes(agreed_side: cloth.Side, price: Int) -> List<Int> {

@@ -46,6 +46,17 @@ test "a broker won't sell for less than the dearest purchase that it has agreed"
   expect plan(bought, 7, none, 0).is_empty()
 }
 
+test "a broker won't sell for less than a bid that it has standing" {
+  bid = each(73, 74)
+  heard = cloth_with([(4, :sell, 7, 40), (7, :buy, 6, bid)])
+  expect plan(heard, 7, none, 0) == if bid == 73 { [(:sell, 10, 74), (:sell, 11, 74)] } else { [] }
+}
+
+test "a broker won't sell for less than a bid that it makes on the same turn" {
+  heard = cloth_with([(4, :sell, 7, 40), (10, :buy, 7, 300)])
+  expect plan(heard, 7, none, 0) == [(:buy, 4, 40), (:buy, 6, 266), (:sell, 10, 300)]
+}
+
 test "a regular quotes one acquaintance as if it hadn't agreed with another" {
   sold = cloth_with([(3, :buy, 0, 83), (0, :sell, 3, 83)])
   expect plan(sold, 0, 50, 0) == [(:sell, 4, 80)]
