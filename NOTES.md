@@ -12,6 +12,7 @@
 6. The margins along a chain add up to exactly the buyer's price minus the herder's.
 7. Every good trade that never found a path is revealed, and no other is called one.
 8. Nothing that a regular herder or buyer says to me, or takes from me, depends on its dealings with anyone else.
+9. No regular ever loses money by a price that it names or takes.
 
 ## Other rules
 - Nobody is told during the day that a chain is complete.

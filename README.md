@@ -67,7 +67,7 @@ These are about what's worked out. That the text says the same is only tested.
 - **A deal** is between acquaintances, at a price that one had standing, and no worse for the other than the price they named. Offers that meet always become one, and no later move, regular's turn, arrival or departure changes it. The closing call is worked out from all of the day's deals.
 - **An offer stands** through every other offer and withdrawal, until its maker replaces or withdraws it, or those two shake hands on that camel. Joining or leaving doesn't touch it, but the regular who takes over a leaver's seat may replace it. That other moves and the clock leave it alone is only tested.
 - **A player offers and withdraws only from their own seat,** for the camel, the person and the price in their move. No two players share a seat, and a regular never offers from a player's. Reading a line as a move, and which player a connection is, are only tested.
-- **A regular herder or buyer never names a price that loses money** (src/day.stet). For a regular broker, that's only tested.
+- **No regular names or takes a price that loses money** (src/day.stet). A herder's or buyer's price always beats the camel's worth to it. A broker's price always beats each price that it has agreed, has standing or names on that turn, on the other side for that camel. This is about one turn, and that a whole day leaves a broker no loss is only tested.
 
 **Secrecy** (src/secrecy.stet, src/closing_secrecy.stet, src/market.stet)
 - **A seat's view** of the bargaining has its own offers and deals, and other people's offers, handshakes and withdrawals leave it unchanged.

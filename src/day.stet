@@ -75,6 +75,9 @@ pub fn Day.regular_offers(self, seat: Seat) -> List<Offer> {
     }
   }
 
+  // Nor does a regular broker, whichever of its purchases and sales end up in one chain.
+  claim every offer in result { regulars.is_covered(offer, @cloth.seen_by(seat), result) }
+
   // It bargains over each link separately, which src/secrecy.stet relies on.
   claim every offer in result { @wanted_offer(seat, offer.link) == offer }
   claim every offer in result { cloth.links_of(seat, offer.link.camel).has(offer.link) }

@@ -503,6 +503,31 @@ test "whatever players offer, a regular broker never takes a loss" (steps: List<
   }
 }
 
+test "a regular broker sells above all that it paid, however its acquaintances haggle" (seed: Int) {
+  regular = each(3..9)
+  var market = full_market(), rng = random.new(seed)
+  market.depart(regular)
+  var now = market.open_day().opened_at
+  for _ in 0..35 {
+    market.take_step(draw_step_toward(regular, edit rng))
+    now += 5s
+    market.advance(now)
+  }
+
+  // At the last moment, they take every offer that it has left standing.
+  for offer in market.open_day().cloth.seen_by(regular).offers {
+    if offer.link.party(offer.side) != regular { continue }
+    _ = market.open_day().cloth.offer(Offer { ..offer, side: offer.side.opposite() })
+  }
+
+  deals = market.open_day().cloth.lift()
+  for bought in deals.filter(deal => deal.link.buyer == regular) {
+    for sold in deals.filter(deal => deal.link.seller == regular) {
+      expect sold.link.camel != bought.link.camel or sold.price > bought.price
+    }
+  }
+}
+
 // The seat's player leaves it to a regular with a greed of 30.
 fn Market.hand_over(edit self, seat: Seat) {
   @open_day().greeds[seat] = 30

@@ -45,6 +45,8 @@ pub fn offers(
     every offer in result { gains_on(offer, worth) }
   }
 
+  claim every offer in result { is_covered(offer, view, result) }
+
   // It bargains over each link separately, and only a broker ever holds an offer back.
   claim every offer in result {
     wanted_offer(view, offer.link, secret, greed, margin, stage) == offer
@@ -69,6 +71,25 @@ pub fn offers(
 
 pub spec fn gains_on(offer: Offer, worth: Price) -> Bool {
   if offer.side == :sell { offer.price > worth } else { offer.price < worth }
+}
+
+// The seat would gain on this offer, whichever of its deals, its standing offers or the offers in
+// `turn` ended up on its other side in a chain.
+pub spec fn is_covered(offer: Offer, view: View, turn: [Offer]) -> Bool {
+  (every deal in view.deals {
+    if meet_at(view.seat, offer.link, deal.link) { gains_on(offer, deal.price) }
+  })
+    and (every other in view.offers + turn {
+      if other.link.party(other.side) == view.seat and meet_at(view.seat, offer.link, other.link) {
+        gains_on(offer, other.price)
+      }
+    })
+}
+
+// A camel could reach the seat by one of these links, and leave it by the other.
+spec fn meet_at(seat: Seat, a: Link, b: Link) -> Bool {
+  a.camel == b.camel
+    and ((a.buyer == seat and b.seller == seat) or (a.seller == seat and b.buyer == seat))
 }
 
 // Returns none if the regular has nothing to go on, or nothing new to say on this link.
