@@ -280,6 +280,24 @@ test "a total stays with its name, and only those who have a seat are ranked" {
   expect market.transcript(0).contains("== The fair is won by p4 ==")
 }
 
+test "a leader who misses the last day is still ranked and wins, but isn't in the next fair" {
+  var market = full_market()
+  market.shake_hands(:dhudi, 0, 4, 50)
+  market.shake_hands(:dhudi, 4, 9, 90)
+  market.idle_through(2)
+  market.depart(4)
+  _ = market.take_notices()
+  for line in ["ready", "done"] { market.all_say(line) }
+  lines = market.transcript(0).lines().filter(line => line.contains(" today")).map(it => "{it}")
+  expect lines.size == 13 and lines[0] == "   1. p4              40   (away today)"
+  expect market.named_winners() == ["p4"]
+
+  _ = market.take_notices()
+  for line in ["ready", "done"] { market.all_say(line) }
+  expect market.transcript(0).contains("after day 1 of 4")
+  expect not market.transcript(0).contains("p4")
+}
+
 // One of twelve people leaves if they're in the market, and otherwise joins it.
 fn Market.come_or_go(edit self, person: Int) {
   if @is_here(person) { @depart(person) } else { @arrive(person, "p{person}") }
