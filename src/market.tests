@@ -394,21 +394,23 @@ test "a player who is done can still trade, and doesn't close the day for the ot
   expect market.transcript(0).contains("dhudi  p0 > p4 (+40) > p9")
 }
 
-// One line of the standings.
-data Standing { rank: Int, name: Text, total: Int, today: Int }
+// One line of the standings. `today` is none for someone who was away.
+data Standing { rank: Int, name: Text, total: Int, today: Int? }
 
 fn read_number(word: Str) -> Int { word.to_int() else panic("not a number: {word}") }
 
 fn read_standings(text: Str) -> List<Standing> {
-  text.lines().filter(line => line.contains(" today as a ")).map(line => {
-    words = line.words().list()
-    Standing {
-      rank: read_number(words[0].trim_suffix(".")),
-      name: words[1],
-      total: read_number(words[2]),
-      today: read_number(words[3].trim_prefix("(")),
-    }
-  })
+  text.lines()
+    .filter(line => line.contains(" today as a ") or line.ends_with("(away today)"))
+    .map(line => {
+      words = line.words().list()
+      Standing {
+        rank: read_number(words[0].trim_suffix(".")),
+        name: words[1],
+        total: read_number(words[2]),
+        today: if words[3] == "(away" { none } else { read_number(words[3].trim_prefix("(")) },
+      }
+    })
 }
 
 test "in a busy fair, each total is the sum of its days, and the best come first" {
@@ -422,7 +424,7 @@ test "in a busy fair, each total is the sum of its days, and the best come first
       standings = read_standings(market.transcript(0))
       expect standings.size == 12 and standings.map(line => -line.total).is_sorted()
       for line in standings {
-        sums.get_or_insert(line.name, 0) += line.today
+        sums.get_or_insert(line.name, 0) += line.today else panic("nobody is away")
         expect line.total == sums[line.name]
         expect standings.find_where(other => other.total == line.total) == line.rank - 1
       }
@@ -430,6 +432,38 @@ test "in a busy fair, each total is the sum of its days, and the best come first
 
     most = sums.values().max()
     expect most != 0
+    expect market.named_winners() == sums.keys().filter(name => sums[name] == most).sorted()
+  }
+}
+
+test "however people come and go, all who had a seat are ranked, and the best win" (seed: Int) {
+  var market = market_of(1), rng = random.new(seed)
+  for _ in 0..2 {
+    var sums = Map<Text, Int>()
+    for _ in 0..4 {
+      for _ in 0..rng.below(12) { market.come_or_go(rng.between(1, 11)) }
+      market.all_say("ready")
+      seated = copy market.open_day().names
+      for _ in 0..rng.below(4) { market.come_or_go(rng.between(1, 11)) }
+      _ = market.take_notices()
+      market.advance(market.open_day().opened_at + 3m)
+
+      standings = read_standings(market.transcript(0))
+      for name in seated { sums.get_or_insert(name, 0) += 0 }
+      expect standings.map(line => line.name).sorted() == sums.keys().sorted()
+      for line in standings {
+        expect (line.today is not none) == seated.has(line.name)
+        if line.today is some(gain) { sums[line.name] += gain }
+        expect line.total == sums[line.name]
+        expect line.rank == 1 + standings.count(other => other.total > line.total)
+      }
+
+      // Among equals, the seated come first, and then the others by name.
+      order = standings.map(line => (-line.total, seated.find(line.name) else 12, line.name))
+      expect order.is_sorted()
+    }
+
+    most = sums.values().max()
     expect market.named_winners() == sums.keys().filter(name => sums[name] == most).sorted()
   }
 }
