@@ -1,7 +1,6 @@
 # Notes
 
 ## Open questions
-- **Can someone win who misses the last day?** Here they can't, even if they lead by far and were cut off only as it opened. The standings could list everyone who has played in the fair.
 
 ## Rules that must always hold
 1. The server never tells me a price between two other people. Until the closing call, it doesn't even tell me that they've dealt.
@@ -13,6 +12,7 @@
 7. Every good trade that never found a path is revealed, and no other is called one.
 8. Nothing that a regular herder or buyer says to me, or takes from me, depends on its dealings with anyone else.
 9. No regular ever loses money by a price that it names or takes.
+10. Nobody who had a seat in a fair has a higher total than its winners.
 
 ## Other rules
 - Nobody is told during the day that a chain is complete.
@@ -28,7 +28,8 @@
 - `done` can't be taken back, but a player who is done can still trade until the call.
 - Someone who joins during a day hears its closing call, and gets a seat when the next opens.
 - If a player leaves or is cut off, their handshakes stand, and a regular plays their seat for the rest of the day. It may replace their offers with cheaper asks or higher bids, and its deals count toward their total. They can't get that seat back, since nothing proves who they are.
-- A fair's totals go by name, so someone who comes back under the same name keeps theirs. Only the twelve who had a seat that day are ranked, so someone who misses the last day can't win. Players who tie all win.
+- A fair's totals go by name, so someone who comes back under the same name keeps theirs. The standings list everyone, player or regular, who has had a seat in this fair, and the ranks and winners are among all of them. Those who tie all win.
+- In the standings, someone who had no seat that day is marked `(away today)`. Among equal totals they come after the seated, in alphabetical order, with digits before letters.
 - An absent player's place is kept until the fair ends, so their jobs carry on in order when they come back. A newcomer gets it only if no other is free. Its owner then gets another, and may have a job again.
 - A market ends when its last player leaves. Anyone who knows its name can join it.
 - Names aren't protected for now, so anyone who takes an absent player's name gets their total. One person may take several places, and deal between them.

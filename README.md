@@ -33,7 +33,7 @@ Say `join ann`, and then `ready`. Regulars, which the server plays, take the emp
 - **Six brokers** gain their margins. They need no money, and may sell a camel before they've found it.
 - **Three buyers** have room for two camels each, and gain what a camel is secretly worth to them less its price.
 
-You may promise one camel to several people, since only the first chain to be completed can take it. Holding out gets you a better price, unless a rival's chain gets there first. A fair lasts four days, in which everyone herds once, brokers twice and buys once. Whoever gains the most wins.
+You may promise one camel to several people, since only the first chain to be completed can take it. Holding out gets you a better price, unless a rival's chain gets there first. A fair lasts four days, in which everyone herds once, brokers twice and buys once. Whoever gains the most wins, even if they miss the last day.
 
 A regular bargains with each acquaintance separately. A regular broker has to quote from its price on the other side, so it adds a secret margin of 1 to 10 shillings. Its quotes still hint at that price, to within ten shillings.
 
@@ -59,7 +59,7 @@ The proofs cover the calls that return, and don't rule out a panic. They take as
 - **The reason that a handshake is void is true.** It's "never completed" exactly when no complete chain ran through it. Otherwise each chain through it lost in that way.
 - **The margins along a chain add up** to exactly the buyer's price minus the herder's, and each is that broker's sale less their purchase.
 - **The missed trades** are exactly those where the camel is unsold, and the buyer has room and values it above its herder. None of them had a complete chain.
-- **The winners** are all of the last day's twelve whose total none of the others beats (src/results.stet). Adding up the totals is only tested.
+- **The winners** are exactly those whose total nobody else's beats, whether or not they had a seat on the last day (src/results.stet). That everyone who has had a seat has a total, and adding those up, are only tested.
 
 These are about what's worked out. That the text says the same is only tested.
 

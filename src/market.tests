@@ -260,7 +260,7 @@ test "if nobody gains anything, everyone wins" {
   expect market.named_winners() == seats.all.map(i => "p{i}").sorted()
 }
 
-test "a total stays with its name, and only those who have a seat are ranked" {
+test "a total stays with its name, while its player is away and when they come back" {
   var market = full_market()
   market.shake_hands(:dhudi, 0, 4, 50)
   market.shake_hands(:dhudi, 4, 9, 90)
@@ -270,7 +270,8 @@ test "a total stays with its name, and only those who have a seat are ranked" {
   market.all_say("ready")
   market.all_say("done")
   second_day = market.transcript(0).cut_text("after day 2 of 4:").1 else panic("no standings")
-  expect second_day.contains(". other            0 ") and not second_day.contains("p4")
+  expect second_day.contains(". other            0 ")
+  expect second_day.contains("1. p4              40   (away today)")
 
   market.depart(98)
   market.arrive(99, "p4")
@@ -278,6 +279,20 @@ test "a total stays with its name, and only those who have a seat are ranked" {
   market.idle_through(1)
   expect market.transcript(0).contains("after day 4 of 4:\n   1. p4              40 ")
   expect market.transcript(0).contains("== The fair is won by p4 ==")
+}
+
+test "among equal totals, those who are away come last, in alphabetical order" {
+  var market = full_market()
+  market.idle_through(2)
+  for absent in [2, 11, 10] { market.depart(absent) }
+  _ = market.take_notices()
+  market.arrive(98, "zed")
+  market.arrive(99, "yu")
+  market.arrive(100, "xi")
+  for line in ["ready", "done"] { market.all_say(line) }
+  expect read_standings(market.transcript(0))[12..].map(line => (line.rank, line.name))
+    == [(1, "p10"), (1, "p11"), (1, "p2")]
+  expect market.transcript(0).contains(" and p10 and p11 and p2 ==")
 }
 
 test "a leader who misses the last day is still ranked and wins, but isn't in the next fair" {

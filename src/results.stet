@@ -71,33 +71,39 @@ table describe_fate(fate: Fate) -> Str {
   :never_completed => "void, its chain was never completed"
 }
 
-// `totals` has one for each seat.
-fn winners(totals: [Int]) -> List<Seat> {
-  require totals.size == seats.count
+// Everyone who has had a seat in this fair: today's twelve, and then the others by name.
+fn contenders(seated: [Name], totals: Map<Name, Int>) -> List<Name> {
+  seated + totals.keys().filter(name => not seated.has(name)).sorted()
+}
 
-  // **Winners.** Everyone whom nobody has outdone wins, however many of them there are.
-  claim every seat: Seat {
-    result.has(seat) == totals.all(total => total <= totals[seat])
+fn winners(seated: [Name], totals: Map<Name, Int>) -> List<Name> {
+  // **Winners.** Everyone whom nobody has outdone wins, however many of them there are, and whether
+  // or not they had a seat today.
+  claim every name: Name {
+    result.has(name) == (totals.has(name) and every _, total in totals { total <= totals[name] })
   }
 
-  most = totals.max() else panic("a market has seats")
-  seats.all.filter(seat => totals[seat] == most)
+  most = totals.values().max() else panic("a market has seats")
+  contenders(seated, totals).filter(name => totals[name] == most)
 }
 
 // `gains` has what each seat gained today, and `totals` what each name has in this fair so far.
 pub fn standings(today: Day, gains: [Int], totals: Map<Name, Int>) -> Text {
-  total_by_seat = today.names.map(name => totals[name])
-  ranked = seats.all.sorted_by(seat => -total_by_seat[seat])
-  lines = ranked.map(seat => {
-    rank = 1 + total_by_seat.count(total => total > total_by_seat[seat])
-    who = "{"{rank}.".pad_start(3)} {today.names[seat].pad_end(12)}"
-    gain = "{signed(gains[seat])} today as a {seats.role(seat).name}"
-    "{who} {"{total_by_seat[seat]}".pad_start(5)}   ({gain})"
+  ranked = contenders(today.names, totals).sorted_by(name => -totals[name])
+  lines = ranked.map(name => {
+    rank = 1 + totals.count((_, total) => total > totals[name])
+    who = "{"{rank}.".pad_start(3)} {name.pad_end(12)}"
+    "{who} {"{totals[name]}".pad_start(5)}   ({describe_gain(today.names, gains, name)})"
   })
 
   scoreboard = section("Shillings gained after day {today.number} of {day.days_per_fair}:", lines)
   if today.number < day.days_per_fair { return "{scoreboard}\nFor the next day, say: ready" }
 
-  winner_names = winners(total_by_seat).map(seat => today.names[seat]).join(" and ")
+  winner_names = winners(today.names, totals).join(" and ")
   "{scoreboard}\n== The fair is won by {winner_names} ==\nFor a new fair, say: ready"
+}
+
+fn describe_gain(seated: [Name], gains: [Int], name: Name) -> Text {
+  seat = seated.find(name) else return "away today"
+  "{signed(gains[seat])} today as a {seats.role(seat).name}"
 }
