@@ -61,6 +61,26 @@ test "the day opens if the only player who isn't ready leaves" {
   expect market.phase is :open(_)
 }
 
+test "someone who joins during the countdown is told how long is left, and nobody else is" {
+  var market = market_of(2)
+  market.send(0, "ready")
+  _ = market.take_notices()
+  market.join(PlayerId(2), "cy", Clock.monotonic() + 12.4s)
+  expect market.transcript(2) == """
+    Welcome to the market at burco, cy.
+    Regulars take any empty seats. When your friends are here, say: ready
+    The day opens in 18s, or once everyone has said: ready
+    """
+  expect market.transcript(each(0, 1)) == "cy has come to the market."
+}
+
+test "someone who joins before anyone is ready, or during a day, is told of no countdown" {
+  var market = market_of(2)
+  if each(false, true) { market.all_say("ready") }
+  market.arrive(2, "cy")
+  expect not market.transcript(2).contains("The day opens in")
+}
+
 test "a player can't have a regular's name" {
   var market = market_of(0)
   expect market.arrive(0, "hodan") fails :name_taken
