@@ -81,6 +81,30 @@ test "someone who joins before anyone is ready, or during a day, is told of no c
   expect not market.transcript(2).contains("The day opens in")
 }
 
+test "however people come and go in a countdown, each is told once when it ends" (seed: Int) {
+  var market = market_of(2), rng = random.new(seed)
+  began_at = Clock.monotonic()
+  market.send(1, "ready")
+  if rng.below(2) == 0 { market.depart(1) }
+
+  // Three come in each second, which is more than the news allows. Some come on the second or a
+  // microsecond before it, and the last come when the day is due but hasn't yet been opened.
+  for second in 0..=30 {
+    for micros in [0, rng.between(1, 999_998), 999_999] {
+      visitor = 2 + market.notices.size
+      now = began_at + 1s * second + 1us * micros
+      market.join(PlayerId(visitor), "visitor", now)
+      market.leave(PlayerId(visitor), now)
+      warnings =
+        market.transcript(visitor).lines().filter(it => it.contains("opens in")).map(it => "{it}")
+      expect warnings
+        == ["The day opens in {max(30 - second, 1)}s, or once everyone has said: ready"]
+    }
+  }
+
+  expect market.transcript(0).count("opens in") == 1
+}
+
 test "a player can't have a regular's name" {
   var market = market_of(0)
   expect market.arrive(0, "hodan") fails :name_taken
