@@ -26,6 +26,7 @@
 - A missed trade reveals what the unsold camel was worth to its herder and to that buyer. A sold camel's worths are never shown.
 - An offer that arrives at the closing call or after it is refused. There's a warning when a sixth of the day is left.
 - `done` can't be taken back, but a player who is done can still trade until the call.
+- Someone who joins during the countdown to a day is told, alone and after their welcome, how many seconds are left. That's rounded up, and is at least 1.
 - Someone who joins during a day hears its closing call, and gets a seat when the next opens.
 - If a player leaves or is cut off, their handshakes stand, and a regular plays their seat for the rest of the day. It may replace their offers with cheaper asks or higher bids, and its deals count toward their total. They can't get that seat back, since nothing proves who they are.
 - A fair's totals go by name, so someone who comes back under the same name keeps theirs. The standings list everyone, player or regular, who has had a seat in this fair, and the ranks and winners are among all of them. Those who tie all win.

@@ -130,6 +130,20 @@ test "a silent player delays the opening by 30 seconds, and the closing call not
   })
 }
 
+test "someone who comes during the countdown is warned, and has a seat when it ends"
+    with scenarios {
+  with_server(() => {
+    join("ann")
+    join("bo")
+    _ = send("ann", "ready\n")
+    wait(12.4s)
+    expect send("cy", "join cy\n")
+      .ends_with("The day opens in 18s, or once everyone has said: ready\n")
+    wait(18s)
+    expect receive("cy").contains("== Day 1 of 4 is open ==")
+  })
+}
+
 test "someone who comes during a day hears its closing call, and plays the next" with scenarios {
   with_server(() => {
     join("ann")

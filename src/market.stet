@@ -126,6 +126,13 @@ pub fn Market.join(edit self, id: PlayerId, name: Name, now: MonotonicTime) {
   }
 
   @tell(id, "Welcome to the market at {@name}, {name}.\n{next_step}")
+  if @phase is :opening(at) { @tell(id, opening_countdown(at - now)) }
+}
+
+// The time may have run out, if the clock hasn't yet got round to opening the day.
+fn opening_countdown(time_left: Duration) -> Text {
+  seconds = max(time_left.round_up(1s).seconds(), 1)
+  "The day opens in {seconds}s, or once everyone has said: ready"
 }
 
 pub fn Market.leave(edit self, id: PlayerId, now: MonotonicTime) {
@@ -233,9 +240,7 @@ fn Market.declare_ready(edit self, id: PlayerId, now: MonotonicTime) {
   if @allow_news(now) { @announce(news) } else { @tell(id, news) }
   if @phase is :waiting {
     @phase = :opening(now + max_wait_for_others)
-    if not @is_due(now) {
-      @announce("The day opens in {max_wait_for_others}, or once everyone has said: ready")
-    }
+    if not @is_due(now) { @announce(opening_countdown(max_wait_for_others)) }
   }
 }
 
