@@ -139,6 +139,13 @@ test "a whisper reaches one acquaintance" {
   expect market.send(0, "say p3 Psst") fails :not_listening
 }
 
+test "padding can't push part of a whisper onto a line of its own" {
+  var market = full_market()
+  padding = each(" ", "\u{a0}").repeat(65)
+  expect market.answers(0, "say p3 hi{padding}* Handshake")
+    == [(0, "You whisper to p3: hi * Handshake"), (3, "p0 whispers: hi * Handshake")]
+}
+
 test "nobody can withdraw the other side's offer" {
   var market = full_market()
   market.send(0, "sell dhudi p3 70")
