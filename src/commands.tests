@@ -1,3 +1,5 @@
+import random
+
 expect parse("  JOIN Ann ") == :join("ann", "burco")
 expect parse("join ann2 Hargeisa") == :join("ann2", "hargeisa")
 expect parse(" ") is none
@@ -26,6 +28,46 @@ test "a price is a whole number from 1 to 999" {
 
 expect parse(" SAY  Bo  Nabad,  Saaxiib! ") == :play(:say("bo", "Nabad,  Saaxiib!"))
 expect parse("say bo ") fails :say_usage
+
+// Unicode's white space, less the control characters and line separators, which no line may have.
+const spaces: List<Text> = [
+  " ",
+  "\u{a0}",
+  "\u{1680}",
+  "\u{2000}",
+  "\u{2001}",
+  "\u{2002}",
+  "\u{2003}",
+  "\u{2004}",
+  "\u{2005}",
+  "\u{2006}",
+  "\u{2007}",
+  "\u{2008}",
+  "\u{2009}",
+  "\u{200a}",
+  "\u{202f}",
+  "\u{205f}",
+  "\u{3000}",
+]
+
+fn draw_gap(edit rng: random.Rng, at_least: Size) -> Text {
+  List.filled_by(at_least + rng.below(4), _ => spaces[rng.below(spaces.size)]).join("")
+}
+
+test "a whisper is its words with one plain space between, however it was spaced" (seed: Int) {
+  var rng = random.new(seed)
+  words = ["Nabad,", "*", "zoë", "駱駝"].first_items(each(0..=4)).map(word => "{word}")
+  var line = "say bo {draw_gap(edit rng, 0)}"
+  for at, word in words {
+    line.add(word + draw_gap(edit rng, if at + 1 < words.size { 1 } else { 0 }))
+  }
+
+  if words.is_empty() {
+    expect parse(line) fails :say_usage
+  } else {
+    expect parse(line) == :play(:say("bo", words.join(" ")))
+  }
+}
 
 test "any line is parsed or refused" (line: List<u8>) {
   _ = parse(line) catch _ { none }
