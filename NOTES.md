@@ -40,5 +40,6 @@
 - A regular broker keeps a secret margin of 1 to 10 shillings, drawn each day for each camel. It comes on top of its hope, in the prices that it names and takes, and never shrinks.
 - Regulars alone sell 4.5 camels a day or more, on average.
 - A refused line gets a reply that begins with `No:`, and changes nothing. A line may have 256 bytes, and no control characters.
+- Each run of white space in a whisper, Unicode's included, becomes one plain space, for both people. Any at either end is dropped, and a whisper with nothing else is refused. A tab or a line separator is refused, as in any line.
 - After a burst of 30 moves, a player is slowed to five a second. One who's silent for 30 minutes, or stops reading, is disconnected.
 - A market announces at most 60 arrivals, departures and `ready`s in any 12 seconds. Any more take effect unannounced, and `who` shows who's there. It's always announced when someone leaves a seat.

@@ -44,7 +44,7 @@ A regular bargains with each acquaintance separately. A regular broker has to qu
 | `look` | Shows the camels, your offers and deals, and the time left |
 | `buy CAMEL NAME PRICE`, `sell CAMEL NAME PRICE` | Makes an offer, from 1 to 999, in place of your last. If it meets theirs, you shake hands at their price |
 | `withdraw CAMEL NAME` | Takes back an offer. A handshake can't be taken back |
-| `say NAME MESSAGE` | Whispers to an acquaintance who's a player |
+| `say NAME MESSAGE` | Whispers to an acquaintance who's a player. Each run of spaces becomes one, but a long whisper may still wrap, so the start of a line may be theirs and not the server's |
 | `done` | Once all players are done, the regulars finish at once and the closing call comes early |
 | `who`, `help`, `quit` | Lists the players, explains the game, or leaves |
 

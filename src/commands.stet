@@ -1,4 +1,5 @@
 // Turns a player's line into a command. Upper and lower case mean the same.
+import unicode
 import ./camels { Camel, Price }
 import ./cloth { Side }
 import ./refusals { Refusal }
@@ -55,7 +56,8 @@ pub fn parse(line: [u8]) -> Command? {
     ["join", name, market] => :join(parse_name(name), parse_name(market))
     ["help"] => :help
     ["quit"] => :quit
-    ["say", other, _, ..] => :play(:say(parse_name(other), after_word(after_word(text))))
+    ["say", other, _, ..] =>
+      :play(:say(parse_name(other), parse_whisper(after_word(after_word(text)))))
     else => :play(parse_move(lowered))
   }
 }
@@ -80,6 +82,13 @@ fn parse_move(line: Str) -> Move {
 }
 
 fn after_word(text: Str) -> Str { (text.trim().cut(' ').1 else "").trim() }
+
+// Padding could push the end of a whisper onto a line of its own, to pass for the server's words.
+fn parse_whisper(text: Str) -> Text {
+  words = unicode.words(text)
+  if words.is_empty() { fail Refusal.say_usage }
+  words.join(" ")
+}
 
 fn parse_camel(word: Str) -> Camel { Camel.from_name(word) else fail Refusal.unknown_camel }
 

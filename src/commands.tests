@@ -26,7 +26,7 @@ test "a price is a whole number from 1 to 999" {
   expect parse("buy gool bo {price}") fails :bad_price
 }
 
-expect parse(" SAY  Bo  Nabad,  Saaxiib! ") == :play(:say("bo", "Nabad,  Saaxiib!"))
+expect parse(" SAY  Bo  Nabad,  Saaxiib! ") == :play(:say("bo", "Nabad, Saaxiib!"))
 expect parse("say bo ") fails :say_usage
 
 // Unicode's white space, less the control characters and line separators, which no line may have.
