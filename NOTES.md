@@ -1,6 +1,9 @@
 # Notes
 
 ## Open questions
+- **Should a regular broker's secret margin differ between its two sides?** Here there's one for each camel, so it can cancel out. If ann bids 300, the broker bids 266, and its supplier takes that in the same sixth of the day, then bo is asked 266 + 34, which is ann's very price. bo can't tell that from any other ask. A margin for each side would blur it.
+- **Should the secret margin also apply to a broker's dearest purchase?** Here it's added to the cheapest, and an offer is held back only if it could lose money. So a broker that has bought at 50 and at 95 refuses a bid of 95 and takes 96, and a patient customer can find the 95. Its lowest sale shows in the same way. Holding back more would blur that, but could cost sales.
+- **Should a whisper lose characters that look blank but aren't white space?** Here it keeps them, such as the blank braille pattern (U+2800), or zero-width spaces between plain ones, so they can still pad it. Some scripts need such characters, and a long whisper can wrap without them.
 
 ## Rules that must always hold
 1. The server never tells me a price between two other people. Until the closing call, it doesn't even tell me that they've dealt.
