@@ -1,13 +1,11 @@
 # Notes
 
 ## Open questions
-- **Should a regular broker's secret margin differ between its two sides?** Here there's one for each camel, so it can cancel out. If ann bids 300, the broker bids 266, and its supplier takes that in the same sixth of the day, then bo is asked 266 + 34, which is ann's very price. bo can't tell that from any other ask. A margin for each side would blur it.
-- **Should the secret margin also apply to a broker's dearest purchase?** Here it's added to the cheapest, and an offer is held back only if it could lose money. So a broker that has bought at 50 and at 95 refuses a bid of 95 and takes 96, and a patient customer can find the 95. Its lowest sale shows in the same way. Holding back more would blur that, but could cost sales.
-- **Should a whisper lose characters that look blank but aren't white space?** Here it keeps them, such as the blank braille pattern (U+2800), or zero-width spaces between plain ones, so they can still pad it. Some scripts need such characters, and a long whisper can wrap without them.
+None.
 
 ## Rules that must always hold
 1. The server never tells me a price between two other people. Until the closing call, it doesn't even tell me that they've dealt.
-2. I deal only with my acquaintances, and I'm never bound to a price that's worse than the one I named.
+2. I deal only with my acquaintances, and I'm never bound to a price that's worse than the one I named. With a pass, what I name is the margin.
 3. A chain settles whole or leaves everyone in it untouched.
 4. No camel is sold to two final buyers.
 5. My chain loses only to chains that were completed before it.
@@ -16,12 +14,21 @@
 8. Nothing that a regular herder or buyer says to me, or takes from me, depends on its dealings with anyone else.
 9. No regular ever loses money by a price that it names or takes.
 10. Nobody who had a seat in a fair has a higher total than its winners.
+11. A pass makes both of its handshakes or neither.
+12. Unless I leave, or trade that camel by hand afterward, every settled chain in which I passed it pays me at least the margin that I last named.
+13. During the day, nobody else is told that I'm passing, my margin, or the prices behind it.
 
 ## Other rules
 - Nobody is told during the day that a chain is complete.
 - Camels move one way between two acquaintances. Everyone has two to four, and a chain has one to three brokers.
 - Two people shake hands on a camel once at most, and can't change the price afterward.
 - A player may agree to a price that loses them money, and isn't warned.
+- Only a broker in an open day may set a pass, and not for a camel that they've shaken hands on today, or that none of their suppliers could sell. A supplier who's a broker could sell any camel. `off` is refused where there's no pass.
+- Setting a pass first withdraws my typed offers for that camel. Both people are told, and other passes follow each withdrawal, as after `withdraw`.
+- Others hear of a pass's offers as if I'd typed each one, and only when it changes. I see them only in `look`. With no price to go by, or a result outside 1 to 999, there's no offer.
+- Among equal prices, a pass takes the person listed first on my screen.
+- If, when I set a pass or change its margin, the best bid beats the best ask by the margin or more, it takes both as they stand. The purchase comes first, with all that it sets off. Any other offers that it had made stay at their old prices.
+- Passes go on after `done`, and end at the closing call. If I leave, mine end, and their offers stay as ordinary ones.
 - If one handshake completes several chains, the first is the one whose previous handshake came first, and so on back.
 - Chains compete for a buyer as well as for a camel, since a buyer has room for two.
 - The closing call announces no price, but it reveals each margin, whatever can be worked out from that. Someone in a settled chain can work out its other prices from their own, and anyone can estimate them from the camel's grade and the standings.
@@ -40,9 +47,11 @@
 - A name is 2 to 12 ASCII letters or digits, and begins with a letter. Case is ignored, and the twelve regulars' names are taken.
 - A regular knows only what a player in its seat would. It takes a turn 24 times a day, and asks for less as the day goes on. It takes any offer that leaves it two thirds of the gain that it hopes for just then, so it may give me a better price than my rival's.
 - A regular broker works out its asks from the least that it can buy for, and its bids from the most that it can sell for, and never from my rival's price. It holds back an offer that could lose it money.
-- A regular broker keeps a secret margin of 1 to 10 shillings, drawn each day for each camel. It comes on top of its hope, in the prices that it names and takes, and never shrinks.
+- A regular broker keeps two secret margins of 1 to 10 shillings for each camel, one for buying and one for selling. They're drawn separately each day, so they may happen to be equal. Each comes on top of its hope, in the prices that it names and takes, and never shrinks.
+- A regular broker's dearest purchase and lowest sale can be found by haggling. One that has bought at 50 and at 95 refuses a bid of 95, and takes 96.
 - Regulars alone sell 4.5 camels a day or more, on average.
 - A refused line gets a reply that begins with `No:`, and changes nothing. A line may have 256 bytes, and no control characters.
 - Each run of white space in a whisper, Unicode's included, becomes one plain space, for both people. Any at either end is dropped, and a whisper with nothing else is refused. A tab or a line separator is refused, as in any line.
+- A whisper keeps characters that look blank but aren't white space, such as the blank braille pattern (U+2800) or a zero-width space.
 - After a burst of 30 moves, a player is slowed to five a second. One who's silent for 30 minutes, or stops reading, is disconnected.
 - A market announces at most 60 arrivals, departures and `ready`s in any 12 seconds. Any more take effect unannounced, and `who` shows who's there. It's always announced when someone leaves a seat.
