@@ -35,7 +35,7 @@ Say `join ann`, and then `ready`. Regulars, which the server plays, take the emp
 
 You may promise one camel to several people, since only the first chain to be completed can take it. Holding out gets you a better price, unless a rival's chain gets there first. A fair lasts four days, in which everyone herds once, brokers twice and buys once. Whoever gains the most wins, even if they miss the last day.
 
-A regular bargains with each acquaintance separately. A regular broker has to quote from its price on the other side, so it adds a secret margin of 1 to 10 shillings. Its quotes still hint at that price, to within ten shillings. NOTES.md has two cases in which its dealings can show a price exactly.
+A regular bargains with each acquaintance separately. A regular broker has to quote from its price on the other side, so it keeps a secret margin of 1 to 10 shillings when it buys a camel, and a separate one when it sells. Its quotes still hint at that price, to within ten shillings, and haggling can find its dearest purchase or its lowest sale exactly.
 
 | Command | What it does |
 |-|-|
@@ -87,5 +87,5 @@ A price is from 1 to 999, a name is well formed, and a day has six camels and tw
 - **The text.** Every reply to a bargain, and `look`, are compared with a plain model. So is the closing call, on days of every size and with varied worths, and its text is compared with what was worked out.
 - **Secrecy over a whole day.** Tests replay a day with other people's moves left out, or with the prices and worths that a seat may not know changed, and expect that seat to hear the same. One does so with a regular herder or buyer, leaving out the rivals' moves.
 - **A fair:** totals, ranks, who is listed as away, the winners' names, and the totals and jobs of players who leave and come back.
-- A regular broker's secret margin, that regulars alone sell 4.5 camels a day or more, and that a whole day leaves a regular broker no loss.
+- A regular broker's secret margins, that regulars alone sell 4.5 camels a day or more, and that a whole day leaves a regular broker no loss.
 - Parsing, a whisper's spaces, seating, the daily draw, the clock and its countdown, refusals, players who act at once, and clients that are silent or slow, flood or keep reconnecting. test/run.stet plays the busiest possible day in 25 full markets, on real sockets.

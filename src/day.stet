@@ -3,7 +3,7 @@ import ./camels { Camel, Pen }
 import ./cloth { Cloth, Link, Offer }
 import ./commands { Name }
 import ./refusals { Refusal }
-import ./regulars { Greed, SecretMargin }
+import ./regulars { Greed, SecretMargins }
 import ./seats { Seat }
 
 // A fair is long enough for everyone to sit in every row.
@@ -20,7 +20,7 @@ pub data Day {
   number: Size,
   names: List<Name>,
   greeds: List<Greed>,
-  secret_margins: List<[SecretMargin; 6]>,
+  secret_margins: List<[SecretMargins; 6]>,
   pen: Pen,
   opened_at: MonotonicTime,
   length: Duration,
@@ -91,7 +91,7 @@ pub fn Day.regular_offers(self, seat: Seat) -> List<Offer> {
 
   view = @cloth.seen_by(seat)
   Camel.all.flat_map(camel => {
-    margin = @secret_margins[seat][Int(camel)]
-    regulars.offers(view, camel, @pen.secret(camel, seat), @greeds[seat], margin, @stage())
+    margins = @secret_margins[seat][Int(camel)]
+    regulars.offers(view, camel, @pen.secret(camel, seat), @greeds[seat], margins, @stage())
   })
 }

@@ -3,6 +3,7 @@ import ./camels { Appraisal }
 import ./fixtures { plain_pen, shuffled_deals, varied_pen }
 import ./cloth { Deal }
 import ./chains
+import ./regulars { SecretMargins }
 
 // A market in which player i is called "p{i}".
 fn market_of(player_count: Size) -> Market {
@@ -700,7 +701,7 @@ test "a regular buyer bids me the same, whether or not my rival has agreed" {
 // A regular brokers in seat 4, and has bought gool from its only supplier. p9's rival is p7.
 fn market_with_regular_broker(paid: Int, margin: regulars.SecretMargin = 4) -> Market {
   var market = full_market()
-  market.open_day().secret_margins[4][Int(Camel.gool)] = margin
+  market.open_day().secret_margins[4][Int(Camel.gool)].selling = margin
   market.shake_hands(:gool, 1, 4, paid)
   market.hand_over(4)
   market
@@ -735,7 +736,7 @@ test "a regular broker takes a bid that leaves its secret margin, and two thirds
 
 test "a regular broker that has sold cheaply never bids as much, though it's offered more" {
   var market = full_market()
-  market.open_day().secret_margins[4][Int(Camel.gool)] = 4
+  market.open_day().secret_margins[4][Int(Camel.gool)] = SecretMargins { buying: 4, selling: 4 }
   market.hand_over(4)
   market.send(1, "sell gool p4 40")
   opened_at = market.open_day().opened_at
@@ -776,6 +777,21 @@ test "a whole day of a regular broker's quotes leaves ten prices that it could h
   // Learning it for one camel, or on one day, doesn't give it away for another.
   for at in 1..6 { expect days.any(blurs => blurs[at] != blurs[at - 1]) }
   for at in 0..6 { expect days.any(blurs => blurs[at] != days[0][at]) }
+}
+
+test "my bid doesn't come back to my rival as a regular broker's ask" {
+  var market = full_market()
+  market.open_day().secret_margins[4][Int(Camel.gool)] = SecretMargins { buying: 4, selling: 7 }
+  market.hand_over(4)
+  market.send(7, "buy gool p4 300")
+  market.advance(market.open_day().opened_at + 7s)
+  expect market.answers(1, "sell gool p4 266")[0].1.contains("you sell gool to p4 for 266")
+  expect market.listen(9, :gool)[0] == 303
+}
+
+test "a regular broker's margin for buying says nothing of its margin for selling" {
+  pairs = List.filled_by(500, _ => regulars.draw_secret_margins()).flat_map(day => copy day[..])
+  expect Set.of(pairs.map(pair => (pair.buying, pair.selling))).size == 10 * 10
 }
 
 // ## Bargaining, against a plain model

@@ -15,10 +15,16 @@ pub fn draw_greed() -> Greed { 18 + Random.below(25) }
 // without this they would point to the very price that it has on its other side.
 pub type SecretMargin = Int where 1 <= it <= 10
 
-// One for each camel.
-pub fn draw_secret_margins() -> [SecretMargin; 6] {
-  var margins: [SecretMargin; 6] = [1; 6]
-  for edit margin in margins { margin = 1 + Random.below(10) }
+// With one margin for both sides, a bid that went out and came back as an ask would lose its blur.
+pub data SecretMargins { buying: SecretMargin, selling: SecretMargin }
+
+// A pair for each camel.
+pub fn draw_secret_margins() -> [SecretMargins; 6] {
+  var margins = [SecretMargins { buying: 1, selling: 1 }; 6]
+  for edit pair in margins {
+    pair = SecretMargins { buying: 1 + Random.below(10), selling: 1 + Random.below(10) }
+  }
+
   margins
 }
 
@@ -30,13 +36,13 @@ pub type Stage = Int where 0 <= it < stage_count
 pub const turn_order: List<Seat> = seats.all.sorted_by(seat => seats.role(seat) == :broker)
 
 // Returns the offers that a regular makes for one camel on its turn. `secret` is what the camel is
-// worth to it, and only a broker uses `margin`.
+// worth to it, and only a broker uses `margins`.
 pub fn offers(
   view: View,
   camel: Camel,
   secret: Price?,
   greed: Greed,
-  margin: SecretMargin,
+  margins: SecretMargins,
   stage: Stage,
 ) -> List<Offer> {
   claim every offer in result { offer.link.party(offer.side) == view.seat }
@@ -49,12 +55,14 @@ pub fn offers(
 
   // It bargains over each link separately, and only a broker ever holds an offer back.
   claim every offer in result {
-    wanted_offer(view, offer.link, secret, greed, margin, stage) == offer
+    wanted_offer(view, offer.link, secret, greed, margins, stage) == offer
   }
 
   claim if seats.role(view.seat) != :broker {
     every link in cloth.links_of(view.seat, camel) {
-      if wanted_offer(view, link, secret, greed, margin, stage) is some(offer) { result.has(offer) }
+      if wanted_offer(view, link, secret, greed, margins, stage) is some(offer) {
+        result.has(offer)
+      }
     }
   }
 
@@ -62,7 +70,7 @@ pub fn offers(
 
   var made = List<Offer>()
   for link in cloth.links_of(view.seat, camel) {
-    offer = wanted_offer(view, link, secret, greed, margin, stage) else continue
+    offer = wanted_offer(view, link, secret, greed, margins, stage) else continue
     if not could_lose(offer, view, made) { made.push(offer) }
   }
 
@@ -98,12 +106,12 @@ pub fn wanted_offer(
   link: Link,
   secret: Price?,
   greed: Greed,
-  margin: SecretMargin,
+  margins: SecretMargins,
   stage: Stage,
 ) -> Offer? {
   side = link.side_of(view.seat)
   hope = greed * (stage_count - stage) / stage_count
-  limit = try price_limit(view, link.camel, side, secret, margin)
+  limit = try price_limit(view, link.camel, side, secret, margins)
   price = try Price.of(quote(side, view.standing(link, side.opposite()), limit, hope))
   is_new = view.agreed(link) is none and view.standing(link, side) != price
   if is_new { Offer { link, side, price } } else { none }
@@ -111,11 +119,17 @@ pub fn wanted_offer(
 
 // The price that a regular adds its hope to when it sells, or takes it from when it buys. It never
 // comes from this side's own prices, or one acquaintance would learn what another had agreed.
-fn price_limit(view: View, camel: Camel, side: Side, secret: Price?, margin: SecretMargin) -> Int? {
+fn price_limit(
+  view: View,
+  camel: Camel,
+  side: Side,
+  secret: Price?,
+  margins: SecretMargins,
+) -> Int? {
   if seats.role(view.seat) != :broker { return secret }
   match side {
-    :sell => (try prices(view, camel, :buy).min()) + margin
-    :buy => (try prices(view, camel, :sell).max()) - margin
+    :sell => (try prices(view, camel, :buy).min()) + margins.selling
+    :buy => (try prices(view, camel, :sell).max()) - margins.buying
   }
 }
 
@@ -132,7 +146,7 @@ pub proof fn limit_comes_from_other_side(
   b: View,
   camel: Camel,
   side: Side,
-  margin: SecretMargin,
+  margins: SecretMargins,
 ) {
   require a.seat == b.seat
   require every link: Link {
@@ -141,7 +155,7 @@ pub proof fn limit_comes_from_other_side(
     }
   }
 
-  claim price_limit(a, camel, side, none, margin) == price_limit(b, camel, side, none, margin)
+  claim price_limit(a, camel, side, none, margins) == price_limit(b, camel, side, none, margins)
 
   prove every price: Price {
     prices(a, camel, side.opposite()).has(price) == prices(b, camel, side.opposite()).has(price)

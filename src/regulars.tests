@@ -1,9 +1,14 @@
 import ./cloth { Cloth, Link }
 
-// What the seat would offer for dhudi with a greed of 30 and a secret margin of 4, as each side,
-// other seat and price.
-fn plan(bargaining: Cloth, seat: Seat, secret: Price?, stage: Stage) -> List<(Side, Seat, Price)> {
-  offers(bargaining.seen_by(seat), :dhudi, secret, 30, 4, stage)
+// What the seat would offer for dhudi with a greed of 30, as each side, other seat and price.
+fn plan(
+  bargaining: Cloth,
+  seat: Seat,
+  secret: Price?,
+  stage: Stage,
+  margins: SecretMargins = SecretMargins { buying: 4, selling: 4 },
+) -> List<(Side, Seat, Price)> {
+  offers(bargaining.seen_by(seat), :dhudi, secret, 30, margins, stage)
     .map(offer => (offer.side, offer.link.party(offer.side.opposite()), offer.price))
 }
 
@@ -33,6 +38,12 @@ test "a broker passes prices on with its margin, and takes both once they're far
   heard = cloth_with([(0, :sell, 4, 80), (9, :buy, 4, 94)])
   expect plan(heard, 4, none, 0) == [(:buy, 0, 60), (:sell, 7, 114), (:sell, 9, 114)]
   expect plan(heard, 4, none, 3) == [(:buy, 0, 80), (:sell, 7, 99), (:sell, 9, 94)]
+}
+
+test "a broker keeps one secret margin when it buys, and the other when it sells" {
+  heard = cloth_with([(0, :sell, 4, 80), (9, :buy, 4, 94)])
+  expect plan(heard, 4, none, 0, SecretMargins { buying: 2, selling: 9 })
+    == [(:buy, 0, 62), (:sell, 7, 119), (:sell, 9, 119)]
 }
 
 test "a broker takes an ask only if it leaves its secret margin, and two thirds of its hope" {
