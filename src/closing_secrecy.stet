@@ -41,7 +41,8 @@ pub proof fn receipt_shows_no_secret(
   seat: Seat,
 ) {
   require a.names == b.names
-  require a_close.fates_of(a.cloth.lift(), seat) == b_close.fates_of(b.cloth.lift(), seat)
+  require a_close.fates_of(a.trading.cloth.lift(), seat)
+    == b_close.fates_of(b.trading.cloth.lift(), seat)
 
   claim receipt(a, a_close, seat) == receipt(b, b_close, seat)
 }

@@ -2,6 +2,7 @@
 import unicode
 import ./camels { Camel, Price }
 import ./cloth { Side }
+import ./passes { Margin }
 import ./refusals { Refusal }
 
 const default_market = "burco"
@@ -42,6 +43,8 @@ pub type Move =
   | look
   | offer(side: Side, camel: Camel, other: Name, price: Price)
   | withdraw(camel: Camel, other: Name)
+  | pass(camel: Camel, margin: Margin)
+  | stop_pass(camel: Camel)
   | say(other: Name, message: Text)
 
 // Returns none for a blank line.
@@ -73,8 +76,11 @@ fn parse_move(line: Str) -> Move {
     ["sell", camel, other, price] =>
       :offer(:sell, parse_camel(camel), parse_name(other), parse_price(price))
     ["withdraw", camel, other] => :withdraw(parse_camel(camel), parse_name(other))
+    ["pass", camel, "off"] => :stop_pass(parse_camel(camel))
+    ["pass", camel, margin] => :pass(parse_camel(camel), parse_margin(margin))
     ["buy", ..] | ["sell", ..] => fail Refusal.offer_usage
     ["withdraw", ..] => fail Refusal.withdraw_usage
+    ["pass", ..] => fail Refusal.pass_usage
     ["say", ..] => fail Refusal.say_usage
     ["join", ..] => fail Refusal.join_usage
     else => fail Refusal.unknown_command
@@ -95,6 +101,11 @@ fn parse_camel(word: Str) -> Camel { Camel.from_name(word) else fail Refusal.unk
 fn parse_price(word: Str) -> Price {
   number = word.parse_digits(10) else fail Refusal.bad_price
   Price.of(number) else fail Refusal.bad_price
+}
+
+fn parse_margin(word: Str) -> Margin {
+  number = word.parse_digits(10) else fail Refusal.bad_margin
+  Margin.of(number) else fail Refusal.bad_margin
 }
 
 fn parse_name(word: Str) -> Name { Name.of(word) else fail Refusal.bad_name }

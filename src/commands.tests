@@ -26,6 +26,17 @@ test "a price is a whole number from 1 to 999" {
   expect parse("buy gool bo {price}") fails :bad_price
 }
 
+expect parse("Pass Gool 1") == :play(:pass(:gool, 1))
+expect parse("pass idin 998") == :play(:pass(:idin, 998))
+expect parse("pass gool OFF") == :play(:stop_pass(:gool))
+expect parse("pass bo 10") fails :unknown_camel
+expect parse("pass gool bo 10") fails :pass_usage
+
+test "a margin is a whole number from 1 to 998" {
+  margin = each("0", "999", "-5", "+5", "5.0", "on", "99999999999999999999999")
+  expect parse("pass gool {margin}") fails :bad_margin
+}
+
 expect parse(" SAY  Bo  Nabad,  Saaxiib! ") == :play(:say("bo", "Nabad, Saaxiib!"))
 expect parse("say bo ") fails :say_usage
 

@@ -1,10 +1,11 @@
 // One day's trading: who sits where, the camels, and the bargaining so far.
 import ./camels { Camel, Pen }
-import ./cloth { Cloth, Link, Offer }
+import ./cloth { Link, Offer }
 import ./commands { Name }
 import ./refusals { Refusal }
 import ./regulars { Greed, SecretMargins }
 import ./seats { Seat }
+import ./trading { Trading }
 
 // A fair is long enough for everyone to sit in every row.
 pub const days_per_fair = seats.row_count
@@ -25,7 +26,7 @@ pub data Day {
   opened_at: MonotonicTime,
   length: Duration,
   beats_played: Size = 0,
-  cloth: Cloth = Cloth(),
+  trading: Trading = Trading(),
 }
   where names.size == seats.count
     and greeds.size == seats.count
@@ -54,7 +55,7 @@ fn Day.stage(self) -> regulars.Stage { @beats_played * regulars.stage_count / be
 pub spec fn Day.wanted_offer(self, seat: Seat, link: Link) -> Offer? {
   if @is_over() or not link.involves(seat) { return none }
   regulars.wanted_offer(
-    @cloth.seen_by(seat),
+    @trading.cloth.seen_by(seat),
     link,
     @pen.secret(link.camel, seat),
     @greeds[seat],
@@ -76,7 +77,9 @@ pub fn Day.regular_offers(self, seat: Seat) -> List<Offer> {
   }
 
   // Nor does a regular broker, whichever of its purchases and sales end up in one chain.
-  claim every offer in result { regulars.is_covered(offer, @cloth.seen_by(seat), result) }
+  claim every offer in result {
+    regulars.is_covered(offer, @trading.cloth.seen_by(seat), result)
+  }
 
   // It bargains over each link separately, which src/secrecy.stet relies on.
   claim every offer in result { @wanted_offer(seat, offer.link) == offer }
@@ -89,7 +92,7 @@ pub fn Day.regular_offers(self, seat: Seat) -> List<Offer> {
     }
   }
 
-  view = @cloth.seen_by(seat)
+  view = @trading.cloth.seen_by(seat)
   Camel.all.flat_map(camel => {
     margins = @secret_margins[seat][Int(camel)]
     regulars.offers(view, camel, @pen.secret(camel, seat), @greeds[seat], margins, @stage())

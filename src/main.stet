@@ -10,10 +10,15 @@ import ./hall { Shared }
 import ./market
 import ./secrecy  // Its lemmas are only proved if the program imports it.
 import ./talk
+import ./trading
 
 // The claims on these functions cover every way to bargain, and to see everyone's deals.
+claim never uses trading.Trading.offer except [market.Market.make_move, market.Market.play_beat]
+claim never uses trading.Trading.withdraw except [market.Market.make_move]
+claim never uses trading.Trading.set_pass except [market.Market.make_move]
+claim never uses trading.Trading.stop_pass except [market.Market.make_move]
 claim never uses cloth.Cloth.offer except [market.Market.make_move, market.Market.play_beat]
-claim never uses cloth.Cloth.withdraw except [market.Market.make_move]
+claim never uses cloth.Cloth.withdraw except [market.Market.make_move, market.Market.play_beat]
 claim never uses cloth.Cloth.lift except [market.Market.end_day]
 
 // At its longest, a day still ends before a silent player is disconnected.

@@ -2,14 +2,16 @@
 import rate_limit
 import ./camels { Camel, Pen }
 import ./closing
-import ./cloth { Cloth, Link, Offer }
+import ./cloth { Link, Offer, Side }
 import ./commands { Move, Name }
 import ./day { Day }
+import ./passes { Pass }
 import ./refusals { Refusal }
 import ./regulars
 import ./results
 import ./screens
 import ./seats { Place, Seat }
+import ./trading { Trading }
 
 // Whoever has each place while no player does.
 const regular_names: List<Name> = [
@@ -136,10 +138,17 @@ fn opening_countdown(time_left: Duration) -> Text {
 }
 
 pub fn Market.leave(edit self, id: PlayerId, now: MonotonicTime) {
-  claim identical(@phase, old @phase)  // So their offers and handshakes stand.
+  // Their offers and handshakes stand, and only the day's passes may change.
+  claim match old @phase {
+    :open(was) => @phase is :open(today)
+      and identical(today, Day { ..was, trading: today.trading })
+      and identical(today.trading.cloth, was.trading.cloth)
+    :waiting | :opening(_) => identical(@phase, old @phase)
+  }
 
   Player { name, seat, .. } = copy @player(id)
   @players.retain(player => player.id != id)
+  if seat is some(vacated) and edit @phase is :open(today) { today.trading.end_passes(vacated) }
 
   // A seat is left at most once a day, and the others need to know that a regular now has it.
   if seat is not none or @allow_news(now) { @announce("{name} has left.") }
@@ -155,7 +164,7 @@ pub fn Market.play(edit self, id: PlayerId, move: Move, now: MonotonicTime) {
 
 fn Market.make_move(edit self, id: PlayerId, move: Move, now: MonotonicTime) {
   // **Own seat.** A move offers just what its line said, and only from its player's seat.
-  claim before Cloth.offer(_, offer) {
+  claim before Trading.offer(_, offer) {
     move is :offer(side, camel, other, price)
       and offer.side == side
       and offer.link.camel == camel
@@ -165,7 +174,7 @@ fn Market.make_move(edit self, id: PlayerId, move: Move, now: MonotonicTime) {
       and today.names[offer.link.party(side.opposite())] == other
   }
 
-  claim before Cloth.withdraw(_, link, side) {
+  claim before Trading.withdraw(_, link, side) {
     move is :withdraw(camel, other)
       and link.camel == camel
       and is_seated(id, link.party(side), old @players)
@@ -195,6 +204,8 @@ fn Market.make_move(edit self, id: PlayerId, move: Move, now: MonotonicTime) {
       @make_offers([Offer { link, side, price }])
     }
     :withdraw(camel, other) => @withdraw(@seat_of(id), camel, other)
+    :pass(camel, margin) => @set_pass(Pass { seat: @seat_of(id), camel, margin })
+    :stop_pass(camel) => @stop_pass(@seat_of(id), camel)
     :say(other, message) => @whisper(@seat_of(id), other, message)
   }
 }
@@ -211,8 +222,9 @@ spec fn may_hear(listener: PlayerId, mover: PlayerId, move: Move, market: Market
 // **Handshakes last.** A day that was open still is, with all of its deals and the same worths.
 spec fn keeps_deals(earlier: Phase, later: Phase) -> Bool {
   match earlier {
-    :open(was) =>
-      later is :open(today) and today.cloth.keeps_deals_of(was.cloth) and today.pen == was.pen
+    :open(was) => later is :open(today)
+      and today.trading.cloth.keeps_deals_of(was.trading.cloth)
+      and today.pen == was.pen
     :waiting | :opening(_) => true
   }
 }
@@ -275,7 +287,7 @@ fn Market.make_offers(edit self, offers: [Offer]) {
     invariant every made in standing { offers.has(made) }
 
     link = offer.link
-    if @open_day().cloth.offer(offer) is some(price) {
+    if @open_day().trading.offer(offer) is some(price) {
       @tell_seat(link.seller, screens.handshake(@open_day(), link, :sell, price))
       @tell_seat(link.buyer, screens.handshake(@open_day(), link, :buy, price))
     } else {
@@ -308,10 +320,26 @@ spec fn reach_only_parties(
 
 fn Market.withdraw(edit self, seat: Seat, camel: Camel, other_name: Str) {
   other = @open_day().acquaintance(seat, other_name)
-  side = if seats.sells_to(seat, other) { cloth.Side.sell } else { :buy }
-  @open_day().cloth.withdraw(Link.between(seat, side, other, camel), side)
-  @tell_seat(seat, "You withdraw your offer to {other_name} for {camel.name}.")
-  @tell_seat(other, "{@open_day().names[seat]} withdraws the offer for {camel.name}.")
+  side = if seats.sells_to(seat, other) { Side.sell } else { :buy }
+  link = Link.between(seat, side, other, camel)
+  @open_day().trading.withdraw(link, side)
+  @tell_withdrawal(link, side)
+}
+
+fn Market.tell_withdrawal(edit self, link: Link, side: Side) {
+  @tell_seat(link.party(side), screens.withdrawal_made(@open_day(), link, side))
+  @tell_seat(link.party(side.opposite()), screens.withdrawal_received(@open_day(), link, side))
+}
+
+fn Market.set_pass(edit self, pass: Pass) {
+  typed = @open_day().trading.set_pass(pass)
+  for offer in typed { @tell_withdrawal(offer.link, offer.side) }
+  @tell_seat(pass.seat, "You pass {pass.camel.name} on, for a margin of {pass.margin}.")
+}
+
+fn Market.stop_pass(edit self, seat: Seat, camel: Camel) {
+  @open_day().trading.stop_pass(seat, camel)
+  @tell_seat(seat, "You stop passing {camel.name}.")
 }
 
 fn Market.whisper(edit self, seat: Seat, other_name: Str, message: Str) {
@@ -343,11 +371,11 @@ pub fn Market.advance(edit self, now: MonotonicTime) {
 
 fn Market.play_beat(edit self, now: MonotonicTime) {
   // **Own seat.** A regular never makes an offer from a seat that a player has.
-  claim before Cloth.offer(_, offer) {
+  claim before Trading.offer(_, offer) {
     every player in old @players { player.seat != offer.link.party(offer.side) }
   }
 
-  claim Cloth.withdraw never called
+  claim Trading.withdraw never called
 
   // The day keeps its deals, unless it's closed with them.
   claim keeps_deals(old @phase, @phase) or Market.end_day called
@@ -398,11 +426,11 @@ fn Market.begin_day(edit self, now: MonotonicTime) {
 fn Market.end_day(edit self) {
   // The closing call is worked out from all of the day's deals, and from its own worths.
   claim before closing.close(deals, pen) {
-    (old @phase) is :open(today) and deals == today.cloth.lift() and pen == today.pen
+    (old @phase) is :open(today) and deals == today.trading.cloth.lift() and pen == today.pen
   }
 
   :open(today) = replace(edit @phase, :waiting) else panic("only an open day ends")
-  outcome = closing.close(today.cloth.lift(), today.pen)
+  outcome = closing.close(today.trading.cloth.lift(), today.pen)
   gains = seats.all.map(seat => outcome.gain(seat, today.pen))
   for seat, gain in gains { @totals.get_or_insert(today.names[seat], 0) += gain }
 

@@ -559,7 +559,7 @@ test "regulars sell 4.5 camels a day or more between them, and none of them ever
   var sold = 0
   for _ in 0..300 {
     today = day_among_regulars()
-    outcome = closing.close(today.cloth.lift(), today.pen)
+    outcome = closing.close(today.trading.cloth.lift(), today.pen)
     sold += outcome.settled.size
     for chain in outcome.settled {
       expect chain.herder_price() > today.pen.worth(chain.camel())
@@ -617,7 +617,7 @@ test "whatever players offer, a regular broker never takes a loss" (steps: List<
     market.advance(now)
   }
 
-  for chain in chains.trace(market.open_day().cloth.lift()) {
+  for chain in chains.trace(market.open_day().trading.cloth.lift()) {
     expect chain.margins().all(margin => margin.seat is not (4 | 6) or margin.amount > 0)
   }
 }
@@ -634,12 +634,12 @@ test "a regular broker sells above all that it paid, however its acquaintances h
   }
 
   // At the last moment, they take every offer that it has left standing.
-  for offer in market.open_day().cloth.seen_by(regular).offers {
+  for offer in market.open_day().trading.cloth.seen_by(regular).offers {
     if offer.link.party(offer.side) != regular { continue }
-    _ = market.open_day().cloth.offer(Offer { ..offer, side: offer.side.opposite() })
+    _ = market.open_day().trading.offer(Offer { ..offer, side: offer.side.opposite() })
   }
 
-  deals = market.open_day().cloth.lift()
+  deals = market.open_day().trading.cloth.lift()
   for bought in deals.filter(deal => deal.link.buyer == regular) {
     for sold in deals.filter(deal => deal.link.seller == regular) {
       expect sold.link.camel != bought.link.camel or sold.price > bought.price
@@ -792,6 +792,141 @@ test "my bid doesn't come back to my rival as a regular broker's ask" {
 test "a regular broker's margin for buying says nothing of its margin for selling" {
   pairs = List.filled_by(500, _ => regulars.draw_secret_margins()).flat_map(day => copy day[..])
   expect Set.of(pairs.map(pair => (pair.buying, pair.selling))).size == 10 * 10
+}
+
+// ## Passes
+
+// ann is a broker who buys from the brokers bo and cy, and sells to the buyers di and ed. bo buys
+// from two herders, of whom hal has gool, and neither has idin.
+const hal = 1
+const bo = 4
+const cy = 6
+const ann = 7
+const di = 10
+const ed = 11
+
+fn named_market() -> Market {
+  var market = full_market()
+  cast: List<(Seat, Name)> = [
+    (hal, "hal"),
+    (bo, "bo"),
+    (cy, "cy"),
+    (ann, "ann"),
+    (di, "di"),
+    (ed, "ed"),
+  ]
+  for (seat, name) in cast {
+    market.players[seat].name = name
+    market.open_day().names[seat] = name
+  }
+
+  market
+}
+
+// The prices that ann has before she says: pass gool 10
+fn market_with_prices() -> Market {
+  var market = named_market()
+  market.send(bo, "sell gool ann 100")
+  market.send(cy, "sell gool ann 105")
+  market.send(di, "buy gool ann 90")
+  market
+}
+
+fn market_with_pass() -> Market {
+  var market = market_with_prices()
+  market.send(ann, "pass gool 10")
+  market
+}
+
+// Sends a line that should be refused and change nothing, and returns the reason.
+fn Market.refusal(edit self, player: Int, line: Str) -> Refusal {
+  before = copy self
+  @send(player, line) catch Refusal(refusal) {
+    expect @phase == before.phase and @notices == before.notices
+    return refusal
+  }
+
+  panic("it wasn't refused: {line}")
+}
+
+fn Market.look(edit self, player: Int) -> Text { @answers(player, "look")[0].1 }
+
+test "look shows a broker each camel's own pass, until it's changed or stopped" {
+  var market = named_market()
+  expect market.answers(ann, "pass gool 10") == [(ann, "You pass gool on, for a margin of 10.")]
+  market.send(ann, "pass idin 998")
+  expect market.look(ann).contains("from hal's herd, passing for 10\n")
+  expect seats.all.filter(seat => market.look(seat).contains("passing")) == [ann]
+
+  market.send(ann, "pass gool 4")
+  expect market.look(ann).contains("from hal's herd, passing for 4\n")
+  expect market.answers(ann, "pass gool off") == [(ann, "You stop passing gool.")]
+  expect market.look(ann).count("passing") == 1
+  expect market.look(ann).contains("idin   lean, from p2's herd, passing for 998\n")
+}
+
+test "a pass first withdraws my typed offers for that camel, and no others" {
+  var market = named_market()
+  for line in ["buy gool cy 60", "sell gool di 200", "buy idin cy 70"] { market.send(ann, line) }
+  expect market.answers(ann, "pass gool 10") == [
+    (ann, "You withdraw your offer to cy for gool."),
+    (cy, "ann withdraws the offer for gool."),
+    (ann, "You withdraw your offer to di for gool."),
+    (di, "ann withdraws the offer for gool."),
+    (ann, "You pass gool on, for a margin of 10."),
+  ]
+  expect read_look(market.look(ann)) == ["idin you bid cy 70"]
+}
+
+test "a pass is refused from all but a broker in an open day who could buy that camel" {
+  var market = named_market()
+  market.send(bo, "sell idin ann 50")
+  expect market.refusal(each(hal, di), "pass gool 10") == :not_broker
+  expect market.refusal(bo, "pass idin 10") == :no_supplier
+  expect market.refusal(ann, "pass gool {each(0, 999)}") == :bad_margin
+  expect market.refusal(ann, "pass gool") == :pass_usage
+  expect market.refusal(ann, "pass gool off") == :no_pass
+
+  market.depart(cy)
+  market.arrive(99, "cy")
+  expect market.refusal(99, "pass gool 10") == :no_seat
+  for seat in seats.all.filter(seat => seat != cy) { market.send(seat, "done") }
+  expect market.refusal(ann, "pass gool 10") == :not_open
+}
+
+test "a pass is refused for a camel that I've shaken hands on, on either side" {
+  var market = market_with_prices()
+  market.send(ann, each("buy gool bo 100", "sell gool di 90"))
+  expect market.refusal(ann, "pass gool 10") == :already_dealt
+  market.send(ann, "pass idin 10")
+}
+
+test "while a pass stands, I can't trade that camel by hand, but can trade another" {
+  var market = market_with_pass()
+  line = each("buy gool bo 100", "sell gool di 90", "withdraw gool di")
+  expect market.refusal(ann, line).message.ends_with("To stop, say: pass CAMEL off")
+  expect market.answers(ann, "buy idin bo 50")[0] == (ann, "You bid bo 50 for idin.")
+
+  market.send(ann, "pass gool off")
+  expect market.answers(ann, "buy gool bo 100")[0].1.contains("Handshake")
+}
+
+test "a pass goes on after done, and ends at the closing call" {
+  var market = market_with_pass()
+  market.send(ann, "done")
+  expect market.look(ann).contains("passing for 10")
+
+  for line in ["done", "ready"] { market.all_say(line) }
+  expect seats.all.all(player => not market.look(player).contains("passing for"))
+}
+
+test "when I leave, all of my passes end, and nobody else's" {
+  var market = market_with_pass()
+  market.send(ann, "pass idin 5")
+  market.send(bo, "pass siigo 7")
+  market.depart(ann)
+  expect Camel.all.all(camel => market.open_day().trading.margin(ann, camel) is none)
+  expect market.look(bo).contains("passing for 7")
 }
 
 // ## Bargaining, against a plain model

@@ -10,10 +10,12 @@ pub table Refusal | message: Str {
   unknown_command | "that isn't a command. For a list, say: help"
   offer_usage     | "write it as: buy CAMEL NAME PRICE, or: sell CAMEL NAME PRICE"
   withdraw_usage  | "write it as: withdraw CAMEL NAME"
+  pass_usage      | "write it as: pass CAMEL MARGIN, or: pass CAMEL off"
   say_usage       | "write it as: say NAME MESSAGE"
   join_usage      | "write it as: join NAME, or: join NAME MARKET"
   unknown_camel   | "there's no camel of that name."
   bad_price       | "a price is a whole number of shillings, from 1 to 999."
+  bad_margin      | "a margin is a whole number of shillings, from 1 to 998."
   not_open        | "the market isn't open. For the next day, say: ready"
   already_open    | "the market is already open."
   no_seat         | "you'll have a seat when the next day opens."
@@ -23,4 +25,9 @@ pub table Refusal | message: Str {
   wrong_herder    | "that camel belongs to another herder."
   already_agreed  | "you two have already shaken hands on that camel."
   no_offer        | "you have no such offer standing."
+  not_broker      | "only a broker can pass a camel on."
+  already_dealt   | "you have already shaken hands on that camel today."
+  no_supplier     | "none of your suppliers could sell that camel."
+  no_pass         | "you aren't passing that camel on."
+  passing         | "you are passing that camel on. To stop, say: pass CAMEL off"
 }

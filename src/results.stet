@@ -57,7 +57,7 @@ fn describe_missed(names: [Name], missed: [Disclosure]) -> List<Text> {
 
 // What became of one seat's own deals.
 pub fn receipt(today: Day, outcome: Closing, seat: Seat) -> Text {
-  lines = outcome.fates_of(today.cloth.lift(), seat).map(((deal, fate)) => {
+  lines = outcome.fates_of(today.trading.cloth.lift(), seat).map(((deal, fate)) => {
     terms = screens.terms(today, deal.link, deal.link.side_of(seat), deal.price)
     "{terms}: {describe_fate(fate)}"
   })

@@ -1,8 +1,9 @@
 // What one seat is shown during the day.
-import ./camels { Price, Sighting }
+import ./camels { Camel, Price, Sighting }
 import ./cloth { Link, Offer, Side, View }
 import ./commands { Name }
 import ./day { Day }
+import ./passes { Margin }
 import ./seats { Role, Seat }
 
 table job(role: Role) -> Str {
@@ -22,12 +23,15 @@ pub fn countdown(today: Day, now: MonotonicTime) -> Text {
 
 // The seat's job, its acquaintances, and each camel with the offers and deals that the seat has.
 pub fn look(today: Day, seat: Seat, now: MonotonicTime) -> Text {
-  screen = describe_seat(today.names, today.cloth.seen_by(seat), today.pen.seen_by(seat))
+  margins = Camel.all.map(camel => today.trading.margin(seat, camel))
+  screen =
+    describe_seat(today.names, today.trading.cloth.seen_by(seat), today.pen.seen_by(seat), margins)
   "{screen}\n{countdown(today, now)}"
 }
 
-// It's given only what the seat may know, so it has no secret to show.
-fn describe_seat(names: [Name], view: View, sightings: [Sighting]) -> Text {
+// It's given only what the seat may know, so it has no secret to show. `margins` has its own pass
+// for each camel.
+fn describe_seat(names: [Name], view: View, sightings: [Sighting], margins: [Margin?]) -> Text {
   seat = view.seat
   role = seats.role(seat)
   var lines: List<Text> = ["You are a {role.name}. {job(role)}"]
@@ -42,7 +46,7 @@ fn describe_seat(names: [Name], view: View, sightings: [Sighting]) -> Text {
   for sighting in sightings {
     camel = sighting.camel
     if role == :herder and camel.herder != seat { continue }
-    lines.push(describe_camel(names, sighting))
+    lines.push(describe_camel(names, sighting, margins[Int(camel)]))
     states = cloth.links_of(seat, camel).filter_map(link => describe_link(names, view, link))
     if not states.is_empty() { lines.push("           {states.join(" | ")}") }
   }
@@ -54,10 +58,11 @@ fn list_people(names: [Name], people: [Seat]) -> Text {
   people.map(seat => "{names[seat]} ({seats.role(seat).name})").join(", ")
 }
 
-fn describe_camel(names: [Name], sighting: Sighting) -> Text {
+fn describe_camel(names: [Name], sighting: Sighting, margin: Margin?) -> Text {
   Sighting { camel, grade, secret } = sighting
   line = "  {camel.name.pad_end(6)} {grade.name}, from {names[camel.herder]}'s herd"
-  if secret is some(worth) { "{line}, worth {worth} to you" } else { line }
+  if secret is some(worth) { return "{line}, worth {worth} to you" }
+  if margin is some(amount) { "{line}, passing for {amount}" } else { line }
 }
 
 // Returns none if nothing is standing or agreed there.
@@ -89,6 +94,14 @@ pub fn offers_received(today: Day, offers: [Offer]) -> Text? {
   listing = offers.map(offer => "{offer.price} for {offer.link.camel.name}").join(", ")
   if offers.size > 1 { return "{maker} {side.verb}s {listing}." }
   "{maker} {side.verb}s {listing}. To agree: {side.opposite().name} {link.camel.name} {maker} {price}"
+}
+
+pub fn withdrawal_made(today: Day, link: Link, side: Side) -> Text {
+  "You withdraw your offer to {today.names[link.party(side.opposite())]} for {link.camel.name}."
+}
+
+pub fn withdrawal_received(today: Day, link: Link, side: Side) -> Text {
+  "{today.names[link.party(side)]} withdraws the offer for {link.camel.name}."
 }
 
 // For whoever is on this side of the link.

@@ -7,18 +7,19 @@ import ./regulars
 import ./screens
 import ./seats { Seat }
 
-// The two days may differ in anything that isn't listed here, such as other people's worths, offers
-// and deals.
+// The two days may differ in anything that isn't listed here, such as other people's worths,
+// offers, deals and passes.
 pub spec fn look_alike(a: Day, b: Day, seat: Seat) -> Bool {
   a.number == b.number
     and a.names == b.names
     and a.opened_at == b.opened_at
     and a.length == b.length
     and a.beats_played == b.beats_played
-    and a.cloth.seen_by(seat) == b.cloth.seen_by(seat)
+    and a.trading.cloth.seen_by(seat) == b.trading.cloth.seen_by(seat)
     and every camel: Camel {
       a.pen.grade(camel) == b.pen.grade(camel)
         and camels.worth_to(seat, camel, a.pen) == camels.worth_to(seat, camel, b.pen)
+        and a.trading.margin(seat, camel) == b.trading.margin(seat, camel)
     }
 }
 
@@ -52,7 +53,7 @@ spec fn is_same_regular(a: Day, b: Day, seat: Seat, camel: Camel) -> Bool {
 // nobody else. A regular takes an offer by making one at the same price.
 pub proof fn herders_and_buyers_bargain_separately(a: Day, b: Day, seat: Seat, offer: Offer) {
   require seats.role(seat) != :broker and is_same_regular(a, b, seat, offer.link.camel)
-  require stand_alike(a.cloth.seen_by(seat), b.cloth.seen_by(seat), offer.link)
+  require stand_alike(a.trading.cloth.seen_by(seat), b.trading.cloth.seen_by(seat), offer.link)
 
   claim a.regular_offers(seat).has(offer) == b.regular_offers(seat).has(offer)
 
@@ -66,15 +67,15 @@ pub proof fn brokers_use_no_rival_price(a: Day, b: Day, seat: Seat, in_a: Offer,
   require in_a.link == in_b.link
   require every link: Link {
     if link == in_a.link or link.party(in_a.side.opposite()) == seat {
-      stand_alike(a.cloth.seen_by(seat), b.cloth.seen_by(seat), link)
+      stand_alike(a.trading.cloth.seen_by(seat), b.trading.cloth.seen_by(seat), link)
     }
   }
 
   claim if a.regular_offers(seat).has(in_a) and b.regular_offers(seat).has(in_b) { in_a == in_b }
 
   regulars.limit_comes_from_other_side(
-    a.cloth.seen_by(seat),
-    b.cloth.seen_by(seat),
+    a.trading.cloth.seen_by(seat),
+    b.trading.cloth.seen_by(seat),
     in_a.link.camel,
     in_a.side,
     a.secret_margins[seat][Int(in_a.link.camel)],
