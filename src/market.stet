@@ -2,7 +2,7 @@
 import rate_limit
 import ./camels { Camel, Pen }
 import ./closing
-import ./cloth { Link, Offer, Side }
+import ./cloth { Link, Offer, Side, Terms }
 import ./commands { Move, Name }
 import ./day { Day }
 import ./passes { Pass }
@@ -11,7 +11,7 @@ import ./regulars
 import ./results
 import ./screens
 import ./seats { Place, Seat }
-import ./trading { Trading }
+import ./trading { Event, Trading }
 
 // Whoever has each place while no player does.
 const regular_names: List<Name> = [
@@ -288,8 +288,7 @@ fn Market.make_offers(edit self, offers: [Offer]) {
 
     link = offer.link
     if @open_day().trading.offer(offer) is some(price) {
-      @tell_seat(link.seller, screens.handshake(@open_day(), link, :sell, price))
-      @tell_seat(link.buyer, screens.handshake(@open_day(), link, :buy, price))
+      @tell_handshake(Terms { link, price })
     } else {
       @tell_seat(link.party(offer.side), screens.offer_made(@open_day(), offer))
       standing.push(offer)
@@ -318,6 +317,20 @@ spec fn reach_only_parties(
   }
 }
 
+fn Market.tell_handshake(edit self, terms: Terms) {
+  Terms { link, price } = terms
+  @tell_seat(link.seller, screens.handshake(@open_day(), link, :sell, price))
+  @tell_seat(link.buyer, screens.handshake(@open_day(), link, :buy, price))
+}
+
+fn Market.tell_events(edit self, events: [Event]) {
+  for event in events {
+    match event {
+      :agreed(terms) => @tell_handshake(terms)
+    }
+  }
+}
+
 fn Market.withdraw(edit self, seat: Seat, camel: Camel, other_name: Str) {
   other = @open_day().acquaintance(seat, other_name)
   side = if seats.sells_to(seat, other) { Side.sell } else { :buy }
@@ -332,9 +345,10 @@ fn Market.tell_withdrawal(edit self, link: Link, side: Side) {
 }
 
 fn Market.set_pass(edit self, pass: Pass) {
-  typed = @open_day().trading.set_pass(pass)
+  (typed, events) = @open_day().trading.set_pass(pass)
   for offer in typed { @tell_withdrawal(offer.link, offer.side) }
   @tell_seat(pass.seat, "You pass {pass.camel.name} on, for a margin of {pass.margin}.")
+  @tell_events(events)
 }
 
 fn Market.stop_pass(edit self, seat: Seat, camel: Camel) {

@@ -929,6 +929,50 @@ test "when I leave, all of my passes end, and nobody else's" {
   expect market.look(bo).contains("passing for 7")
 }
 
+// What the two people are told of a handshake on gool.
+fn Market.handshake(self, seller: Seat, buyer: Seat, price: Int) -> List<(Int, Text)> {
+  names = @open_day().names
+  ending = "for {price}, if a chain settles through you both."
+  [
+    (seller, "* Handshake: you sell gool to {names[buyer]} {ending}"),
+    (buyer, "* Handshake: you buy gool from {names[seller]} {ending}"),
+  ]
+}
+
+// There's a gap of 30 for ann, and cy asked before bo did.
+fn market_with_gap() -> Market {
+  var market = named_market()
+  market.send(cy, "sell gool ann 100")
+  market.send(bo, "sell gool ann 100")
+  market.send(di, "buy gool ann 130")
+  market.send(ann, "buy gool cy 60")
+  market
+}
+
+test "a pass takes both prices as they stand, if the gap is its margin or more" {
+  var market = market_with_gap()
+  margin = each(10, 30)
+  told: List<(Int, Text)> = [
+    (ann, "You withdraw your offer to cy for gool."),
+    (cy, "ann withdraws the offer for gool."),
+    (ann, "You pass gool on, for a margin of {margin}."),
+  ]
+  expect market.answers(ann, "pass gool {margin}")
+    == told + market.handshake(bo, ann, 100) + market.handshake(ann, di, 130)
+
+  expect not market.look(ann).contains("passing")
+  expect market.refusal(ann, "pass gool 5") == :already_dealt
+  expect market.refusal(ann, "pass gool off") == :no_pass
+  expect market.answers(ann, "sell gool ed 140")[0] == (ann, "You ask ed 140 for gool.")
+}
+
+test "among equal bids, a pass takes the customer listed first, whoever bid first" {
+  var market = named_market()
+  market.send(bo, "sell gool ann 100")
+  for buyer in each([di, ed], [ed, di]) { market.send(buyer, "buy gool ann 130") }
+  expect market.answers(ann, "pass gool 10")[3..] == market.handshake(ann, di, 130)
+}
+
 // ## Bargaining, against a plain model
 
 type Favorite = Camel where it is :dhudi | :gool  // With only two, steps often meet.
