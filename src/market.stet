@@ -287,17 +287,19 @@ fn Market.make_offers(edit self, offers: [Offer]) {
     invariant every made in standing { offers.has(made) }
 
     link = offer.link
-    if @open_day().trading.offer(offer) is some(price) {
+    (agreed, events) = @open_day().trading.offer(offer)
+    if agreed is some(price) {
       @tell_handshake(Terms { link, price })
     } else {
       @tell_seat(link.party(offer.side), screens.offer_made(@open_day(), offer))
       standing.push(offer)
     }
+
+    @tell_events(events)
   }
 
   for seat in seats.all {
-    received = standing.filter(offer => offer.link.party(offer.side.opposite()) == seat)
-    if screens.offers_received(@open_day(), received) is some(line) { @tell_seat(seat, line) }
+    @tell_offers(seat, standing.filter(offer => offer.link.party(offer.side.opposite()) == seat))
   }
 }
 
@@ -317,15 +319,22 @@ spec fn reach_only_parties(
   }
 }
 
+fn Market.tell_offers(edit self, seat: Seat, received: [Offer]) {
+  if screens.offers_received(@open_day(), received) is some(line) { @tell_seat(seat, line) }
+}
+
 fn Market.tell_handshake(edit self, terms: Terms) {
   Terms { link, price } = terms
   @tell_seat(link.seller, screens.handshake(@open_day(), link, :sell, price))
   @tell_seat(link.buyer, screens.handshake(@open_day(), link, :buy, price))
 }
 
+// Others hear what a pass does as if its broker had typed it. The broker hears only the handshakes.
 fn Market.tell_events(edit self, events: [Event]) {
   for event in events {
     match event {
+      :offered(offer) => @tell_offers(offer.link.party(offer.side.opposite()), [offer])
+      :withdrawn(link, side) => @tell_other_of_withdrawal(link, side)
       :agreed(terms) => @tell_handshake(terms)
     }
   }
@@ -335,12 +344,17 @@ fn Market.withdraw(edit self, seat: Seat, camel: Camel, other_name: Str) {
   other = @open_day().acquaintance(seat, other_name)
   side = if seats.sells_to(seat, other) { Side.sell } else { :buy }
   link = Link.between(seat, side, other, camel)
-  @open_day().trading.withdraw(link, side)
+  events = @open_day().trading.withdraw(link, side)
   @tell_withdrawal(link, side)
+  @tell_events(events)
 }
 
 fn Market.tell_withdrawal(edit self, link: Link, side: Side) {
   @tell_seat(link.party(side), screens.withdrawal_made(@open_day(), link, side))
+  @tell_other_of_withdrawal(link, side)
+}
+
+fn Market.tell_other_of_withdrawal(edit self, link: Link, side: Side) {
   @tell_seat(link.party(side.opposite()), screens.withdrawal_received(@open_day(), link, side))
 }
 
@@ -352,8 +366,9 @@ fn Market.set_pass(edit self, pass: Pass) {
 }
 
 fn Market.stop_pass(edit self, seat: Seat, camel: Camel) {
-  @open_day().trading.stop_pass(seat, camel)
+  events = @open_day().trading.stop_pass(seat, camel)
   @tell_seat(seat, "You stop passing {camel.name}.")
+  @tell_events(events)
 }
 
 fn Market.whisper(edit self, seat: Seat, other_name: Str, message: Str) {

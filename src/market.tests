@@ -973,6 +973,144 @@ test "among equal bids, a pass takes the customer listed first, whoever bid firs
   expect market.answers(ann, "pass gool 10")[3..] == market.handshake(ann, di, 130)
 }
 
+fn was_asked(player: Int, price: Int, by_name: Str = "ann") -> (Int, Text) {
+  (player, "{by_name} asks {price} for gool. To agree: buy gool {by_name} {price}")
+}
+
+fn was_bid(player: Int, price: Int, by_name: Str = "ann") -> (Int, Text) {
+  (player, "{by_name} bids {price} for gool. To agree: sell gool {by_name} {price}")
+}
+
+fn withdrawn(player: Int, by_name: Str = "ann") -> (Int, Text) {
+  (player, "{by_name} withdraws the offer for gool.")
+}
+
+test "a pass offers the best prices on, with its margin, and I see that only in look" {
+  var market = market_with_prices()
+  expect market.answers(ann, "pass gool 10") == [
+    (ann, "You pass gool on, for a margin of 10."),
+    (di, "ann asks 110 for gool. To agree: buy gool ann 110"),
+    (ed, "ann asks 110 for gool. To agree: buy gool ann 110"),
+    (bo, "ann bids 80 for gool. To agree: sell gool ann 80"),
+    (cy, "ann bids 80 for gool. To agree: sell gool ann 80"),
+  ]
+  expect market.look(ann).contains("""
+    from hal's herd, passing for 10
+               bo asks 100, you bid bo 80 | cy asks 105, you bid cy 80 | di bids 90, you ask di 110 | you ask ed 110
+    """)
+}
+
+test "a pass's offers follow each change, and are told only when they change" {
+  var market = market_with_pass()
+  expect market.answers(cy, "sell gool ann 102").map(((to, _)) => to) == [cy, ann]
+  expect market.answers(bo, "withdraw gool ann")[2..] == [was_asked(di, 112), was_asked(ed, 112)]
+  expect market.answers(cy, "withdraw gool ann")[2..] == [withdrawn(di), withdrawn(ed)]
+  expect market.answers(ann, "pass gool 4")[1..] == [was_bid(bo, 86), was_bid(cy, 86)]
+  expect market.answers(ann, "pass gool 4").size == 1
+  expect market.answers(ann, "pass gool off")
+    == [(ann, "You stop passing gool."), withdrawn(bo), withdrawn(cy)]
+  expect read_look(market.look(ann)) == ["gool di bids 90"]
+}
+
+test "a pass makes offers and no handshake, if the gap is a shilling short of its margin" {
+  var market = market_with_gap()
+  expect market.answers(ann, "pass gool 31")[3..]
+    == [was_asked(di, 131), was_asked(ed, 131), was_bid(bo, 99), was_bid(cy, 99)]
+
+  // A smaller margin then takes both, and leaves the other offers as they were.
+  expect market.answers(ann, "pass gool 30")[1..]
+    == market.handshake(bo, ann, 100) + market.handshake(ann, di, 130)
+  expect read_look(market.look(ed)) == ["gool ann asks 131"]
+}
+
+test "a pass makes no offer outside 1 to 999" {
+  var market = named_market()
+  market.send(bo, "sell gool ann 990")
+  market.send(di, "buy gool ann 10")
+  expect market.answers(ann, "pass gool 10").size == 1
+  expect market.answers(bo, "sell gool ann 989")[1..3] == [was_asked(di, 999), was_asked(ed, 999)]
+  expect market.answers(di, "buy gool ann 11")[1..3] == [was_bid(bo, 1), was_bid(cy, 1)]
+  expect market.answers(bo, "sell gool ann 990").has(withdrawn(di))
+}
+
+test "when a customer meets a pass's ask, it buys at the lowest ask, and is used up" {
+  var market = market_with_pass()
+  expect market.answers(ed, "buy gool ann 115")
+    == market.handshake(ann, ed, 110) + market.handshake(bo, ann, 100)
+
+  expect market.answers(di, "buy gool ann 95").map(((to, _)) => to) == [di, ann]
+  expect read_look(market.look(di)).has("gool ann asks 110")
+  expect read_look(market.look(cy)).has("gool ann bids 80")
+  expect market.answers(di, "buy gool ann 110") == market.handshake(ann, di, 110)
+}
+
+test "when a supplier meets a pass's bid, it sells at the highest bid" {
+  var market = market_with_pass()
+  expect market.answers(cy, "sell gool ann 70")
+    == market.handshake(cy, ann, 80) + market.handshake(ann, di, 90)
+}
+
+test "if I leave, my pass's offers stay, and meeting one makes one handshake" {
+  var market = market_with_pass()
+  market.depart(ann)
+  expect passes.own_offers(market.open_day().trading.cloth.seen_by(ann), :gool).size == 4
+  expect market.answers(ed, "buy gool ann 115") == [market.handshake(ann, ed, 110)[1]]
+  expect market.open_day().trading.cloth.lift().size == 1
+}
+
+// bo passes gool on for 7 and ann for 10, and hal asks 100.
+fn market_with_two_passes() -> Market {
+  var market = named_market()
+  market.send(bo, "pass gool 7")
+  market.send(ann, "pass gool 10")
+  expect market.answers(hal, "sell gool bo 100").has(was_asked(di, 117))
+  market
+}
+
+test "one line completes a chain through two passes" {
+  var market = market_with_two_passes()
+  expect market.answers(di, "buy gool ann 90").has(was_bid(hal, 73, "bo"))
+  expect market.answers(di, "buy gool ann 117")
+    == market.handshake(ann, di, 117)
+      + market.handshake(bo, ann, 107)
+      + market.handshake(hal, bo, 100)
+  expect market.open_day().trading.cloth.lift().map(deal => deal.price) == [117, 107, 100]
+
+  market.all_say("done")
+  expect market.transcript(hal).contains("gool   hal > bo (+7) > ann (+10) > di\n")
+}
+
+test "a new pass's purchase, with all that it sets off, comes before its sale" {
+  var market = market_with_two_passes()
+  market.send(di, "buy gool ann 115")
+  expect market.answers(ann, "pass gool 5")[1..]
+    == market.handshake(bo, ann, 107)
+      + market.handshake(hal, bo, 100)
+      + market.handshake(ann, di, 115)
+}
+
+test "when a pass is stopped, the next one's offers go too" {
+  var market = market_with_two_passes()
+  expect market.answers(bo, "pass gool off")[1..]
+    == [withdrawn(ann, "bo"), withdrawn(di), withdrawn(ed), withdrawn(9, "bo")]
+}
+
+test "a regular takes a pass's bid as it would a typed one, and the pass sells at once" {
+  var market = named_market()
+  market.open_day().pen.appraisals[Int(Camel.gool)].worth = 50
+  market.hand_over(hal)
+  opened_at = market.open_day().opened_at
+  market.advance(opened_at + 2s)
+  expect read_look(market.look(bo)).has("gool hal asks 80")
+  expect market.answers(bo, "pass gool 10").has(was_asked(ann, 90, "bo"))
+
+  market.send(ann, "buy gool bo 80")
+  expect read_look(market.look(bo)).has("gool you bid hal 70")
+  market.advance(opened_at + 9s)
+  expect market.take_notices().map(notice => (Int(notice.to), notice.text))
+    == market.handshake(hal, bo, 70)[1..] + market.handshake(bo, ann, 80)
+}
+
 // ## Bargaining, against a plain model
 
 type Favorite = Camel where it is :dhudi | :gool  // With only two, steps often meet.

@@ -1,7 +1,7 @@
 // The rules of one pass, by which a broker names a margin once and has prices passed on for them. A
 // pass knows only what its broker does.
-import ./camels { Camel }
-import ./cloth { Offer, Side, View }
+import ./camels { Camel, Price }
+import ./cloth { Link, Offer, Side, View }
 import ./refusals { Refusal }
 import ./seats { Seat }
 
@@ -14,11 +14,13 @@ pub data Pass { seat: Seat, camel: Camel, margin: Margin }
 pub fn refusal(view: View, camel: Camel) -> Refusal? {
   if seats.role(view.seat) != :broker { return :not_broker }
   if view.deals.any(deal => deal.link.camel == camel) { return :already_dealt }
-  if not cloth.links_of(view.seat, camel).any(link => link.buyer == view.seat) {
-    return :no_supplier
-  }
-
+  if links_on(view.seat, camel, :buy).is_empty() { return :no_supplier }
   none
+}
+
+// The links on which a seat could take this side, in the order of its screen.
+pub fn links_on(seat: Seat, camel: Camel, side: Side) -> List<Link> {
+  cloth.links_of(seat, camel).filter(link => link.party(side) == seat)
 }
 
 // The offers that the seat has standing for a camel.
@@ -31,10 +33,16 @@ pub fn own_offers(view: View, camel: Camel) -> List<Offer> {
 // The lowest ask, or the highest bid, that others have standing to the seat. Among equal prices,
 // it's that of the person listed first on its screen.
 pub fn best_offer(view: View, camel: Camel, side: Side) -> Offer? {
-  cloth.links_of(view.seat, camel)
-    .filter(link => link.party(side.opposite()) == view.seat)
+  links_on(view.seat, camel, side.opposite())
     .filter_map(link => view.standing(link, side).map(price => Offer { link, side, price }))
     .min_by(offer => if side == :sell { offer.price } else { -offer.price })
+}
+
+// What a pass asks each customer, or bids each supplier. Returns none if it has no price to go by,
+// or if the result isn't a price.
+pub fn quote(view: View, camel: Camel, side: Side, margin: Margin) -> Price? {
+  best = try best_offer(view, camel, side)
+  Price.of(if side == :sell { best.price + margin } else { best.price - margin })
 }
 
 // Whether the best bid beats the best ask by the margin or more.

@@ -1,5 +1,5 @@
 // A day's bargaining, with the passes that brokers have set on it. Every offer and withdrawal goes
-// through here.
+// through here, so that the passes can follow it before anyone else acts.
 import ./camels { Camel, Price }
 import ./cloth { Cloth, Link, Offer, Side, Terms }
 import ./passes { Margin, Pass }
@@ -10,7 +10,7 @@ import ./seats { Seat }
 type Margins = Map<(Seat, Camel), Margin>
 
 // Something that a pass did.
-pub type Event = agreed(Terms)
+pub type Event = offered(Offer) | withdrawn(link: Link, side: Side) | agreed(Terms)
 
 pub type Trading { pub readonly cloth: Cloth = Cloth(), margins: Margins = Map() }
 
@@ -19,15 +19,31 @@ pub fn Trading.new() -> Trading { Trading {} }
 // Returns none if the seat isn't passing that camel.
 pub fn Trading.margin(self, seat: Seat, camel: Camel) -> Margin? { @margins.get((seat, camel)) }
 
-// An offer that a player has typed, or a regular has named. Returns the price if they shake hands.
-pub fn Trading.offer(edit self, offer: Offer) -> Price? {
-  if @margins.has((offer.link.party(offer.side), offer.link.camel)) { fail Refusal.passing }
-  @cloth.offer(offer)
+// An offer that a player has typed, or a regular has named. Returns the price if they shake hands,
+// and all that passes did because of it.
+pub fn Trading.offer(edit self, offer: Offer) -> (Price?, List<Event>) {
+  Offer { link, side, .. } = offer
+  if @margins.has((link.party(side), link.camel)) { fail Refusal.passing }
+
+  var events = List<Event>()
+  agreed = @cloth.offer(offer)
+  if agreed is none {
+    follow(edit @cloth, @margins, link.camel, side, edit events)
+  } else {
+    pass_along(edit @cloth, edit @margins, link, side, edit events)
+  }
+
+  (agreed, events)
 }
 
-pub fn Trading.withdraw(edit self, link: Link, side: Side) {
+// Returns all that passes did because of it.
+pub fn Trading.withdraw(edit self, link: Link, side: Side) -> List<Event> {
   if @margins.has((link.party(side), link.camel)) { fail Refusal.passing }
+
+  var events = List<Event>()
   @cloth.withdraw(link, side)
+  follow(edit @cloth, @margins, link.camel, side, edit events)
+  events
 }
 
 // Sets a pass, or changes its margin. Returns the typed offers that it withdrew, and all that
@@ -37,33 +53,97 @@ pub fn Trading.set_pass(edit self, pass: Pass) -> (List<Offer>, List<Event>) {
   view = @cloth.seen_by(seat)
   if passes.refusal(view, camel) is some(refusal) { fail refusal }
 
-  typed = if @margins.has((seat, camel)) { [] } else { passes.own_offers(view, camel) }
-  for offer in typed { @cloth.withdraw(offer.link, offer.side) }
-
   var events = List<Event>()
+  typed = if @margins.has((seat, camel)) { [] } else { passes.own_offers(view, camel) }
+  for offer in typed { events.append(@withdraw(offer.link, offer.side)) }
+
   if passes.can_take_both(@cloth.seen_by(seat), camel, margin) {
     _ = @margins.swap_remove((seat, camel))
-    take_best(edit @cloth, seat, camel, :buy, edit events)
-    take_best(edit @cloth, seat, camel, :sell, edit events)
+    take_best(edit @cloth, edit @margins, seat, camel, :buy, edit events)
+    take_best(edit @cloth, edit @margins, seat, camel, :sell, edit events)
   } else {
     @margins[(seat, camel)] = margin
+    follow(edit @cloth, @margins, camel, :sell, edit events)
+    follow(edit @cloth, @margins, camel, :buy, edit events)
   }
 
   (typed, events)
 }
 
-pub fn Trading.stop_pass(edit self, seat: Seat, camel: Camel) {
+// Ends a pass and withdraws its offers. Returns all that it and other passes did.
+pub fn Trading.stop_pass(edit self, seat: Seat, camel: Camel) -> List<Event> {
   if @margins.swap_remove((seat, camel)) is none { fail Refusal.no_pass }
+
+  var events = List<Event>()
+  for offer in passes.own_offers(@cloth.seen_by(seat), camel) {
+    events.push(:withdrawn(offer.link, offer.side))
+    events.append(@withdraw(offer.link, offer.side))
+  }
+
+  events
 }
 
-// For a player who has left.
+// For a player who has left. The offers that their passes made stay, as ordinary ones.
 pub fn Trading.end_passes(edit self, seat: Seat) {
   @margins.retain(((broker, _), _) => broker != seat)
 }
 
-// The seat takes this side, at the best price that's standing.
+// ## Offers
+
+// Brings every pass's asks, or its bids, up to date. An ask is passed on to higher seats and a bid
+// to lower ones, so in this order each pass has its turn after all of those that it goes by.
+fn follow(
+  edit bargaining: Cloth,
+  margins: Margins,
+  camel: Camel,
+  side: Side,
+  edit events: List<Event>,
+) {
+  for turn in 0..seats.count {
+    seat = if side == :sell { turn } else { seats.count - 1 - turn }
+    margin = margins.get((seat, camel)) else continue
+    requote(edit bargaining, Pass { seat, camel, margin }, side, edit events)
+  }
+}
+
+fn requote(edit bargaining: Cloth, pass: Pass, side: Side, edit events: List<Event>) {
+  view = bargaining.seen_by(pass.seat)
+  quote = passes.quote(view, pass.camel, side, pass.margin)
+  for link in passes.links_on(pass.seat, pass.camel, side) {
+    if view.standing(link, side) == quote { continue }
+    if quote is some(price) {
+      // A price that let it meet an offer would first have met this pass's own on the other side.
+      offer = Offer { link, side, price }
+      if bargaining.offer(offer) is not none { panic("a pass's new offer meets none") }
+      events.push(:offered(offer))
+    } else {
+      bargaining.withdraw(link, side)
+      events.push(:withdrawn(link, side))
+    }
+  }
+}
+
+// ## Handshakes
+
+// Someone has just taken this side of the link. If the other person was passing that camel, their
+// pass is used up, and takes the same side further on. So a handshake never leaves another pass
+// with an offer to change: it only removes offers between its two people.
+fn pass_along(
+  edit bargaining: Cloth,
+  edit margins: Margins,
+  link: Link,
+  side: Side,
+  edit events: List<Event>,
+) {
+  broker = link.party(side.opposite())
+  if margins.swap_remove((broker, link.camel)) is none { return }
+  take_best(edit bargaining, edit margins, broker, link.camel, side, edit events)
+}
+
+// The seat takes this side at the best price that's standing, with all that it sets off.
 fn take_best(
   edit bargaining: Cloth,
+  edit margins: Margins,
   seat: Seat,
   camel: Camel,
   side: Side,
@@ -73,4 +153,5 @@ fn take_best(
     else panic("a pass only shakes hands with a price behind it")
   _ = bargaining.offer(Offer { link, side, price })
   events.push(:agreed(Terms { link, price }))
+  pass_along(edit bargaining, edit margins, link, side, edit events)
 }
