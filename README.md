@@ -44,9 +44,19 @@ A regular bargains with each acquaintance separately. A regular broker has to qu
 | `look` | Shows the camels, your offers and deals, and the time left |
 | `buy CAMEL NAME PRICE`, `sell CAMEL NAME PRICE` | Makes an offer, from 1 to 999, in place of your last. If it meets theirs, you shake hands at their price |
 | `withdraw CAMEL NAME` | Takes back an offer. A handshake can't be taken back |
+| `pass CAMEL MARGIN`, `pass CAMEL off` | As a broker, passes that camel's prices on for a margin from 1 to 998, or stops and withdraws those offers |
 | `say NAME MESSAGE` | Whispers to an acquaintance who's a player. Each run of spaces becomes one, but a long whisper may still wrap, so the start of a line may be theirs and not the server's |
 | `done` | Once all players are done, the regulars finish at once and the closing call comes early |
 | `who`, `help`, `quit` | Lists the players, explains the game, or leaves |
+
+### Passing a camel on
+A broker can name a margin once, and stop copying prices from one side to the other. `pass gool 10` withdraws your typed offers for gool. It then asks each customer your suppliers' lowest ask plus 10, and bids each supplier your customers' highest bid less 10. Those offers follow every change at once. Others hear of them as yours, and you see them in `look`.
+
+When someone meets one, you shake hands, and the pass takes the best price on your other side before anyone else can act. That can set off the next broker's pass, so one line can complete a chain. If the best bid already beats the best ask by your margin or more, it takes both, and the whole gap is yours. Either way the pass is used up, and its other offers stay as ordinary ones.
+
+Say it again to change the margin. While it stands you can't `buy`, `sell` or `withdraw` that camel, and you can't set one on a camel that you've shaken hands on today.
+
+Nobody is told that you're passing. But **a pass's offers move with the prices behind them, which others may guess.**
 
 ## What's proved
 The proofs cover the calls that return, and don't rule out a panic. They take as given the tables of who has which role, who knows whom and whose each camel is.

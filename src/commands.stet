@@ -19,6 +19,9 @@ pub const help = """
     buy CAMEL NAME PRICE     bid. If it meets their price, you shake hands
     sell CAMEL NAME PRICE    ask. If it meets their price, you shake hands
     withdraw CAMEL NAME      take back your offer. A handshake can't be taken back
+    pass CAMEL MARGIN        as a broker, offer each side the other's best price, with
+                             your margin. If one is met, you shake hands on both sides
+    pass CAMEL off           stop passing it on, and take back those offers
     say NAME MESSAGE         whisper to an acquaintance
     done                     ask for the closing call, which comes once all are done
     quit                     leave

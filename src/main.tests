@@ -161,6 +161,7 @@ test "help works before and after joining" with scenarios {
     expect send("ann", "help\n").contains("buy CAMEL NAME PRICE")
     join("ann")
     expect send("ann", "help\n").contains("buy CAMEL NAME PRICE")
+    expect send("ann", "help\n").contains("pass CAMEL MARGIN")
   })
 }
 

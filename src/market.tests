@@ -851,6 +851,15 @@ fn Market.refusal(edit self, player: Int, line: Str) -> Refusal {
 
 fn Market.look(edit self, player: Int) -> Text { @answers(player, "look")[0].1 }
 
+test "only a broker's opening screen explains pass, and look doesn't" {
+  var market = full_market()
+  for seat in seats.all {
+    expect screens.opening(market.open_day(), seat).contains("say: pass CAMEL MARGIN")
+      == (3 <= seat <= 8)
+    expect not market.look(seat).contains("pass")
+  }
+}
+
 test "look shows a broker each camel's own pass, until it's changed or stopped" {
   var market = named_market()
   expect market.answers(ann, "pass gool 10") == [(ann, "You pass gool on, for a margin of 10.")]

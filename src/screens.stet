@@ -12,8 +12,16 @@ table job(role: Role) -> Str {
   :buyer  => "Buy up to two camels, for less than they're worth to you."
 }
 
+const how_to_pass = """
+  To name your margin once, say: pass CAMEL MARGIN
+  That offers each side the other's best price, with your margin, and shakes hands on
+  both sides or neither. To stop, say: pass CAMEL off
+  """
+
 pub fn opening(today: Day, seat: Seat) -> Text {
-  "\n== Day {today.number} of {day.days_per_fair} is open ==\n{look(today, seat, today.opened_at)}"
+  heading = "== Day {today.number} of {day.days_per_fair} is open =="
+  advice = if seats.role(seat) == :broker { "{how_to_pass}\n" } else { "" }
+  "\n{heading}\n{seat_screen(today, seat)}\n{advice}{countdown(today, today.opened_at)}"
 }
 
 pub fn countdown(today: Day, now: MonotonicTime) -> Text {
@@ -23,10 +31,12 @@ pub fn countdown(today: Day, now: MonotonicTime) -> Text {
 
 // The seat's job, its acquaintances, and each camel with the offers and deals that the seat has.
 pub fn look(today: Day, seat: Seat, now: MonotonicTime) -> Text {
+  "{seat_screen(today, seat)}\n{countdown(today, now)}"
+}
+
+fn seat_screen(today: Day, seat: Seat) -> Text {
   margins = Camel.all.map(camel => today.trading.margin(seat, camel))
-  screen =
-    describe_seat(today.names, today.trading.cloth.seen_by(seat), today.pen.seen_by(seat), margins)
-  "{screen}\n{countdown(today, now)}"
+  describe_seat(today.names, today.trading.cloth.seen_by(seat), today.pen.seen_by(seat), margins)
 }
 
 // It's given only what the seat may know, so it has no secret to show. `margins` has its own pass
