@@ -1257,6 +1257,171 @@ test "every reply to a bargain, and every look afterward, agrees with a plain mo
   }
 }
 
+// ## Passes, against a plain model
+
+// Twelve players' dealings in one camel, worked out one offer at a time. `told` has what each
+// should hear, and `handshakes` has each one's seller, buyer and price, in order.
+data PlainDay {
+  camel: Camel,
+  haggles: Map<(Seat, Seat), Haggle> = Map(),
+  margins: Map<Seat, Int> = Map(),
+  told: List<(Int, Text)> = [],
+  handshakes: List<(Seat, Seat, Int)> = [],
+}
+
+// Those to whom the seat could sell the camel, or from whom it could buy it.
+fn PlainDay.partners(self, seat: Seat, side: Side) -> List<Seat> {
+  if side == :sell { return seats.customers(seat) }
+  seats.suppliers(seat).filter(seller => seller >= 3 or seller == @camel.herder)
+}
+
+fn PlainDay.price(self, maker: Seat, side: Side, other: Seat) -> Int? {
+  if side == :sell { @haggles.get((maker, other))?.ask } else { @haggles.get((other, maker))?.bid }
+}
+
+// With whom the seat could best take this side, and at what price.
+fn PlainDay.best(self, seat: Seat, side: Side) -> (Seat, Int)? {
+  var best: (Seat, Int)? = none
+  for other in @partners(seat, side) {
+    price = @price(other, side.opposite(), seat) else continue
+    if best is some((_, to_beat))
+        and (if side == :sell { price <= to_beat } else { price >= to_beat }) {
+      continue
+    }
+
+    best = (other, price)
+  }
+
+  best
+}
+
+// An offer or a withdrawal, and all that it sets off. Returns false if it should be refused.
+fn PlainDay.act(
+  edit self,
+  maker: Seat,
+  side: Side,
+  other: Seat,
+  price: Int?,
+  is_typed: Bool,
+) -> Bool {
+  (seller, buyer) = if side == :sell { (maker, other) } else { (other, maker) }
+  step = Step { seller, customer: 0, camel: @camel, side, price: price.map(it => camels.Price(it)) }
+  told = @haggles.get_or_insert((seller, buyer), Haggle {}).take_step(step, buyer)
+  if told.is_empty() { return false }
+
+  if @haggles[(seller, buyer)].agreed is some(agreed) {
+    @told.append(told)
+    @handshakes.push((seller, buyer, agreed))
+    if @margins.swap_remove(other) is not none { @take_best(other, side) }
+  } else {
+    @told.append(told.filter(((to, _)) => is_typed or to != maker))
+    @update_offers(other)
+  }
+
+  true
+}
+
+fn PlainDay.take_best(edit self, seat: Seat, side: Side) {
+  (other, price) = @best(seat, side) else panic("a pass made one handshake only")
+  expect @act(seat, side, other, price, false)
+}
+
+// Has the seat offer this price, or nothing, to everyone on one side.
+fn PlainDay.offer_all(edit self, seat: Seat, side: Side, price: Int?, is_typed: Bool = false) {
+  for other in @partners(seat, side) {
+    if @price(seat, side, other) != price { expect @act(seat, side, other, price, is_typed) }
+  }
+}
+
+fn PlainDay.update_offers(edit self, seat: Seat) {
+  margin = @margins.get(seat) else return
+  ask = @best(seat, :buy).map(((_, lowest)) => lowest + margin)
+  bid = @best(seat, :sell).map(((_, highest)) => highest - margin)
+  for (side, wanted) in [(Side.sell, ask), (Side.buy, bid)] {
+    @offer_all(seat, side, if wanted is some(1..=999) { wanted } else { none })
+  }
+}
+
+fn PlainDay.pass(edit self, seat: Seat, margin: Int) -> Bool {
+  has_dealt = @handshakes.any(((seller, buyer, _)) => seller == seat or buyer == seat)
+  if seat < 3 or seat > 8 or has_dealt or @partners(seat, :buy).is_empty() { return false }
+
+  if @margins.swap_remove(seat) is none {
+    for side in Side.all { @offer_all(seat, side, none, is_typed: true) }
+  }
+
+  @told.push((seat, "You pass {@camel.name} on, for a margin of {margin}."))
+  if @best(seat, :buy) is some((_, ask))
+      and @best(seat, :sell) is some((_, bid))
+      and bid - ask >= margin {
+    @take_best(seat, :buy)
+    @take_best(seat, :sell)
+  } else {
+    @margins[seat] = margin
+    @update_offers(seat)
+  }
+
+  true
+}
+
+fn PlainDay.stop(edit self, seat: Seat) -> Bool {
+  if @margins.swap_remove(seat) is none { return false }
+  @told.push((seat, "You stop passing {@camel.name}."))
+  for side in Side.all { @offer_all(seat, side, none) }
+  true
+}
+
+// One line about a camel. An offer with no price is a withdrawal, and a pass with no margin is off.
+type Line = offer(side: Side, other: Seat, price: Int?) | pass(margin: Int?)
+
+fn Line.text(self, camel: Camel) -> Text {
+  match self {
+    :offer(side, other, some(price)) => "{side.name} {camel.name} p{other} {price}"
+    :offer(_, other, none) => "withdraw {camel.name} p{other}"
+    :pass(some(margin)) => "pass {camel.name} {margin}"
+    :pass(none) => "pass {camel.name} off"
+  }
+}
+
+// Prices are from `lowest` to 30 above it. Herders and buyers make most of the offers, and asks
+// tend to be above bids, so that passes have time to line up.
+fn draw_line(edit rng: random.Rng, camel: Camel, lowest: Int) -> (Seat, Line) {
+  if rng.below(5) < 2 {
+    return (rng.between(3, 8), :pass(if rng.below(8) == 0 { none } else { rng.between(1, 4) }))
+  }
+
+  seat = Seat([camel.herder, rng.between(9, 11), rng.between(3, 8)][rng.below(3)])
+  side = if seat < 3 or (seat < 9 and rng.below(2) == 0) { Side.sell } else { :buy }
+  others = if side == :sell { seats.customers(seat) } else { seats.suppliers(seat) }
+  price = lowest + rng.below(29) + if side == :sell { 2 } else { 0 }
+  (seat, :offer(side, others[rng.below(others.size)], if rng.below(6) == 0 { none } else { price }))
+}
+
+fn PlainDay.send(edit self, seat: Seat, line: Line) -> Bool {
+  match line {
+    :offer(side, other, price) => not @margins.has(seat) and @act(seat, side, other, price, true)
+    :pass(some(margin)) => @pass(seat, margin)
+    :pass(none) => @stop(seat)
+  }
+}
+
+test "all that's said and agreed around passes is as in a plain model" (seed: Int) {
+  (camel, lowest) = (each(Camel.dhudi, Camel.gool), each(1, 500, 969))
+  var market = full_market(), rng = random.new(seed), model = PlainDay { camel }
+  for _ in 0..60 {
+    (seat, line) = draw_line(edit rng, camel, lowest)
+    if not model.send(seat, line) {
+      _ = market.refusal(seat, line.text(camel))
+      continue
+    }
+
+    expect market.answers(seat, line.text(camel)).sorted() == replace(edit model.told, []).sorted()
+    deals = market.open_day().trading.cloth.lift()
+    expect deals.map(deal => (deal.link.seller, deal.link.buyer, Int(deal.price)))
+      == model.handshakes
+  }
+}
+
 // ## Secrecy
 
 // A pen in which only the grades, and what each camel is worth to `me`, are as in this one.
