@@ -277,3 +277,44 @@ test "a stranger who keeps reconnecting can't bury a player in notices" with sce
     expect send("ann", "look\n").contains("You are a broker.")
   })
 }
+
+// The same three, with nine silent players so that no regular offers them anything.
+fn open_day_without_regulars() {
+  names = ["ann", "bo", "cy"].map(name => "{name}") + List.filled_by(9, i => "silent{i}")
+  for name in names { join(name) }
+  for name in names { _ = send(name, "ready\n") }
+  for name in names { _ = receive(name) }
+}
+
+// Sends the lines at once, and returns the deals that Bo then has.
+fn race_around_bo(lines: [(Str, Str)]) -> List<Text> {
+  _ = simulate(only: [], () => tasks.map(lines, ((name, line)) => send(name, line)))
+  send("bo", "look\n")
+    .split_text("agreed: ")
+    .map(rest => "{rest.cut('\n').0.cut('|').0.trim()}")[1..]
+}
+
+test "a pass that's met as the price behind it goes makes both handshakes or neither"
+    with scenarios {
+  with_server(() => {
+    open_day_without_regulars()
+    _ = send("ann", "sell gool bo 100\n")
+    _ = send("bo", "pass gool 10\n")
+    retreat =
+      each(("ann", "withdraw gool bo\n"), ("ann", "sell gool bo 101\n"), ("bo", "pass gool off\n"))
+    deals = race_around_bo([retreat, ("cy", "buy gool bo 110\n")])
+    expect deals.is_empty() or deals == ["you buy from ann for 100", "you sell to cy for 110"]
+  })
+}
+
+test "a pass that's met from both sides at once is used up by the first" with scenarios {
+  with_server(() => {
+    open_day_without_regulars()
+    _ = send("ann", "sell gool bo 100\n")
+    _ = send("cy", "buy gool bo 90\n")
+    _ = send("bo", "pass gool 10\n")
+    deals = race_around_bo([("ann", "sell gool bo 80\n"), ("cy", "buy gool bo 110\n")])
+    expect deals == ["you buy from ann for 100", "you sell to cy for 110"]
+      or deals == ["you buy from ann for 80", "you sell to cy for 90"]
+  })
+}

@@ -1422,6 +1422,125 @@ test "all that's said and agreed around passes is as in a plain model" (seed: In
   }
 }
 
+// ## What a pass must never do
+
+// Plays most of a day of drawn lines about two camels. Some seats are left to regulars from the
+// start, and others as it goes on. Returns the margin that each broker last named for each camel,
+// unless they then stopped, left or traded it by hand.
+fn Market.play_with_passes(edit self, seed: Int) -> Map<(Seat, Camel), Int> {
+  var rng = random.new(seed), named = Map<(Seat, Camel), Int>(), now = @open_day().opened_at
+  for turn in 0..140 {
+    leaver = Seat(rng.below(12))
+    if (turn < 5 or turn % 40 == 0) and @is_here(leaver) {
+      @depart(leaver)
+      named.retain(((seat, _), _) => seat != leaver)
+    }
+
+    now += 1250ms
+    @advance(now)
+    camel = if rng.below(2) == 0 { Camel.dhudi } else { :gool }
+    (seat, line) = draw_line(edit rng, camel, 60)
+    if not @is_here(seat) { continue }
+    @send(seat, line.text(camel)) catch Refusal(_) { continue }
+    match line {
+      :pass(some(margin)) => named[(seat, camel)] = margin
+      :pass(none) | :offer(_, _, some(_)) => _ = named.swap_remove((seat, camel))
+      :offer(_, _, none) => {}
+    }
+  }
+
+  named
+}
+
+test "among players, regulars and leavers, a pass buys and sells or does neither, and pays its margin" (
+  seed: Int,
+) {
+  var market = full_market()
+  named = market.play_with_passes(seed)
+
+  // At the last moment, others take the offers that those brokers have standing. One of the brokers
+  // who did that would be trading by hand.
+  edit trading = market.open_day().trading
+  for (seat, camel), _ in named {
+    for offer in passes.own_offers(trading.cloth.seen_by(seat), camel) {
+      // The pass has just dealt there.
+      if not trading.cloth.seen_by(seat).offers.has(offer) { continue }
+      answer = Offer { ..offer, side: offer.side.opposite() }
+      if not named.has((answer.link.party(answer.side), camel)) { _ = trading.offer(answer) }
+    }
+  }
+
+  for (seat, camel), margin in named {
+    deals = trading.cloth.lift().filter(deal => deal.link.camel == camel)
+    purchases = deals.filter(deal => deal.link.buyer == seat)
+    sales = deals.filter(deal => deal.link.seller == seat)
+    expect purchases.is_empty() == sales.is_empty()
+    expect purchases.is_empty() == (trading.margin(seat, camel) == margin)
+    for bought in purchases {
+      expect sales.all(sold => sold.price - bought.price >= margin)
+    }
+  }
+}
+
+test "whatever passes do around it, a regular broker sells above all that it paid" (seed: Int) {
+  regular = each(4, 6)
+  var market = full_market()
+  market.depart(regular)
+  _ = market.play_with_passes(seed)
+  deals = market.open_day().trading.cloth.lift()
+  for bought in deals.filter(deal => deal.link.buyer == regular) {
+    for sold in deals.filter(deal => deal.link.seller == regular) {
+      expect sold.link.camel != bought.link.camel or sold.price > bought.price
+    }
+  }
+}
+
+test "others hear and see the same whether I pass, or type each of those offers myself" {
+  var passing = market_with_prices(), typing = copy passing
+  passing.send(ann, "pass gool 10")
+  for line in ["sell gool di 110", "sell gool ed 110", "buy gool bo 80", "buy gool cy 80"] {
+    typing.send(ann, line)
+  }
+
+  steps: List<(Int, Text, List<Text>)> = [
+    (bo, "withdraw gool ann", ["sell gool di 115", "sell gool ed 115"]),
+    (di, "withdraw gool ann", ["withdraw gool bo", "withdraw gool cy"]),
+    (ed, "buy gool ann 120", ["buy gool cy 105"]),
+  ]
+  for (player, line, replies) in steps {
+    passing.send(player, line)
+    typing.send(player, line)
+    for reply in replies { typing.send(ann, reply) }
+    for other in seats.all.filter(seat => seat != ann) {
+      passing.send(other, "look")
+      typing.send(other, "look")
+      expect passing.transcript(other) == typing.transcript(other)
+    }
+  }
+}
+
+test "my customers hear the same for a lower price behind my pass, and a larger margin" (
+  seed: Int,
+) {
+  var first = named_market(), second = copy first, rng = random.new(seed)
+  first.send(ann, "pass gool 10")
+  second.send(ann, "pass gool 17")
+  for _ in 0..20 {
+    (supplier, price) = (if rng.below(2) == 0 { bo } else { cy }, rng.between(100, 120))
+    first.send(supplier, "sell gool ann {price}")
+    second.send(supplier, "sell gool ann {price - 7}")
+  }
+
+  for line in ["buy gool ann 90", "look", "buy gool ann 999"] {
+    first.send(di, line)
+    second.send(di, line)
+  }
+
+  for customer in [di, ed] {
+    expect first.transcript(customer) == second.transcript(customer)
+  }
+}
+
 // ## Secrecy
 
 // A pen in which only the grades, and what each camel is worth to `me`, are as in this one.

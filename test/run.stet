@@ -51,6 +51,59 @@ fn play_full_markets(port: net.Port) {
   }
 }
 
+// Every broker passes every camel that they can. The herders and buyers then haggle toward each
+// other through all of those passes, until the buyers take what they're asked.
+fn play_passing_markets(port: net.Port) {
+  var clients = List<net.Conn>()
+  for _ in 0..12 * full_market_count { clients.push(net.connect("127.0.0.1", port)) }
+  for i, client in clients { client.add("join player{i} passing{i / 12}\n".bytes) }
+  for client in clients { _ = read_until(client, "Welcome") }
+  for client in clients { client.add("ready\n".bytes) }
+  screens = clients.map(client => read_until(client, "The closing call is in"))
+
+  rounds: List<(Text, Int)> = [
+    ("broker", 7),
+    ("herder", 999),
+    ("buyer", 1),
+    ("herder", 100),
+    ("buyer", 999),
+  ]
+  for (role, amount) in rounds {
+    actors =
+      List.filled_by(clients.size, i => i).filter(i => screens[i].contains("You are a {role}."))
+    for i in actors {
+      var lines = ""
+      for camel in camels {
+        if role == "broker" {
+          lines.add("pass {camel} {amount}\n")
+          continue
+        }
+
+        for name in names_after(screens[i], "You buy from ") {
+          lines.add("buy {camel} {name} {amount}\n")
+        }
+
+        for name in names_after(screens[i], "You sell to ") {
+          lines.add("sell {camel} {name} {amount}\n")
+        }
+      }
+
+      clients[i].add("{lines}who\n".bytes)
+    }
+
+    for i in actors { _ = read_until(clients[i], "Playing at") }
+  }
+
+  for client in clients { client.add("done\n".bytes) }
+  for client in clients {
+    report = read_until(client, "For the next day")
+    chains = report.lines().filter(line => line.contains(" > "))
+    if chains.is_empty() or chains.any(line => line.count("(+7)") != line.count(" > ") - 1) {
+      panic("each broker in a chain should gain 7: {report}")
+    }
+  }
+}
+
 // The most work for the server: eleven regulars play out four days at once, in each market.
 fn play_solo_fairs(port: net.Port) {
   var clients = List<net.Conn>()
@@ -71,6 +124,7 @@ fn main() {
   if Exec.stream(server, :output)?.next() is none { panic("the server didn't start") }
 
   play_full_markets(port)
+  play_passing_markets(port)
   play_solo_fairs(port)
 
   if exec.stop(server, :term, 10s) is not :exited(0) { panic("the server didn't stop cleanly") }
