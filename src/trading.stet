@@ -22,28 +22,14 @@ pub fn Trading.margin(self, seat: Seat, camel: Camel) -> Margin? { @margins.get(
 // An offer that a player has typed, or a regular has named. Returns the price if they shake hands,
 // and all that passes did because of it.
 pub fn Trading.offer(edit self, offer: Offer) -> (Price?, List<Event>) {
-  Offer { link, side, .. } = offer
-  if @margins.has((link.party(side), link.camel)) { fail Refusal.passing }
-
-  var events = List<Event>()
-  agreed = @cloth.offer(offer)
-  if agreed is none {
-    follow(edit @cloth, @margins, link.camel, side, edit events)
-  } else {
-    pass_along(edit @cloth, edit @margins, link, side, edit events)
-  }
-
-  (agreed, events)
+  if @margins.has((offer.link.party(offer.side), offer.link.camel)) { fail Refusal.passing }
+  @place(offer)
 }
 
 // Returns all that passes did because of it.
 pub fn Trading.withdraw(edit self, link: Link, side: Side) -> List<Event> {
   if @margins.has((link.party(side), link.camel)) { fail Refusal.passing }
-
-  var events = List<Event>()
-  @cloth.withdraw(link, side)
-  follow(edit @cloth, @margins, link.camel, side, edit events)
-  events
+  @take_back(link, side)
 }
 
 // Sets a pass, or changes its margin. Returns the typed offers that it withdrew, and all that
@@ -55,16 +41,16 @@ pub fn Trading.set_pass(edit self, pass: Pass) -> (List<Offer>, List<Event>) {
 
   var events = List<Event>()
   typed = if @margins.has((seat, camel)) { [] } else { passes.own_offers(view, camel) }
-  for offer in typed { events.append(@withdraw(offer.link, offer.side)) }
+  for offer in typed { events.append(@take_back(offer.link, offer.side)) }
 
   if passes.can_take_both(@cloth.seen_by(seat), camel, margin) {
     _ = @margins.swap_remove((seat, camel))
-    take_best(edit @cloth, edit @margins, seat, camel, :buy, edit events)
-    take_best(edit @cloth, edit @margins, seat, camel, :sell, edit events)
+    events.append(@take_best(seat, camel, :buy))
+    events.append(@take_best(seat, camel, :sell))
   } else {
     @margins[(seat, camel)] = margin
-    follow(edit @cloth, @margins, camel, :sell, edit events)
-    follow(edit @cloth, @margins, camel, :buy, edit events)
+    events.append(follow(edit @cloth, @margins, camel, :sell))
+    events.append(follow(edit @cloth, @margins, camel, :buy))
   }
 
   (typed, events)
@@ -77,7 +63,7 @@ pub fn Trading.stop_pass(edit self, seat: Seat, camel: Camel) -> List<Event> {
   var events = List<Event>()
   for offer in passes.own_offers(@cloth.seen_by(seat), camel) {
     events.push(:withdrawn(offer.link, offer.side))
-    events.append(@withdraw(offer.link, offer.side))
+    events.append(@take_back(offer.link, offer.side))
   }
 
   events
@@ -88,29 +74,50 @@ pub fn Trading.end_passes(edit self, seat: Seat) {
   @margins.retain(((broker, _), _) => broker != seat)
 }
 
-// ## Offers
+// ## What a change sets off
+
+// If the offer meets a pass's, that pass is used up, and takes the same side further on. A
+// handshake only removes offers between its two people, so it leaves no other pass with any to
+// change.
+fn Trading.place(edit self, offer: Offer) -> (Price?, List<Event>) {
+  Offer { link, side, .. } = offer
+  price = @cloth.offer(offer) else return (none, follow(edit @cloth, @margins, link.camel, side))
+  other = link.party(side.opposite())
+  if @margins.swap_remove((other, link.camel)) is none { return (price, []) }
+  (price, @take_best(other, link.camel, side))
+}
+
+// A pass that has just been used up takes this side, at the best price that's standing.
+fn Trading.take_best(edit self, seat: Seat, camel: Camel, side: Side) -> List<Event> {
+  Offer { link, price, .. } = passes.best_offer(@cloth.seen_by(seat), camel, side.opposite())
+    else panic("a pass only shakes hands with a price behind it")
+  (_, events) = @place(Offer { link, side, price })
+  [:agreed(Terms { link, price })] + events
+}
+
+fn Trading.take_back(edit self, link: Link, side: Side) -> List<Event> {
+  @cloth.withdraw(link, side)
+  follow(edit @cloth, @margins, link.camel, side)
+}
 
 // Brings every pass's asks, or its bids, up to date. An ask is passed on to higher seats and a bid
 // to lower ones, so in this order each pass has its turn after all of those that it goes by.
-fn follow(
-  edit bargaining: Cloth,
-  margins: Margins,
-  camel: Camel,
-  side: Side,
-  edit events: List<Event>,
-) {
+fn follow(edit bargaining: Cloth, margins: Margins, camel: Camel, side: Side) -> List<Event> {
+  var events = List<Event>()
   for turn in 0..seats.count {
     seat = if side == :sell { turn } else { seats.count - 1 - turn }
     margin = margins.get((seat, camel)) else continue
-    requote(edit bargaining, Pass { seat, camel, margin }, side, edit events)
+    events.append(requote(edit bargaining, Pass { seat, camel, margin }, side))
   }
+
+  events
 }
 
-fn requote(edit bargaining: Cloth, pass: Pass, side: Side, edit events: List<Event>) {
-  view = bargaining.seen_by(pass.seat)
-  quote = passes.quote(view, pass.camel, side, pass.margin)
+fn requote(edit bargaining: Cloth, pass: Pass, side: Side) -> List<Event> {
+  var events = List<Event>()
+  quote = passes.quote(bargaining.seen_by(pass.seat), pass.camel, side, pass.margin)
   for link in passes.links_on(pass.seat, pass.camel, side) {
-    if view.standing(link, side) == quote { continue }
+    if bargaining.seen_by(pass.seat).standing(link, side) == quote { continue }
     if quote is some(price) {
       // A price that let it meet an offer would first have met this pass's own on the other side.
       offer = Offer { link, side, price }
@@ -121,37 +128,6 @@ fn requote(edit bargaining: Cloth, pass: Pass, side: Side, edit events: List<Eve
       events.push(:withdrawn(link, side))
     }
   }
-}
 
-// ## Handshakes
-
-// Someone has just taken this side of the link. If the other person was passing that camel, their
-// pass is used up, and takes the same side further on. So a handshake never leaves another pass
-// with an offer to change: it only removes offers between its two people.
-fn pass_along(
-  edit bargaining: Cloth,
-  edit margins: Margins,
-  link: Link,
-  side: Side,
-  edit events: List<Event>,
-) {
-  broker = link.party(side.opposite())
-  if margins.swap_remove((broker, link.camel)) is none { return }
-  take_best(edit bargaining, edit margins, broker, link.camel, side, edit events)
-}
-
-// The seat takes this side at the best price that's standing, with all that it sets off.
-fn take_best(
-  edit bargaining: Cloth,
-  edit margins: Margins,
-  seat: Seat,
-  camel: Camel,
-  side: Side,
-  edit events: List<Event>,
-) {
-  Offer { link, price, .. } = passes.best_offer(bargaining.seen_by(seat), camel, side.opposite())
-    else panic("a pass only shakes hands with a price behind it")
-  _ = bargaining.offer(Offer { link, side, price })
-  events.push(:agreed(Terms { link, price }))
-  pass_along(edit bargaining, edit margins, link, side, edit events)
+  events
 }
