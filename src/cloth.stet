@@ -59,8 +59,22 @@ pub fn Link.involves(self, seat: Seat) -> Bool { @seller == seat or @buyer == se
 
 // Every link on which a seat could deal in a camel, with its suppliers first.
 pub fn links_of(seat: Seat, camel: Camel) -> List<Link> {
+  claim every link: Link {
+    result.has(link) == (link.camel == camel and link.involves(seat))
+  }
+
+  prove every other: Seat { seats.all[other] == other }
+  prove every other: Seat {
+    seats.suppliers(seat).has(other) == seats.sells_to(other, seat)
+  }
+
+  prove every other: Seat {
+    seats.customers(seat).has(other) == seats.sells_to(seat, other)
+  }
+
   pairs = seats.suppliers(seat).map(seller => (seller, seat))
     + seats.customers(seat).map(buyer => (seat, buyer))
+  prove every link: Link { pairs.has((link.seller, link.buyer)) == link.involves(seat) }
   pairs
     .filter(((seller, _)) => can_promise(seller, camel))
     .map(((seller, buyer)) => Link { camel, seller, buyer })
@@ -87,6 +101,7 @@ pub type Cloth { offers: List<Offer> = [], deals: List<Deal> = [] }
     if a.link == b.link and a.side == b.side { a == b }
   }
   claim every offer in @offers, deal in @deals { offer.link != deal.link }
+  claim every a in @offers, b in @offers { not meet(a, b) }
 
 // The two offers are from the two ends of one link, and the bid is at least the ask.
 spec fn meet(a: Offer, b: Offer) -> Bool {
@@ -96,6 +111,52 @@ spec fn meet(a: Offer, b: Offer) -> Bool {
 }
 
 pub fn Cloth.new() -> Cloth { Cloth {} }
+
+// The price that one side has standing on a link.
+pub spec fn Cloth.standing(self, link: Link, side: Side) -> Price? {
+  opaque
+
+  claim every price: Price {
+    (result == price) == @offers.has(Offer { link, side, price })
+  }
+
+  claim if result is some(price) { @offers.has(Offer { link, side, price }) }
+
+  @offers.first_where(offer => offer.link == link and offer.side == side)?.price
+}
+
+pub spec fn Cloth.agreed(self, link: Link) -> Price? {
+  opaque
+
+  claim every deal in @deals {
+    if deal.link == link { result == deal.price }
+  }
+
+  claim if result is some(price) {
+    @deals.any(deal => deal.link == link and deal.price == price)
+  }
+
+  @deals.first_where(deal => deal.link == link)?.price
+}
+
+// The price to which one side is held on a link, or could be without another word from it.
+pub spec fn Cloth.held_to(self, link: Link, side: Side) -> Price? {
+  @agreed(link) else @standing(link, side)
+}
+
+// What Cloth's own claims say, link by link.
+pub proof fn links_are_orderly(bargaining: Cloth) {
+  claim every link: Link, side: Side {
+    bargaining.agreed(link) is none or bargaining.standing(link, side) is none
+  }
+
+  claim every link: Link {
+    if bargaining.standing(link, :sell) is some(ask)
+        and bargaining.standing(link, :buy) is some(bid) {
+      bid < ask
+    }
+  }
+}
 
 // If this offer meets the other side's standing offer, they shake hands at the standing price,
 // which is returned. Otherwise it stands, in place of its maker's last one on that link.
@@ -145,6 +206,29 @@ pub fn Cloth.offer(edit self, offer: Offer) -> Price? {
     }
   }
 
+  // The same, link by link.
+  claim succeeds == ((old self).agreed(offer.link) is none)
+  claim every other: Link, end: Side {
+    if other != offer.link { @standing(other, end) == (old self).standing(other, end) }
+  }
+
+  claim every other: Link {
+    if other != offer.link { @agreed(other) == (old self).agreed(other) }
+  }
+
+  claim if succeeds {
+    @agreed(offer.link) == result
+      and if (old self).standing(offer.link, offer.side.opposite()) is some(price)
+          and offer.allows(price) {
+            result == price
+          } else {
+            result is none
+              and @standing(offer.link, offer.side) == offer.price
+              and @standing(offer.link, offer.side.opposite())
+                == (old self).standing(offer.link, offer.side.opposite())
+          }
+  }
+
   Offer { link, side, .. } = offer
   proof others_see_no_removal(@offers, link, standing => standing.link != link)
   proof others_see_no_removal(
@@ -182,6 +266,14 @@ pub fn Cloth.withdraw(edit self, link: Link, side: Side) {
   // **Secrecy.** Nobody else can tell that it was withdrawn.
   claim every seat: Seat {
     if seat != link.seller and seat != link.buyer { @seen_by(seat) == (old self).seen_by(seat) }
+  }
+
+  // The same, link by link.
+  claim succeeds == ((old self).standing(link, side) is not none)
+  claim every other: Link { @agreed(other) == (old self).agreed(other) }
+  claim every other: Link, end: Side {
+    @standing(other, end)
+      == if other == link and end == side { none } else { (old self).standing(other, end) }
   }
 
   if standing_price(@offers, link, side) is none { fail Refusal.no_offer }
@@ -241,6 +333,25 @@ pub fn View.standing(self, link: Link, side: Side) -> Price? { standing_price(@o
 
 pub fn View.agreed(self, link: Link) -> Price? {
   @deals.first_where(deal => deal.link == link)?.price
+}
+
+// A seat's view has just what the cloth has, on each of its own links.
+pub proof fn view_is_true(bargaining: Cloth, seat: Seat) {
+  claim every link: Link, side: Side {
+    bargaining.seen_by(seat).standing(link, side)
+      == if link.involves(seat) { bargaining.standing(link, side) } else { none }
+  }
+
+  claim every offer: Offer {
+    bargaining.seen_by(seat).offers.has(offer)
+      == (offer.link.involves(seat) and bargaining.standing(offer.link, offer.side) == offer.price)
+  }
+
+  claim every camel: Camel {
+    bargaining.seen_by(seat).deals.any(deal => deal.link.camel == camel) == any link: Link {
+      link.camel == camel and link.involves(seat) and bargaining.agreed(link) is not none
+    }
+  }
 }
 
 // Every deal, in the order of their handshakes. This is only for the closing call.

@@ -849,6 +849,10 @@ fn Market.refusal(edit self, player: Int, line: Str) -> Refusal {
   panic("it wasn't refused: {line}")
 }
 
+fn own_offers(view: cloth.View, camel: Camel) -> List<Offer> {
+  view.offers.filter(it => it.link.camel == camel and it.link.party(it.side) == view.seat)
+}
+
 fn Market.look(edit self, player: Int) -> Text { @answers(player, "look")[0].1 }
 
 test "only a broker's opening screen explains pass, and look doesn't" {
@@ -1062,7 +1066,7 @@ test "when a supplier meets a pass's bid, it sells at the highest bid" {
 test "if I leave, my pass's offers stay, and meeting one makes one handshake" {
   var market = market_with_pass()
   market.depart(ann)
-  expect passes.own_offers(market.open_day().trading.cloth.seen_by(ann), :gool).size == 4
+  expect own_offers(market.open_day().trading.cloth.seen_by(ann), :gool).size == 4
   expect market.answers(ed, "buy gool ann 115") == [market.handshake(ann, ed, 110)[1]]
   expect market.open_day().trading.cloth.lift().size == 1
 }
@@ -1101,7 +1105,7 @@ test "a new pass's purchase, with all that it sets off, comes before its sale" {
 test "when a pass is stopped, the next one's offers go too" {
   var market = market_with_two_passes()
   expect market.answers(bo, "pass gool off")[1..]
-    == [withdrawn(ann, "bo"), withdrawn(di), withdrawn(ed), withdrawn(9, "bo")]
+    == [withdrawn(ann, "bo"), withdrawn(9, "bo"), withdrawn(di), withdrawn(ed)]
 }
 
 test "a regular takes a pass's bid as it would a typed one, and the pass sells at once" {
@@ -1462,7 +1466,7 @@ test "among players, regulars and leavers, a pass buys and sells or does neither
   // who did that would be trading by hand.
   edit trading = market.open_day().trading
   for (seat, camel), _ in named {
-    for offer in passes.own_offers(trading.cloth.seen_by(seat), camel) {
+    for offer in own_offers(trading.cloth.seen_by(seat), camel) {
       // The pass has just dealt there.
       if not trading.cloth.seen_by(seat).offers.has(offer) { continue }
       answer = Offer { ..offer, side: offer.side.opposite() }
