@@ -182,8 +182,16 @@ fn Market.make_move(edit self, id: PlayerId, move: Move, now: MonotonicTime) {
       and today.names[link.party(side.opposite())] == other
   }
 
+  claim before Trading.set_pass(_, pass) {
+    move == :pass(pass.camel, pass.margin) and is_seated(id, pass.seat, old @players)
+  }
+
+  claim before Trading.stop_pass(_, seat, camel) {
+    move == :stop_pass(camel) and is_seated(id, seat, old @players)
+  }
+
   // **Audience.** A player is shown only their own seat. Unless a move is `ready` or `done`, only
-  // its player and the person that it names are told anything.
+  // its player, the person that it names and those next to a pass for its camel are told anything.
   claim before screens.look(_, seat, _) { is_seated(id, seat, old @players) }
   claim if move is not (:ready | :done) {
     every at, notice in @notices {
@@ -217,6 +225,11 @@ spec fn may_hear(listener: PlayerId, mover: PlayerId, move: Move, market: Market
       and market.players.any(
         player => player.id == listener and player.seat is some(seat) and today.names[seat] == other
       ))
+    or (move is (:offer(_, camel, _, _) | :withdraw(camel, _) | :pass(camel, _) | :stop_pass(camel))
+      and is_near_pass(listener, camel, market))
+    or (move is :pass(camel, _) and any seat: Seat {
+      is_seated(mover, seat, market.players) and is_next_to(listener, seat, camel, market.players)
+    })
 }
 
 // **Handshakes last.** A day that was open still is, with all of its deals and the same worths.
@@ -267,24 +280,28 @@ fn Market.declare_done(edit self, id: PlayerId) {
 fn Market.make_offers(edit self, offers: [Offer]) {
   // **Audience.** The words for an offer or a handshake go only to a seat on its link.
   claim before Market.tell_seat(_, seat, text) {
-    (last screens.handshake(_, link, side, _) returned line
-        and line == text
-        and link.party(side) == seat)
+    is_usual_news(seat, text)
       or (last screens.offer_made(_, offer) returned line
         and line == text
         and offer.link.party(offer.side) == seat)
-      or (last screens.offers_received(_, received) returned line
-        and line == text
-        and every offer in received { offer.link.party(offer.side.opposite()) == seat })
   }
 
   claim identical(@players, old @players)
   claim keeps_deals(old @phase, @phase)
-  claim reach_only_parties(@notices, old @notices.size, offers, @players)
+  claim reach_only_parties(@notices, old @notices.size, offers, old self)
 
   var standing = List<Offer>()
   for offer in offers {
     invariant every made in standing { offers.has(made) }
+    invariant identical(@players, old @players) and @notices.size >= old @notices.size
+    invariant reach_only_parties(@notices, old @notices.size, offers, old self)
+    invariant if (old @phase) is :open(was) {
+      @phase is :open(today) and every other: Link {
+        not today.trading.has_pass_on(other) or was.trading.has_pass_on(other)
+      }
+    } else {
+      @phase is not :open(_)
+    }
 
     link = offer.link
     (agreed, events) = @open_day().trading.offer(offer)
@@ -299,23 +316,54 @@ fn Market.make_offers(edit self, offers: [Offer]) {
   }
 
   for seat in seats.all {
+    invariant identical(@players, old @players) and @notices.size >= old @notices.size
+    invariant reach_only_parties(@notices, old @notices.size, offers, old self)
+
     @tell_offers(seat, standing.filter(offer => offer.link.party(offer.side.opposite()) == seat))
   }
 }
 
-// Each notice from `start` on is for a player at one end of one of these offers.
-spec fn reach_only_parties(
-  notices: [Notice],
-  start: Int,
-  offers: [Offer],
-  players: [Player],
-) -> Bool {
+// The text is the usual words for a handshake that the seat has made, or for an offer to it that's
+// been made or withdrawn.
+spec fn is_usual_news(seat: Seat, text: Str) -> Bool {
+  (last screens.handshake(_, link, side, _) returned line
+      and line == text
+      and link.party(side) == seat)
+    or (last screens.offers_received(_, received) returned line
+      and line == text
+      and every offer in received { offer.link.party(offer.side.opposite()) == seat })
+    or (last screens.withdrawal_received(_, link, side) returned line
+      and line == text
+      and link.party(side.opposite()) == seat)
+}
+
+// Each notice from `start` on is for a player at one end of one of these offers, or next to a pass
+// for its camel.
+spec fn reach_only_parties(notices: [Notice], start: Int, offers: [Offer], market: Market) -> Bool {
   every at, notice in notices {
     at < start
       or offers.any(
-        offer => is_seated(notice.to, offer.link.seller, players)
-          or is_seated(notice.to, offer.link.buyer, players)
+        offer => is_party(notice.to, offer.link, market.players)
+          or is_near_pass(notice.to, offer.link.camel, market)
       )
+  }
+}
+
+spec fn is_party(id: PlayerId, link: Link, players: [Player]) -> Bool {
+  is_seated(id, link.seller, players) or is_seated(id, link.buyer, players)
+}
+
+// The player has this seat, or could deal with it in this camel.
+spec fn is_next_to(id: PlayerId, seat: Seat, camel: Camel, players: [Player]) -> Bool {
+  any link: Link {
+    link.camel == camel and link.involves(seat) and is_party(id, link, players)
+  }
+}
+
+// The player is passing this camel, or could deal in it with someone who is.
+spec fn is_near_pass(id: PlayerId, camel: Camel, market: Market) -> Bool {
+  market.phase is :open(today) and any link: Link {
+    link.camel == camel and today.trading.has_pass_on(link) and is_party(id, link, market.players)
   }
 }
 
@@ -331,6 +379,19 @@ fn Market.tell_handshake(edit self, terms: Terms) {
 
 // Others hear what a pass does as if its broker had typed it. The broker hears only the handshakes.
 fn Market.tell_events(edit self, events: [Event]) {
+  claim before Market.tell_seat(_, seat, text) { is_usual_news(seat, text) }
+  claim identical(self, Market { ..old self, notices: @notices })
+  claim @phase is not :open(_) or succeeds
+  claim every at, notice in @notices {
+    if at < old @notices.size {
+      notice == old @notices[at]
+    } else {
+      events.any(event => is_party(notice.to, event.link(), @players))
+    }
+  }
+
+  claim @notices.size >= old @notices.size
+
   for event in events {
     match event {
       :offered(offer) => @tell_offers(offer.link.party(offer.side.opposite()), [offer])
@@ -359,13 +420,37 @@ fn Market.tell_other_of_withdrawal(edit self, link: Link, side: Side) {
 }
 
 fn Market.set_pass(edit self, pass: Pass) {
+  // **Secrecy.** Everyone else hears only what they would if the broker were trading by hand.
+  claim before Market.tell_seat(_, seat, text) { seat == pass.seat or is_usual_news(seat, text) }
+  claim keeps_deals(old @phase, @phase)
+  claim every at, notice in @notices {
+    at < old @notices.size
+      or is_seated(notice.to, pass.seat, old @players)
+      or is_near_pass(notice.to, pass.camel, old self)
+      or is_next_to(notice.to, pass.seat, pass.camel, old @players)
+  }
+
   (typed, events) = @open_day().trading.set_pass(pass)
-  for offer in typed { @tell_withdrawal(offer.link, offer.side) }
+  spec settled = self
+  for offer in typed {
+    invariant identical(self, Market { ..settled, notices: @notices })
+    invariant @notices.size >= old @notices.size
+    invariant every at, notice in @notices {
+      at < old @notices.size or is_next_to(notice.to, pass.seat, pass.camel, @players)
+    }
+
+    @tell_withdrawal(offer.link, offer.side)
+  }
+
   @tell_seat(pass.seat, "You pass {pass.camel.name} on, for a margin of {pass.margin}.")
   @tell_events(events)
 }
 
 fn Market.stop_pass(edit self, seat: Seat, camel: Camel) {
+  claim before Market.tell_seat(_, listener, text) {
+    listener == seat or is_usual_news(listener, text)
+  }
+
   events = @open_day().trading.stop_pass(seat, camel)
   @tell_seat(seat, "You stop passing {camel.name}.")
   @tell_events(events)
@@ -399,7 +484,8 @@ pub fn Market.advance(edit self, now: MonotonicTime) {
 }
 
 fn Market.play_beat(edit self, now: MonotonicTime) {
-  // **Own seat.** A regular never makes an offer from a seat that a player has.
+  // **Own seat.** A regular never makes an offer from a seat that a player has, though a player's
+  // pass may follow it.
   claim before Trading.offer(_, offer) {
     every player in old @players { player.seat != offer.link.party(offer.side) }
   }

@@ -101,4 +101,8 @@ pub proof fn notices_show_no_secret(a: Day, b: Day, offer: Offer, offers: List<O
   claim screens.offers_received(a, offers) == screens.offers_received(b, offers)
   claim screens.handshake(a, offer.link, offer.side, offer.price)
     == screens.handshake(b, offer.link, offer.side, offer.price)
+  claim screens.withdrawal_made(a, offer.link, offer.side)
+    == screens.withdrawal_made(b, offer.link, offer.side)
+  claim screens.withdrawal_received(a, offer.link, offer.side)
+    == screens.withdrawal_received(b, offer.link, offer.side)
 }

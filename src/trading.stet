@@ -12,6 +12,14 @@ type Margins = Map<(Seat, Camel), Margin>
 // Something that a pass did.
 pub type Event = offered(Offer) | withdrawn(link: Link, side: Side) | agreed(Terms)
 
+pub spec fn Event.link(self) -> Link {
+  match self {
+    :offered(offer) => offer.link
+    :withdrawn(link, _) => link
+    :agreed(terms) => terms.link
+  }
+}
+
 pub type Trading { pub readonly cloth: Cloth = Cloth(), margins: Margins = Map() }
   // **Following.** A pass that stands has made no handshake, and its offers are up to date.
   claim every pass: Pass {
@@ -25,6 +33,23 @@ spec fn stands(pass: Pass, margins: Margins) -> Bool {
 // A pass makes the offers on this side of the link.
 spec fn is_passed(link: Link, side: Side, margins: Margins) -> Bool {
   margins.has((link.party(side), link.camel))
+}
+
+// One of the link's two people is passing its camel.
+pub spec fn Trading.has_pass_on(self, link: Link) -> Bool {
+  is_passed(link, :sell, @margins) or is_passed(link, :buy, @margins)
+}
+
+// Each event is about this camel, between a broker who's passing it and an acquaintance.
+pub spec fn Trading.accounts_for(self, events: [Event], camel: Camel) -> Bool {
+  every event in events { event.link().camel == camel and @has_pass_on(event.link()) }
+}
+
+// The same, but this seat counts as passing too.
+pub spec fn Trading.accounts_with(self, seat: Seat, events: [Event], camel: Camel) -> Bool {
+  every event in events {
+    event.link().camel == camel and (@has_pass_on(event.link()) or event.link().involves(seat))
+  }
 }
 
 // The pass still stands, or else it has made both of its handshakes and is sure to pay its margin.
@@ -74,6 +99,8 @@ pub fn Trading.offer(edit self, offer: Offer) -> (Price?, List<Event>) {
   claim if fails { identical(self, old self) }
   claim harms_nobody_else(old self, self, offer.link.party(offer.side), offer.link.camel)
   claim changes_one_price(old self, self, offer.link, offer.side)
+  claim if succeeds { (old self).accounts_for(result.1, offer.link.camel) }
+  claim every link: Link { not @has_pass_on(link) or (old self).has_pass_on(link) }
 
   if @margins.has((offer.link.party(offer.side), offer.link.camel)) { fail Refusal.passing }
   outcome = @place(offer)
@@ -88,6 +115,7 @@ pub fn Trading.withdraw(edit self, link: Link, side: Side) -> List<Event> {
   claim if fails { identical(self, old self) }
   claim harms_nobody_else(old self, self, link.party(side), link.camel)
   claim changes_one_price(old self, self, link, side)
+  claim if succeeds { (old self).accounts_for(result, link.camel) }
   claim every pass: Pass {
     if (old self).honors(pass) { @honors(pass) }
   }
@@ -106,6 +134,11 @@ pub fn Trading.set_pass(edit self, pass: Pass) -> (List<Offer>, List<Event>) {
       or not any link: Link { pass.takes(link, :buy) })
   claim if fails { identical(self, old self) }
   claim if succeeds { @honors(pass) }
+  claim if succeeds {
+    are_from(result.0, pass.seat, pass.camel)
+      and (old self).accounts_with(pass.seat, result.1, pass.camel)
+  }
+
   claim harms_nobody_else(old self, self, pass.seat, pass.camel)
 
   Pass { seat, camel, .. } = pass
@@ -125,6 +158,7 @@ pub fn Trading.set_pass(edit self, pass: Pass) -> (List<Offer>, List<Event>) {
 // Ends a pass and withdraws its offers. Returns all that it and other passes did.
 pub fn Trading.stop_pass(edit self, seat: Seat, camel: Camel) -> List<Event> {
   claim succeeds == (old @margins).has((seat, camel))
+  claim if succeeds { (old self).accounts_for(result, camel) }
   claim if fails { identical(self, old self) }
   claim if succeeds {
     not @margins.has((seat, camel)) and has_no_offer(@cloth, seat, camel)
@@ -155,7 +189,7 @@ fn Trading.start(edit self, pass: Pass) -> List<Event> {
   proved require not @margins.has((pass.seat, pass.camel))
   proved require not pass.has_dealt(@cloth, :buy) and not pass.has_dealt(@cloth, :sell)
   proved require pass.holds_out(@cloth)
-  claim succeeds and @honors(pass)
+  claim succeeds and @honors(pass) and (old self).accounts_with(pass.seat, result, pass.camel)
   claim harms_nobody_else(old self, self, pass.seat, pass.camel)
 
   Pass { seat, camel, margin } = pass
@@ -200,6 +234,7 @@ fn Trading.place(edit self, offer: Offer) -> (Price?, List<Event>) {
   decreases (@margins.size, 0)
   claim succeeds == ((old @cloth).agreed(offer.link) is none)
   claim if fails { identical(self, old self) }
+  claim if succeeds { (old self).accounts_for(result.1, offer.link.camel) }
   claim only_uses_up(old self, self)
   claim changes_one_price(old self, self, offer.link, offer.side)
   claim if succeeds and (old @cloth).standing(offer.link, offer.side.opposite()) == offer.price {
@@ -241,7 +276,7 @@ fn Trading.take_best(edit self, seat: Seat, camel: Camel, side: Side) -> List<Ev
   }
 
   decreases (@margins.size, 1)
-  claim succeeds
+  claim succeeds and (old self).accounts_with(seat, result, camel)
   claim only_uses_up(old self, self)
   claim spares_far_side(old @cloth, @cloth, seat, side)
   claim harms_nobody_else(old self, self, seat, camel)
@@ -276,6 +311,7 @@ fn Trading.take_back(edit self, link: Link, side: Side) -> List<Event> {
   claim identical(@margins, old @margins) and @cloth.lift() == (old @cloth).lift()
   claim every other: Link { @cloth.agreed(other) == (old @cloth).agreed(other) }
   claim changes_one_price(old self, self, link, side) and @cloth.standing(link, side) is none
+  claim if succeeds { @accounts_for(result, link.camel) }
 
   proof passers_have_no_deals(self)
   @cloth.withdraw(link, side)
@@ -286,6 +322,7 @@ fn Trading.take_back(edit self, link: Link, side: Side) -> List<Event> {
 fn Trading.take_all_back(edit self, seat: Seat, camel: Camel) -> (List<Offer>, List<Event>) {
   proved require not @margins.has((seat, camel))
   claim succeeds and has_no_offer(@cloth, seat, camel)
+  claim succeeds and are_from(result.0, seat, camel) and @accounts_for(result.1, camel)
   claim identical(@margins, old @margins) and @cloth.lift() == (old @cloth).lift()
   claim every link: Link { @cloth.agreed(link) == (old @cloth).agreed(link) }
   claim harms_nobody_else(old self, self, seat, camel)
@@ -293,6 +330,7 @@ fn Trading.take_all_back(edit self, seat: Seat, camel: Camel) -> (List<Offer>, L
   var offers = List<Offer>(), events = List<Event>()
   links = cloth.links_of(seat, camel)
   for at, link in links {
+    invariant are_from(offers, seat, camel) and @accounts_for(events, camel)
     invariant identical(@margins, old @margins) and @cloth.lift() == (old @cloth).lift()
     invariant every other: Link { @cloth.agreed(other) == (old @cloth).agreed(other) }
     invariant every other: Link, side: Side {
@@ -317,6 +355,12 @@ fn Trading.take_all_back(edit self, seat: Seat, camel: Camel) -> (List<Offer>, L
   proof cloth.links_are_orderly(@cloth)
   proof passers_have_no_deals(self)
   (offers, events)
+}
+
+pub spec fn are_from(offers: [Offer], seat: Seat, camel: Camel) -> Bool {
+  every offer in offers {
+    offer.link.camel == camel and offer.link.party(offer.side) == seat
+  }
 }
 
 spec fn has_no_offer(bargaining: Cloth, seat: Seat, camel: Camel) -> Bool {
@@ -412,6 +456,10 @@ fn follow(edit bargaining: Cloth, margins: Margins, camel: Camel, side: Side) ->
     }
   }
 
+  claim succeeds and every event in result {
+    event.link().camel == camel and is_passed(event.link(), side, margins)
+  }
+
   claim every pass: Pass {
     if stands(pass, margins) and pass.camel == camel { pass.is_quoted(bargaining, side) }
   }
@@ -454,6 +502,7 @@ fn requote(edit bargaining: Cloth, pass: Pass, side: Side) -> List<Event> {
   }
 
   claim pass.is_quoted(bargaining, side)
+  claim succeeds and every event in result { pass.takes(event.link(), side) }
 
   var events = List<Event>()
   proof cloth.view_is_true(bargaining, pass.seat)
