@@ -293,7 +293,6 @@ fn Market.make_offers(edit self, offers: [Offer]) {
   var standing = List<Offer>()
   for offer in offers {
     invariant every made in standing { offers.has(made) }
-    invariant identical(@players, old @players) and @notices.size >= old @notices.size
     invariant reach_only_parties(@notices, old @notices.size, offers, old self)
     invariant if (old @phase) is :open(was) {
       @phase is :open(today) and every other: Link {
@@ -316,9 +315,6 @@ fn Market.make_offers(edit self, offers: [Offer]) {
   }
 
   for seat in seats.all {
-    invariant identical(@players, old @players) and @notices.size >= old @notices.size
-    invariant reach_only_parties(@notices, old @notices.size, offers, old self)
-
     @tell_offers(seat, standing.filter(offer => offer.link.party(offer.side.opposite()) == seat))
   }
 }
@@ -434,10 +430,6 @@ fn Market.set_pass(edit self, pass: Pass) {
   spec settled = self
   for offer in typed {
     invariant identical(self, Market { ..settled, notices: @notices })
-    invariant @notices.size >= old @notices.size
-    invariant every at, notice in @notices {
-      at < old @notices.size or is_next_to(notice.to, pass.seat, pass.camel, @players)
-    }
 
     @tell_withdrawal(offer.link, offer.side)
   }

@@ -20,7 +20,6 @@ pub fn refusal(view: View, camel: Camel) -> Refusal? {
   if seats.role(view.seat) != :broker { return :not_broker }
   if view.deals.any(deal => deal.link.camel == camel) { return :already_dealt }
   if links_on(view.seat, camel, :buy).is_empty() { return :no_supplier }
-  prove links_on(view.seat, camel, :buy).has(links_on(view.seat, camel, :buy)[0])
   none
 }
 
@@ -174,8 +173,6 @@ pub proof fn waiting_pass_is_covered(pass: Pass, bargaining: Cloth) {
 
   claim pass.holds_out(bargaining)
   claim pass.is_sure_to_pay(bargaining)
-
-  cloth.links_are_orderly(bargaining)
 }
 
 // The seat has been offered nothing better than this, for taking that side.

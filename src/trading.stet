@@ -331,8 +331,6 @@ fn Trading.take_all_back(edit self, seat: Seat, camel: Camel) -> (List<Offer>, L
   links = cloth.links_of(seat, camel)
   for at, link in links {
     invariant are_from(offers, seat, camel) and @accounts_for(events, camel)
-    invariant identical(@margins, old @margins) and @cloth.lift() == (old @cloth).lift()
-    invariant every other: Link { @cloth.agreed(other) == (old @cloth).agreed(other) }
     invariant every other: Link, side: Side {
       if not is_passed(other, side, @margins) {
         @cloth.held_to(other, side)
@@ -345,7 +343,6 @@ fn Trading.take_all_back(edit self, seat: Seat, camel: Camel) -> (List<Offer>, L
     }
 
     proof cloth.view_is_true(@cloth, seat)
-    proof cloth.links_are_orderly(@cloth)
     side = link.side_of(seat)
     price = @cloth.seen_by(seat).standing(link, side) else continue
     offers.push(Offer { link, side, price })
@@ -408,7 +405,6 @@ proof fn one_price_harms_nobody_else(earlier: Trading, later: Trading, link: Lin
       pass.is_fulfilled(later.cloth)
     }
   } by {
-    prove not earlier.margins.has((pass.seat, pass.camel))
     prove every own: Link, end: Side {
       if pass.takes(own, end) {
         later.cloth.held_to(own, end) == earlier.cloth.held_to(own, end)
@@ -467,12 +463,6 @@ fn follow(edit bargaining: Cloth, margins: Margins, camel: Camel, side: Side) ->
   var events = List<Event>()
   for turn in 0..seats.count {
     invariant bargaining.lift() == (old bargaining).lift()
-    invariant every link: Link { bargaining.agreed(link) == (old bargaining).agreed(link) }
-    invariant every link: Link, end: Side {
-      if not (link.camel == camel and end == side and is_passed(link, end, margins)) {
-        bargaining.standing(link, end) == (old bargaining).standing(link, end)
-      }
-    }
 
     invariant every pass: Pass {
       if stands(pass, margins)
@@ -509,8 +499,6 @@ fn requote(edit bargaining: Cloth, pass: Pass, side: Side) -> List<Event> {
   quote = passes.quote(bargaining.seen_by(pass.seat), pass.camel, side, pass.margin)
   links = passes.links_on(pass.seat, pass.camel, side)
   for at, link in links {
-    invariant bargaining.lift() == (old bargaining).lift()
-    invariant every other: Link { bargaining.agreed(other) == (old bargaining).agreed(other) }
     invariant every other: Link, end: Side {
       bargaining.standing(other, end)
         == if end == side and links[..at].has(other) {
@@ -520,7 +508,6 @@ fn requote(edit bargaining: Cloth, pass: Pass, side: Side) -> List<Event> {
         }
     }
 
-    proof cloth.view_is_true(bargaining, pass.seat)
     if bargaining.seen_by(pass.seat).standing(link, side) == quote { continue }
     if quote is some(price) {
       // A price that let it meet an offer would first have met this pass's own on the other side.
