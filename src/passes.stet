@@ -147,6 +147,7 @@ pub spec fn Pass.is_held_outside(self, bargaining: Cloth, low: Int, high: Int) -
   }
 }
 
+// As a pass is for as long as it stands.
 pub spec fn Pass.is_waiting(self, bargaining: Cloth) -> Bool {
   not @has_dealt(bargaining, :buy)
     and not @has_dealt(bargaining, :sell)
@@ -154,6 +155,7 @@ pub spec fn Pass.is_waiting(self, bargaining: Cloth) -> Bool {
     and @is_quoted(bargaining, :sell)
 }
 
+// As a pass is once it's used up.
 pub spec fn Pass.is_fulfilled(self, bargaining: Cloth) -> Bool {
   @has_dealt(bargaining, :buy) and @has_dealt(bargaining, :sell) and @is_sure_to_pay(bargaining)
 }
