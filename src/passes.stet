@@ -204,3 +204,17 @@ pub proof fn best_price_pays(pass: Pass, earlier: Cloth, later: Cloth, side: Sid
 
   waiting_pass_is_covered(pass, earlier)
 }
+
+// A pass's asks stay up to date while no ask on its links changes, and so do its bids.
+pub proof fn quotes_need_only_their_side(earlier: Cloth, later: Cloth) {
+  claim every pass: Pass, side: Side {
+    if pass.is_quoted(earlier, side)
+        and (every link: Link {
+          if link.camel == pass.camel and link.involves(pass.seat) {
+            later.standing(link, side) == earlier.standing(link, side)
+          }
+        }) {
+      pass.is_quoted(later, side)
+    }
+  }
+}

@@ -168,6 +168,7 @@ fn Trading.start(edit self, pass: Pass) -> List<Event> {
     prove pass.is_held_outside(@cloth, ask, bid)
     purchase = @take_best(seat, camel, :buy)
     prove pass.is_held_outside(@cloth, ask, bid)
+    prove not @margins.has((seat, camel))
     prove any link: Link {
       pass.takes(link, :sell) and @cloth.standing(link, :buy) is some(price) and price == bid
     }
@@ -181,7 +182,11 @@ fn Trading.start(edit self, pass: Pass) -> List<Event> {
 
   proof passers_have_no_deals(self)
   @margins[(seat, camel)] = margin
-  events = follow(edit @cloth, @margins, camel, :sell) + follow(edit @cloth, @margins, camel, :buy)
+  asks = follow(edit @cloth, @margins, camel, :sell)
+  spec asked = @cloth
+  bids = follow(edit @cloth, @margins, camel, :buy)
+  proof passes.quotes_need_only_their_side(asked, @cloth)
+  proof passes.quotes_need_only_their_side(old @cloth, @cloth)
   prove every other: Pass {
     if other.is_fulfilled(old @cloth) { other.is_fulfilled(@cloth) }
   } by {
@@ -191,7 +196,7 @@ fn Trading.start(edit self, pass: Pass) -> List<Event> {
     }
   }
 
-  events
+  asks + bids
 }
 
 // If the offer meets a pass's, that pass is used up, and takes the same side further on. A
@@ -212,7 +217,13 @@ fn Trading.place(edit self, offer: Offer) -> (Price?, List<Event>) {
 
   proof passers_have_no_deals(self)
   Offer { link, side, .. } = offer
-  price = @cloth.offer(offer) else return (none, follow(edit @cloth, @margins, link.camel, side))
+  price = @cloth.offer(offer) else {
+    events = follow(edit @cloth, @margins, link.camel, side)
+    proof passes.quotes_need_only_their_side(old @cloth, @cloth)
+    return (none, events)
+  }
+
+  proof passes.quotes_need_only_their_side(old @cloth, @cloth)
   other = link.party(side.opposite())
   margin = @margins.swap_remove((other, link.camel)) else return (price, [])
   spec pass = Pass { seat: other, camel: link.camel, margin }
