@@ -75,14 +75,23 @@ These are about what's worked out. That the text says the same is only tested.
 
 **Bargaining** (src/cloth.stet, src/market.stet)
 - **A deal** is between acquaintances, at a price that one had standing, and no worse for the other than the price they named. Offers that meet always become one, and no later move, regular's turn, arrival or departure changes it. The closing call is worked out from all of the day's deals.
-- **An offer stands** through every other offer and withdrawal, until its maker replaces or withdraws it, or those two shake hands on that camel. Joining or leaving doesn't touch it, but the regular who takes over a leaver's seat may replace it. That other moves and the clock leave it alone is only tested.
-- **A player offers and withdraws only from their own seat,** for the camel, the person and the price in their move. No two players share a seat, and a regular never offers from a player's. Reading a line as a move, and which player a connection is, are only tested.
+- **An offer stands** through every other offer and withdrawal, until its maker replaces or withdraws it, or those two shake hands on that camel. A pass acts for its broker in this. Joining or leaving doesn't touch it, but the regular who takes over a leaver's seat may replace it. That other moves and the clock leave it alone is only tested.
+- **A player offers and withdraws only from their own seat,** for the camel, the person and the price in their move, and the same goes for setting or stopping a pass. No two players share a seat, and a regular never offers from a player's, though that player's pass may follow it. Reading a line as a move, and which player a connection is, are only tested.
 - **No regular names or takes a price that loses money** (src/day.stet). A herder's or buyer's price always beats the camel's worth to it. A broker's price always beats each price that it has agreed, has standing or names on that turn, on the other side for that camel. This is about one turn, and that a whole day leaves a broker no loss is only tested.
+
+**Passes** (src/trading.stet, src/passes.stet)
+- **A pass's offers are up to date** after every offer, withdrawal and change of pass. Each person is offered the best price on the other side with the margin, and nothing if there's none, or if the result is outside 1 to 999.
+- **A pass makes both of its handshakes or neither.** One that stands has made none. Unless it's stopped or its broker leaves, it only ends once they have both bought and sold.
+- **A pass pays the margin that was last named.** Once it's used up, each of its broker's sales and leftover asks for that camel beats each purchase and leftover bid by that much or more. No one else's offer, withdrawal or pass undoes that, and nor does the broker's own withdrawal.
+- **A pass is refused** exactly when the seat isn't a broker's, has shaken hands on that camel, or has no supplier who could sell it. While one stands, its broker's own offers and withdrawals for that camel are refused. Stopping it leaves them no offer for that camel.
+
+These are about one move at a time. That a whole day pays the margin, the order of a chain's handshakes, who is taken among equal prices, and that a leaver's passes end are only tested.
 
 **Secrecy** (src/secrecy.stet, src/closing_secrecy.stet, src/market.stet)
 - **A seat's view** of the bargaining has its own offers and deals, and other people's offers, handshakes and withdrawals leave it unchanged.
-- **The opening screen and `look`** depend on no other seat's worths, offers or deals, and `look` shows a player only their own seat. The words for an offer or a handshake depend only on its terms and on people's names.
-- **An offer, a withdrawal or a whisper** is told to nobody but its maker and the person that it names. The code that tells of a regular's offers reaches only the seats that they're between.
+- **The opening screen and `look`** depend on no other seat's worths, offers, deals or passes, and `look` shows a player only their own seat. The words for an offer, a withdrawal or a handshake depend only on its terms and on people's names.
+- **An offer, a withdrawal or a whisper** is told to nobody but its maker and the person that it names. The code that tells of a regular's offers reaches only the seats that they're between. Anyone else who hears something then is passing that camel, or could deal in it with someone who is.
+- **Of a pass, others hear only the usual words** for an offer to them, its withdrawal or their own handshake. That those words have the pass's price, and not the one behind it, is only tested.
 - **A regular's offers** depend only on its own greed and secret margins, the time, and what a player in its seat would know.
 - **A regular herder or buyer bargains with you separately.** On any turn, the offers that it makes you and takes from you are the same whatever anyone else has offered or agreed.
 - **A regular broker's price to you doesn't come from your rival's.** Of its dealings, that price depends only on those with you and with its other side: its suppliers if you buy from it, and its customers if you sell to it. Whether it holds the offer back can depend on any of them.
@@ -91,11 +100,12 @@ These are about what's worked out. That the text says the same is only tested.
 These are about one screen or one move at a time. That each opening screen and each receipt goes to its own seat, that a refusal or other short reply gives nothing away, and that a notice reaches the right connection are only tested. Nothing checks what a reply's timing gives away.
 
 ## What's checked at run time
-A price is from 1 to 999, a name is well formed, and a day has six camels and twelve seats. A panic in a market undoes the change that it was in.
+A price is from 1 to 999, a name is well formed, and a day has six camels and twelve seats. A pass's new offer never meets a standing one, which is checked each time that it makes one. A panic in a market undoes the change that it was in.
 
 ## What's only tested
 - **The text.** Every reply to a bargain, and `look`, are compared with a plain model. So is the closing call, on days of every size and with varied worths, and its text is compared with what was worked out.
+- **Passes over a whole day.** All that's said and agreed around them is compared with a plain model. Other tests mix them with regulars, leavers and players who act at once, and check that others hear the same as if their offers were typed.
 - **Secrecy over a whole day.** Tests replay a day with other people's moves left out, or with the prices and worths that a seat may not know changed, and expect that seat to hear the same. One does so with a regular herder or buyer, leaving out the rivals' moves.
 - **A fair:** totals, ranks, who is listed as away, the winners' names, and the totals and jobs of players who leave and come back.
 - A regular broker's secret margins, that regulars alone sell 4.5 camels a day or more, and that a whole day leaves a regular broker no loss.
-- Parsing, a whisper's spaces, seating, the daily draw, the clock and its countdown, refusals, players who act at once, and clients that are silent or slow, flood or keep reconnecting. test/run.stet plays the busiest possible day in 25 full markets, on real sockets.
+- Parsing, a whisper's spaces, seating, the daily draw, the clock and its countdown, refusals, players who act at once, and clients that are silent or slow, flood or keep reconnecting. test/run.stet plays the busiest possible day in 25 full markets, on real sockets, and then a day in which every broker passes every camel.
