@@ -53,6 +53,18 @@ spec fn harms_nobody_else(earlier: Trading, later: Trading, seat: Seat, camel: C
     }
 }
 
+// **Consent.** The offer became a deal at the standing price that it met, or else it stands as
+// named.
+spec fn is_made(offer: Offer, agreed: Price?, earlier: Cloth, later: Cloth) -> Bool {
+  later.agreed(offer.link) == agreed
+    and if earlier.standing(offer.link, offer.side.opposite()) is some(price)
+        and offer.allows(price) {
+          agreed == price
+        } else {
+          agreed is none and later.standing(offer.link, offer.side) == offer.price
+        }
+}
+
 pub fn Trading.new() -> Trading { Trading {} }
 
 // Returns none if the seat isn't passing that camel.
@@ -65,6 +77,7 @@ pub fn Trading.offer(edit self, offer: Offer) -> (Price?, List<Event>) {
     == (not is_passed(offer.link, offer.side, old @margins)
       and (old @cloth).agreed(offer.link) is none)
   claim if fails { identical(self, old self) }
+  claim if succeeds { is_made(offer, result.0, old @cloth, @cloth) }
   claim harms_nobody_else(old self, self, offer.link.party(offer.side), offer.link.camel)
   claim changes_one_price(old self, self, offer.link, offer.side)
   claim if succeeds { (old self).accounts_for(result.1, offer.link.camel) }
@@ -81,6 +94,10 @@ pub fn Trading.withdraw(edit self, link: Link, side: Side) -> List<Event> {
   claim succeeds
     == (not is_passed(link, side, old @margins) and (old @cloth).standing(link, side) is not none)
   claim if fails { identical(self, old self) }
+  claim if succeeds {
+    @cloth.standing(link, side) is none and @cloth.lift() == (old @cloth).lift()
+  }
+
   claim harms_nobody_else(old self, self, link.party(side), link.camel)
   claim changes_one_price(old self, self, link, side)
   claim if succeeds { (old self).accounts_for(result, link.camel) }
@@ -208,6 +225,7 @@ fn Trading.place(edit self, offer: Offer) -> (Price?, List<Event>) {
   claim succeeds == ((old @cloth).agreed(offer.link) is none)
   claim if fails { identical(self, old self) }
   claim if succeeds { (old self).accounts_for(result.1, offer.link.camel) }
+  claim if succeeds { is_made(offer, result.0, old @cloth, @cloth) }
   claim only_uses_up(old self, self)
   claim changes_one_price(old self, self, offer.link, offer.side)
   claim if succeeds and (old @cloth).standing(offer.link, offer.side.opposite()) == offer.price {
