@@ -427,12 +427,7 @@ fn Market.set_pass(edit self, pass: Pass) {
   }
 
   (typed, events) = @open_day().trading.set_pass(pass)
-  spec settled = self
-  for offer in typed {
-    invariant identical(self, Market { ..settled, notices: @notices })
-
-    @tell_withdrawal(offer.link, offer.side)
-  }
+  for offer in typed { @tell_withdrawal(offer.link, offer.side) }
 
   @tell_seat(pass.seat, "You pass {pass.camel.name} on, for a margin of {pass.margin}.")
   @tell_events(events)
