@@ -1,7 +1,7 @@
 # Notes
 
 ## Open questions
-None.
+- Should someone who comes back see their prices in `recap`? For now they see each handshake and what became of it, without its price. Anyone can take an absent player's name, so showing prices by name would break rule 1. It would take a way to prove who they are, such as a password.
 
 ## Rules that must always hold
 1. The server never tells me a price between two other people. Until the closing call, it doesn't even tell me that they've dealt.
@@ -17,6 +17,8 @@ None.
 11. A pass makes both of its handshakes or neither.
 12. Unless I leave, or trade that camel by hand afterward, every settled chain in which I passed it pays me at least the margin that I last named.
 13. During the day, nobody else is told that I'm passing, my margin, or the prices behind it.
+14. `recap` changes nothing in the market, and nobody else hears of it.
+15. If I heard a closing call and have stayed since, each part of its `recap` is word for word what I heard, whatever has happened since.
 
 ## Other rules
 - Nobody is told during the day that a chain is complete.
@@ -34,6 +36,8 @@ None.
 - The closing call announces no price, but it reveals each margin, whatever can be worked out from that. Someone in a settled chain can work out its other prices from their own, and anyone can estimate them from the camel's grade and the standings.
 - Only an unsold camel and a buyer with room make a missed trade. A sold camel has none, even if another buyer valued it more.
 - A missed trade reveals what the unsold camel was worth to its herder and to that buyer. A sold camel's worths are never shown.
+- A market keeps only its latest closing call for `recap`, until the next one, even into a new fair. Before its first, `recap` is refused.
+- `recap` shows a handshake's price only on the connection that held that seat at the call. Anyone else who has that seat's name is shown its handshakes without prices, as in `buy gool from bo: SETTLED`. That includes void ones, and those that a regular made there.
 - An offer that arrives at the closing call or after it is refused. There's a warning when a sixth of the day is left.
 - `done` can't be taken back, but a player who is done can still trade until the call.
 - Someone who joins during the countdown to a day is told, alone and after their welcome, how many seconds are left. That's rounded up, and is at least 1.
@@ -43,7 +47,7 @@ None.
 - In the standings, someone who had no seat that day is marked `(away today)`. Among equal totals they come after the seated, in alphabetical order, with digits before letters.
 - An absent player's place is kept until the fair ends, so their jobs carry on in order when they come back. A newcomer gets it only if no other is free. Its owner then gets another, and may have a job again.
 - A market ends when its last player leaves. Anyone who knows its name can join it.
-- Names aren't protected for now, so anyone who takes an absent player's name gets their total. One person may take several places, and deal between them.
+- Names aren't protected for now, so anyone who takes an absent player's name gets their total, and their handshakes in `recap`, without prices. One person may take several places, and deal between them.
 - A name is 2 to 12 ASCII letters or digits, and begins with a letter. Case is ignored, and the twelve regulars' names are taken.
 - A regular knows only what a player in its seat would. It takes a turn 24 times a day, and asks for less as the day goes on. It takes any offer that leaves it two thirds of the gain that it hopes for just then, so it may give me a better price than my rival's.
 - A regular broker works out its asks from the least that it can buy for, and its bids from the most that it can sell for, and never from my rival's price. It holds back an offer that could lose it money.
