@@ -24,6 +24,7 @@ pub const help = """
     pass CAMEL off           stop passing it on, and take back those offers
     say NAME MESSAGE         whisper to an acquaintance
     done                     ask for the closing call, which comes once all are done
+    recap                    show the last closing call again
     quit                     leave
   """
 
@@ -44,6 +45,7 @@ pub type Move =
   | ready
   | done
   | look
+  | recap
   | offer(side: Side, camel: Camel, other: Name, price: Price)
   | withdraw(camel: Camel, other: Name)
   | pass(camel: Camel, margin: Margin)
@@ -74,6 +76,7 @@ fn parse_move(line: Str) -> Move {
     ["ready"] => :ready
     ["done"] => :done
     ["look"] => :look
+    ["recap"] => :recap
     ["buy", camel, other, price] =>
       :offer(:buy, parse_camel(camel), parse_name(other), parse_price(price))
     ["sell", camel, other, price] =>

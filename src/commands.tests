@@ -3,6 +3,7 @@ import random
 expect parse("  JOIN Ann ") == :join("ann", "burco")
 expect parse("join ann2 Hargeisa") == :join("ann2", "hargeisa")
 expect parse(" ") is none
+expect parse(" Recap ") == :play(:recap)
 expect parse("dance") fails :unknown_command
 
 test "a name is 2 to 12 letters or digits, and begins with a letter" {

@@ -162,6 +162,7 @@ test "help works before and after joining" with scenarios {
     join("ann")
     expect send("ann", "help\n").contains("buy CAMEL NAME PRICE")
     expect send("ann", "help\n").contains("pass CAMEL MARGIN")
+    expect send("ann", "help\n").contains("\n  recap ")
   })
 }
 
@@ -316,5 +317,42 @@ test "a pass that's met from both sides at once is used up by the first" with sc
     deals = race_around_bo([("ann", "sell gool bo 80\n"), ("cy", "buy gool bo 110\n")])
     expect deals == ["you buy from ann for 100", "you sell to cy for 110"]
       or deals == ["you buy from ann for 80", "you sell to cy for 90"]
+  })
+}
+
+const no_call_yet = "No: this market hasn't had a closing call yet.\n"
+
+test "recap is refused until a market's first call, and again once that market has ended"
+    with scenarios {
+  with_server(() => {
+    _ = receive("ann")
+    expect send("ann", "recap\n").starts_with("No: first take a place")
+    for name in ["ann", "bo"] { join(name) }
+    _ = receive("ann")
+    expect send("ann", "recap\n") == no_call_yet
+
+    for name in ["bo", "ann"] { _ = send(name, "ready\n") }
+    expect send("ann", "recap\n").contains(no_call_yet)
+
+    for name in ["bo", "ann"] { _ = send(name, "done\n") }
+    expect send("ann", "recap\n").starts_with("== The closing call of day 1, again ==\n")
+
+    for name in ["ann", "bo"] { close(name) }
+    wait(1s)
+    join("di")
+    expect send("di", "recap\n") == no_call_yet
+  })
+}
+
+test "a flood of recaps is slowed down, none is lost, and nobody else hears of it" with scenarios {
+  with_server(() => {
+    open_day_for_three()
+    for name in ["bo", "cy", "ann"] { _ = send(name, "done\n") }
+    _ = receive("bo")
+    early = send("ann", "recap\n".repeat(60)).count(", again ==")
+    expect 25 < early < 45
+    wait(7s)
+    expect early + receive("ann").count(", again ==") == 60
+    expect receive("bo") == ""
   })
 }

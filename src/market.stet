@@ -6,6 +6,7 @@ import ./cloth { Link, Offer, Side, Terms }
 import ./commands { Move, Name }
 import ./day { Day }
 import ./passes { Pass }
+import ./recap { Call }
 import ./refusals { Refusal }
 import ./regulars
 import ./results
@@ -41,6 +42,7 @@ type Phase = waiting | opening(at: MonotonicTime) | open(Day)
 
 // `days_played`, `totals` and `kept_places` are for the current fair. A place decides the order of
 // a player's jobs, so `kept_places` has the one from which each name last played.
+// `last_call` is frozen, since each move works on a copy of the market.
 pub type Market {
   name: Name,
   day_length: Duration,
@@ -49,6 +51,7 @@ pub type Market {
   days_played: Size = 0,
   totals: Map<Name, Int> = Map(),
   kept_places: Map<Name, Place> = Map(),
+  last_call: Frozen<Call>? = none,
   notices: List<Notice> = [],
   recent_news: rate_limit.Window = rate_limit.Window.new(),
 }
@@ -206,6 +209,7 @@ fn Market.make_move(edit self, id: PlayerId, move: Move, now: MonotonicTime) {
     :ready => @declare_ready(id, now)
     :done => @declare_done(id)
     :look => @tell(id, screens.look(@open_day(), @seat_of(id), now))
+    :recap => @recap(id)
     :offer(side, camel, other, price) => {
       seat = @seat_of(id)
       link = Link.between(seat, side, @open_day().acquaintance(seat, other), camel)
@@ -273,6 +277,11 @@ fn Market.declare_done(edit self, id: PlayerId) {
   _ = @seat_of(id)
   @player(id).is_ready = true
   @announce("{@player(id).name} is done for the day.")
+}
+
+fn Market.recap(edit self, id: PlayerId) {
+  call = @last_call else fail Refusal.no_call
+  @tell(id, call.recap(id))
 }
 
 // Players and regulars both bargain through this. Each acquaintance gets one line for all of the
@@ -536,9 +545,22 @@ fn Market.end_day(edit self) {
   gains = seats.all.map(seat => outcome.gain(seat, today.pen))
   for seat, gain in gains { @totals.get_or_insert(today.names[seat], 0) += gain }
 
-  @announce(results.announcement(today, outcome))
-  for seat in seats.all { @tell_seat(seat, results.receipt(today, outcome, seat)) }
-  @announce(results.standings(today, gains, @totals))
+  var receipts = Map<PlayerId, Text>()
+  for player in @players {
+    if player.seat is some(seat) { receipts[player.id] = results.receipt(today, outcome, seat) }
+  }
+
+  call = Call {
+    day_number: today.number,
+    announcement: results.announcement(today, outcome),
+    receipts,
+    standings: results.standings(today, gains, @totals),
+  }
+
+  @announce("\n== The closing call ==\n{call.announcement}")
+  for id, receipt in call.receipts { @tell(id, receipt) }
+  @announce("{call.standings}\n{results.advice(today.number)}")
+  @last_call = Frozen.of(call)
 
   for edit player in @players {
     player.seat = none

@@ -1773,3 +1773,132 @@ test "I hear the same day and closing call, whatever the prices and worths that 
       == closed_after(other_deals, other_pen).transcript(me)
   }
 }
+
+// ## Recap
+
+// Says recap, checks that nothing changed and that nobody else was told, and returns the reply.
+fn Market.ask_recap(edit self, player: Int) -> Text {
+  _ = @take_notices()
+  before = copy self
+  [(to, text)] = @answers(player, "recap") else panic("recap has one reply")
+  expect to == player
+  expect @players == before.players and @phase == before.phase and @last_call == before.last_call
+  expect @totals == before.totals and @kept_places == before.kept_places
+  text
+}
+
+// The closing call that a player has just heard, as recap should repeat it.
+fn Market.call_again(self, player: Int, day_number: Int) -> Text {
+  heard = @transcript(player)
+  call = heard.cut_text("\n== The closing call ==\n").1 else panic("there was no call")
+  (parts, advice) = call.cut_last('\n')
+  expect advice
+    == if day_number == 4 { "For a new fair, say: ready" } else { "For the next day, say: ready" }
+  "== The closing call of day {day_number}, again ==\n{parts}"
+}
+
+// On day 1, ann makes two handshakes that settle and one that's void, and bo makes none.
+fn market_after_anns_deals() -> Market {
+  var market = named_market()
+  for (seller, buyer, price) in [(0, 3, 71), (3, cy, 72), (cy, ann, 73), (ann, di, 94)] {
+    market.deal(:dhudi, seller, buyer, price)
+  }
+
+  market.deal(:gool, ann, ed, 85)
+  market
+}
+
+// Two players shake hands, wherever they're sitting.
+fn Market.deal(edit self, camel: Camel, seller: Int, buyer: Int, price: Int) {
+  @send(seller, "sell {camel.name} {@player(PlayerId(buyer)).name} {price}")
+  @send(buyer, "buy {camel.name} {@player(PlayerId(seller)).name} {price}")
+}
+
+fn market_after_first_call() -> Market {
+  var market = market_after_anns_deals()
+  market.all_say("done")
+  market
+}
+
+const anns_receipt = """
+  Your handshakes:
+    buy dhudi from cy for 73: SETTLED
+    sell dhudi to di for 94: SETTLED
+    sell gool to ed for 85: void, its chain was never completed
+  """
+
+test "recap repeats the call that I heard, to me alone, as often as I ask" {
+  var market = market_after_first_call()
+  expected = market.call_again(ann, 1)
+  expect expected.starts_with("== The closing call of day 1, again ==\nChains settled")
+  expect expected.contains(anns_receipt)
+  for _ in 0..2 { expect market.ask_recap(ann) == expected }
+}
+
+test "if I had a seat and made no handshake, my recap says none" {
+  var market = market_after_first_call()
+  expect market.ask_recap(bo)
+    == market.ask_recap(ann).replace(anns_receipt, "Your handshakes:\n  none")
+}
+
+test "my recap stays the same as I trade from another seat, until that day's call replaces it" {
+  var market = market_after_first_call()
+  first = market.call_again(ann, 1)
+  market.all_say("ready")
+  seat = market.seat_of(PlayerId(ann))
+  expect seat != ann and seats.role(seat) == :broker
+
+  customer = copy market.open_day().names[seats.customers(seat)[0]]
+  buyer = market.players.find_where(player => player.name == customer) else panic("a regular")
+  market.deal(:gool, ann, buyer, 444)
+  market.send(ann, "sell idin {customer} 555")
+  screen = market.look(ann)
+  expect market.ask_recap(ann) == first and market.look(ann) == screen
+  market.send(ann, "done")
+  expect market.ask_recap(ann) == first
+
+  market.all_say("done")
+  second = market.call_again(ann, 2)
+  expect second.contains("for 444: void") and not second.contains("SETTLED")
+  expect market.ask_recap(ann) == second
+}
+
+test "a newcomer's recap has all but the handshakes, with or without a seat" {
+  var market = market_after_first_call()
+  expected = market.call_again(ann, 1).replace("{anns_receipt}\n", "")
+  market.depart(0)
+  market.all_say("ready")
+  market.arrive(99, "newcomer")
+  expect market.ask_recap(99) == expected
+  expect not expected.contains("Your handshakes:") and not expected.contains("newcomer")
+
+  for player in 1..12 { market.send(player, "done") }
+  heard = market.call_again(99, 2)
+  market.all_say("ready")
+  expect market.ask_recap(99) == heard and not heard.contains("Your handshakes:")
+}
+
+test "recap still names someone who has left since, and doesn't call them away" {
+  var market = market_after_first_call()
+  _ = market.take_notices()
+  for line in ["ready", "done"] { market.all_say(line) }
+  expected = market.call_again(ann, 2)
+  market.depart(bo)
+  market.all_say("ready")
+  expect market.ask_recap(ann) == expected
+  expect expected.contains(". bo ") and not expected.contains("(away today)")
+}
+
+test "a fourth day's recap ends with the winners, and lasts into the next fair" {
+  var market = market_after_anns_deals()
+  market.idle_through(2)
+  _ = market.take_notices()
+  for line in ["ready", "done"] { market.all_say(line) }
+  expected = market.call_again(ann, 4)
+  expect expected.ends_with("\n== The fair is won by p0 ==")
+  expect market.ask_recap(ann) == expected
+
+  market.all_say("ready")
+  expect market.open_day().number == 1 and market.ask_recap(ann) == expected
+  expect read_standings(expected).any(line => line.name == "ann" and line.total == 21)
+}

@@ -19,6 +19,7 @@ pub table Refusal | message: Str {
   not_open        | "the market isn't open. For the next day, say: ready"
   already_open    | "the market is already open."
   no_seat         | "you'll have a seat when the next day opens."
+  no_call         | "this market hasn't had a closing call yet."
   stranger        | "you don't know anyone of that name."
   not_listening   | "a regular has that seat, and only talks in prices."
   wrong_way       | "you can only buy from your suppliers, and sell to your customers."

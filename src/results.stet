@@ -19,7 +19,7 @@ pub fn announcement(today: Day, outcome: Closing) -> Text {
     "Good trades that never found a path:",
     describe_missed(today.names, outcome.missed.map(trade => disclose(trade, today.pen))),
   )
-  "\n== The closing call ==\n{settled}\n{missed}"
+  "{settled}\n{missed}"
 }
 
 fn section(heading: Str, lines: [Text]) -> Text {
@@ -97,10 +97,18 @@ pub fn standings(today: Day, gains: [Int], totals: Map<Name, Int>) -> Text {
   })
 
   scoreboard = section("Shillings gained after day {today.number} of {day.days_per_fair}:", lines)
-  if today.number < day.days_per_fair { return "{scoreboard}\nFor the next day, say: ready" }
+  if today.number < day.days_per_fair { return scoreboard }
 
   winner_names = winners(today.names, totals).join(" and ")
-  "{scoreboard}\n== The fair is won by {winner_names} ==\nFor a new fair, say: ready"
+  "{scoreboard}\n== The fair is won by {winner_names} =="
+}
+
+pub fn advice(day_number: Size) -> Str {
+  if day_number < day.days_per_fair {
+    "For the next day, say: ready"
+  } else {
+    "For a new fair, say: ready"
+  }
 }
 
 fn describe_gain(seated: [Name], gains: [Int], name: Name) -> Text {
