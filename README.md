@@ -47,7 +47,7 @@ A regular bargains with each acquaintance separately. A regular broker has to qu
 | `pass CAMEL MARGIN`, `pass CAMEL off` | As a broker, passes that camel's prices on for a margin from 1 to 998, or stops and withdraws those offers |
 | `say NAME MESSAGE` | Whispers to an acquaintance who's a player. Each run of spaces becomes one, but a long whisper may still wrap, so the start of a line may be theirs and not the server's |
 | `done` | Once all players are done, the regulars finish at once and the closing call comes early |
-| `recap` | Shows the last closing call again, at any time, with or without a seat |
+| `recap` | Shows the last closing call again, at any time, with or without a seat. If you've left and come back, it shows what became of your handshakes but not their prices, since anyone could have taken your name |
 | `who`, `help`, `quit` | Lists the players, explains the game, or leaves |
 
 ### Passing a camel on

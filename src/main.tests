@@ -356,3 +356,23 @@ test "a flood of recaps is slowed down, none is lost, and nobody else hears of i
     expect receive("bo") == ""
   })
 }
+
+test "of clients that ask for a recap at once, only the one who stayed is shown their price"
+    with scenarios {
+  with_server(() => {
+    open_day_without_regulars()
+    _ = send("ann", "sell gool bo 777\n")
+    _ = send("bo", "buy gool ann 777\n")
+    close("bo")
+    wait(3m)
+    for name in ["ann", "cy"] { _ = receive(name) }
+
+    lines = [("ann", "recap\n"), ("bo-again", "join bo\nrecap\n"), ("cy", "recap\n")]
+    heard =
+      simulate(only: [], () => tasks.map(lines, ((name, line)) => send(name, line) + receive(name)))
+    expect heard.map(text => text.count(", again ==")) == [1, 1, 1]
+    expect heard[0].contains("\n  sell gool to bo for 777: ")
+    expect heard[1].contains("\n  buy gool from ann: ") and not heard[1].contains("for 777")
+    expect heard[2].contains("Your handshakes:\n  none\n")
+  })
+}

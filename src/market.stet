@@ -281,7 +281,7 @@ fn Market.declare_done(edit self, id: PlayerId) {
 
 fn Market.recap(edit self, id: PlayerId) {
   call = @last_call else fail Refusal.no_call
-  @tell(id, call.recap(id))
+  @tell(id, call.recap(id, @player(id).name))
 }
 
 // Players and regulars both bargain through this. Each acquaintance gets one line for all of the
@@ -554,6 +554,10 @@ fn Market.end_day(edit self) {
     day_number: today.number,
     announcement: results.announcement(today, outcome),
     receipts,
+    unpriced_receipts: Map.of(
+      seats.all,
+      seat => (today.names[seat], results.unpriced_receipt(today, outcome, seat)),
+    ),
     standings: results.standings(today, gains, @totals),
   }
 

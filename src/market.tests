@@ -1902,3 +1902,63 @@ test "a fourth day's recap ends with the winners, and lasts into the next fair" 
   expect market.open_day().number == 1 and market.ask_recap(ann) == expected
   expect read_standings(expected).any(line => line.name == "ann" and line.total == 21)
 }
+
+const anns_unpriced_receipt = """
+  Your handshakes:
+    buy dhudi from cy: SETTLED
+    sell dhudi to di: SETTLED
+    sell gool to ed: void, its chain was never completed
+  """
+
+test "whoever comes back under my name is told what became of my handshakes, but no price" {
+  var market = market_after_anns_deals()
+  (leaves_early, returns_early) = each((true, true), (true, false), (false, false))
+  if leaves_early { market.depart(ann) }
+  if returns_early { market.arrive(99, "ann") }
+  for player in 0..12 {
+    if market.is_here(player) { market.send(player, "done") }
+  }
+
+  expected = market.call_again(bo, 1).replace("Your handshakes:\n  none", anns_unpriced_receipt)
+  if not leaves_early { market.depart(ann) }
+  if not returns_early { market.arrive(99, "ann") }
+  expect market.ask_recap(99) == expected and expected.contains(anns_unpriced_receipt)
+
+  market.all_say("ready")
+  expect market.ask_recap(99) == expected
+}
+
+test "when I come back, my recap has the handshakes that a regular made in my seat" {
+  var market = named_market()
+  market.deal(:gool, hal, bo, 45)
+  market.deal(:siigo, hal, bo, 46)
+  market.send(9, "buy gool bo 300")
+  market.depart(bo)
+  market.all_say("done")
+  market.arrive(99, "bo")
+  expect market.ask_recap(99).contains("""
+    Your handshakes:
+      buy gool from hal: SETTLED
+      buy siigo from hal: void, its chain was never completed
+      sell gool to p9: SETTLED
+    Shillings
+    """)
+}
+
+test "someone who takes over my place under another name isn't shown my handshakes" {
+  var market = market_after_first_call()
+  market.depart(ann)
+  market.arrive(99, "other")
+  market.all_say("ready")
+  expect not market.ask_recap(99).contains("Your handshakes:")
+}
+
+test "someone who takes an absent player's name learns none of that player's prices" (raise: u8) {
+  var plain = closed_market(0), raised = closed_market(raise)
+  absent = each(0, 3, 6, 9, 10)
+  plain.depart(absent)
+  raised.depart(absent)
+  plain.arrive(99, "p{absent}")
+  raised.arrive(99, "p{absent}")
+  expect plain.ask_recap(99) == raised.ask_recap(99)
+}

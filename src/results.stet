@@ -65,6 +65,15 @@ pub fn receipt(today: Day, outcome: Closing, seat: Seat) -> Text {
   section("Your handshakes:", lines)
 }
 
+// The same without prices, for a reader who may not be the one who agreed on them.
+pub fn unpriced_receipt(today: Day, outcome: Closing, seat: Seat) -> Text {
+  lines = outcome.fates_of(today.trading.cloth.lift(), seat).map(((deal, fate)) => {
+    "{screens.unpriced_terms(today, deal.link, deal.link.side_of(seat))}: {describe_fate(fate)}"
+  })
+
+  section("Your handshakes:", lines)
+}
+
 table describe_fate(fate: Fate) -> Str {
   :settled         => "SETTLED"
   :beaten          => "void, earlier chains took the camel or filled its buyer"

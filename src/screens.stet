@@ -116,8 +116,12 @@ pub fn withdrawal_received(today: Day, link: Link, side: Side) -> Text {
 
 // For whoever is on this side of the link.
 pub fn terms(today: Day, link: Link, side: Side, price: Price) -> Text {
+  "{unpriced_terms(today, link, side)} for {price}"
+}
+
+pub fn unpriced_terms(today: Day, link: Link, side: Side) -> Text {
   other = today.names[link.party(side.opposite())]
-  "{side.name} {link.camel.name} {side.preposition} {other} for {price}"
+  "{side.name} {link.camel.name} {side.preposition} {other}"
 }
 
 pub fn handshake(today: Day, link: Link, side: Side, price: Price) -> Text {
