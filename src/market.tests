@@ -1962,3 +1962,93 @@ test "someone who takes an absent player's name learns none of that player's pri
   raised.arrive(99, "p{absent}")
   expect plain.ask_recap(99) == raised.ask_recap(99)
 }
+
+// What a recap has of the reader's own handshakes, and all the rest of it.
+fn split_recap(text: Str) -> (Text, Text) {
+  (before, rest) = text.cut_text("Your handshakes:\n")
+  (own, after) = (rest else return ("", text)).cut_text("Shillings gained")
+  (own, "{before}Shillings gained{after else panic("no standings")}")
+}
+
+fn expected_unpriced(today: Day, deals: [Deal], seat: Seat) -> Text {
+  outcome = closing.close(deals, today.pen)
+  lines = deals.filter(deal => deal.link.involves(seat)).map(deal => {
+    Link { camel, seller, buyer } = deal.link
+    terms = if seller == seat {
+      "sell {camel.name} to {today.names[buyer]}"
+    } else {
+      "buy {camel.name} from {today.names[seller]}"
+    }
+
+    match outcome.fate(deal) {
+      :settled => "  {terms}: SETTLED\n"
+      :beaten => "  {terms}: void, earlier chains took the camel or filled its buyer\n"
+      :never_completed => "  {terms}: void, its chain was never completed\n"
+    }
+  })
+
+  if lines.is_empty() { "  none\n" } else { lines.join("") }
+}
+
+// Either a player leaves, or a new connection joins under their name. Player 0 always stays.
+fn Market.reconnect_or_go(edit self, new_id: Int, edit rng: random.Rng) {
+  name: Name = "p{rng.between(1, 7)}"
+  match @players.first_where(player => player.name == name).map(player => Int(player.id)) {
+    some(id) => @depart(id)
+    none => @arrive(new_id, name)
+  }
+}
+
+test "however people come and go, a recap is what was heard, with prices only for those who stayed" (
+  seed: Int,
+) {
+  var market = market_of(4), rng = random.new(seed), next_id = 100
+  var heard = Map<PlayerId, Text>()
+  for days_played in 0..5 {
+    market.all_say("ready")
+    today = copy market.open_day()
+
+    // Each player takes all that they're offered halfway through, and then people come and go.
+    market.advance(today.opened_at + 90s)
+    for player in copy market.players {
+      seat = market.seat_of(player.id)
+      for offer in market.open_day().trading.cloth.seen_by(seat).offers {
+        if offer.link.party(offer.side) == seat { continue }
+        market.make_offers([Offer { ..offer, side: offer.side.opposite() }])
+      }
+    }
+
+    for _ in 0..rng.below(4) {
+      next_id += 1
+      market.reconnect_or_go(next_id, edit rng)
+    }
+
+    market.advance(today.opened_at + 3m - 1ms)
+    deals = copy market.open_day().trading.cloth.lift()
+    for id, words in heard {
+      if market.is_here(Int(id)) { expect market.ask_recap(Int(id)) == words }
+    }
+
+    seated = market.players.filter(player => player.seat is not none)
+    market.advance(today.opened_at + 3m)
+    heard = Map.of(seated, it => (it.id, market.call_again(Int(it.id), days_played % 4 + 1)))
+    public = split_recap(heard[PlayerId(0)]).1
+
+    for _ in 0..6 {
+      next_id += 1
+      market.reconnect_or_go(next_id, edit rng)
+      for player in copy market.players {
+        text = market.ask_recap(Int(player.id))
+        (own, rest) = split_recap(text)
+        expect rest == public
+        if heard.get(player.id) is some(words) {
+          expect text == words
+        } else if today.names.find(player.name) is some(seat) {
+          expect own == expected_unpriced(today, deals, seat)
+        } else {
+          expect not text.contains("Your handshakes:")
+        }
+      }
+    }
+  }
+}

@@ -6,6 +6,7 @@ import settings
 
 const full_market_count = 25
 const solo_market_count = 100
+const recap_count = 10
 const camels: List<Text> = ["dhudi", "cawlo", "siigo", "gool", "xiito", "idin"]
 
 // Reads until the text that has arrived contains `wanted`, and returns that text.
@@ -24,7 +25,8 @@ fn names_after(screen: Str, prefix: Str) -> List<Text> {
   line.trim_prefix(prefix).words().filter(word => not word.starts_with("(")).map(word => "{word}")
 }
 
-// The busiest day that there can be: twelve players agree on every camel along every link.
+// The busiest day that there can be: twelve players agree on every camel along every link. Each
+// then asks for its closing call again, in a burst.
 fn play_full_markets(port: net.Port) {
   var clients = List<net.Conn>()
   for _ in 0..12 * full_market_count { clients.push(net.connect("127.0.0.1", port)) }
@@ -43,11 +45,22 @@ fn play_full_markets(port: net.Port) {
     client.add("{lines}done\n".bytes)
   }
 
+  var recaps = List<Text>()
   for client in clients {
     report = read_until(client, "For the next day")
     sold =
       report.lines().filter(line => line.contains(" > ")).map(line => "{line.trim().cut(' ').0}")
     if sold.sorted() != camels.sorted() { panic("each camel should be sold once: {report}") }
+
+    call = report.cut_text("== The closing call ==\n").1 else panic("no call: {report}")
+    recap = "== The closing call of day 1, again ==\n{call.cut_text("For the next day").0}"
+    recaps.push(recap)
+    client.add("{"recap\n".repeat(recap_count)}who\n".bytes)
+  }
+
+  for i, client in clients {
+    heard = read_until(client, "Playing at")
+    if heard.count(recaps[i]) != recap_count { panic("each recap should be the call: {heard}") }
   }
 }
 
