@@ -47,6 +47,21 @@ pub proof fn receipt_shows_no_secret(
   claim receipt(a, a_close, seat) == receipt(b, b_close, seat)
 }
 
+// What's kept under a name depends on no price: only on who dealt in what, and what became of it.
+pub proof fn unpriced_receipt_shows_no_price(
+  a: Day,
+  a_close: Closing,
+  b: Day,
+  b_close: Closing,
+  seat: Seat,
+) {
+  require a.names == b.names
+  require a_close.fates_of(a.trading.cloth.lift(), seat).map(((deal, fate)) => (deal.link, fate))
+    == b_close.fates_of(b.trading.cloth.lift(), seat).map(((deal, fate)) => (deal.link, fate))
+
+  claim unpriced_receipt(a, a_close, seat) == unpriced_receipt(b, b_close, seat)
+}
+
 // The standings depend only on the gains and the totals that they show.
 pub proof fn standings_show_no_secret(a: Day, b: Day, gains: List<Int>, totals: Map<Name, Int>) {
   require a.names == b.names and a.number == b.number

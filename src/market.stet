@@ -1,7 +1,7 @@
 // One market: who is playing in it, what they may do, and what each of them is told.
 import rate_limit
 import ./camels { Camel, Pen }
-import ./closing
+import ./closing { Closing }
 import ./cloth { Link, Offer, Side, Terms }
 import ./commands { Move, Name }
 import ./day { Day }
@@ -88,7 +88,13 @@ fn Market.tell_seat(edit self, seat: Seat, text: Str) {
 }
 
 fn Market.announce(edit self, text: Str) {
+  claim @notices == old @notices + @players.map(player => Notice { to: player.id, text })
+
   for player in @players { @notices.push(Notice { to: player.id, text }) }
+}
+
+fn Market.tell_each(edit self, texts: Map<PlayerId, Text>) {
+  @notices.append(texts.map((id, text) => Notice { to: id, text }))
 }
 
 // Counts one piece of news, or returns false if there has been too much of it lately.
@@ -115,6 +121,7 @@ fn Market.place_for(self, name: Name) -> Place? {
 
 pub fn Market.join(edit self, id: PlayerId, name: Name, now: MonotonicTime) {
   claim identical(@phase, old @phase)
+  claim identical(@last_call, old @last_call)
 
   if regular_names.has(name) or @players.any(player => player.name == name) {
     fail Refusal.name_taken
@@ -149,6 +156,8 @@ pub fn Market.leave(edit self, id: PlayerId, now: MonotonicTime) {
     :waiting | :opening(_) => identical(@phase, old @phase)
   }
 
+  claim identical(@last_call, old @last_call)
+
   Player { name, seat, .. } = copy @player(id)
   @players.retain(player => player.id != id)
   if seat is some(vacated) and edit @phase is :open(today) { today.trading.end_passes(vacated) }
@@ -160,6 +169,14 @@ pub fn Market.leave(edit self, id: PlayerId, now: MonotonicTime) {
 // ## Moves
 
 pub fn Market.play(edit self, id: PlayerId, move: Move, now: MonotonicTime) {
+  // **Recap.** Beyond what the clock was due to do anyway, it only tells its player something.
+  claim if move is :recap and not (old self).is_due(now) {
+    identical(self, Market { ..old self, notices: @notices })
+      and every at, notice in @notices { at < old @notices.size or notice.to == id }
+  }
+
+  claim identical(@last_call, old @last_call) or Market.end_day called
+
   @advance(now)  // So that a late offer can't get in before the closing call is made.
   @make_move(id, move, now)
   @advance(now)
@@ -203,6 +220,22 @@ fn Market.make_move(edit self, id: PlayerId, move: Move, now: MonotonicTime) {
   }
 
   claim keeps_deals(old @phase, @phase)
+  claim identical(@last_call, old @last_call)
+
+  // **Recap.** It's refused only before the first call. It changes nothing, and its player alone is
+  // sent the call that was kept, as it's shown to their own connection and name.
+  claim if move is :recap {
+    identical(self, Market { ..old self, notices: @notices })
+      and if @last_call is some(call) {
+        succeeds
+          and @players.any(
+            player => player.id == id
+              and @notices == old @notices + [Notice { to: id, text: call.recap(id, player.name) }]
+          )
+      } else {
+        fails and @notices == old @notices
+      }
+  }
 
   match move {
     :who => @tell(id, "Playing at {@name}: {@players.map(player => player.name).join(", ")}.")
@@ -296,6 +329,7 @@ fn Market.make_offers(edit self, offers: [Offer]) {
   }
 
   claim identical(@players, old @players)
+  claim identical(@last_call, old @last_call)
   claim keeps_deals(old @phase, @phase)
   claim reach_only_parties(@notices, old @notices.size, offers, old self)
 
@@ -474,6 +508,10 @@ pub fn Market.is_due(self, now: MonotonicTime) -> Bool {
 
 // Does whatever has come due.
 pub fn Market.advance(edit self, now: MonotonicTime) {
+  // **The call lasts.** Only the next closing call replaces it.
+  claim identical(@last_call, old @last_call) or Market.end_day called
+  claim if not (old self).is_due(now) { identical(self, old self) }
+
   while @is_due(now) {
     if @phase is :open(_) { @play_beat(now) } else { @begin_day(now) }
   }
@@ -491,6 +529,7 @@ fn Market.play_beat(edit self, now: MonotonicTime) {
   // The day keeps its deals, unless it's closed with them.
   claim keeps_deals(old @phase, @phase) or Market.end_day called
   claim before Market.end_day(market) { keeps_deals(old @phase, market.phase) }
+  claim identical(@last_call, old @last_call) or Market.end_day called
 
   seat = @open_day().whose_turn()
   if not @has_player(seat) { @make_offers(@open_day().regular_offers(seat)) }
@@ -545,26 +584,7 @@ fn Market.end_day(edit self) {
   gains = seats.all.map(seat => outcome.gain(seat, today.pen))
   for seat, gain in gains { @totals.get_or_insert(today.names[seat], 0) += gain }
 
-  var receipts = Map<PlayerId, Text>()
-  for player in @players {
-    if player.seat is some(seat) { receipts[player.id] = results.receipt(today, outcome, seat) }
-  }
-
-  call = Call {
-    day_number: today.number,
-    announcement: results.announcement(today, outcome),
-    receipts,
-    unpriced_receipts: Map.of(
-      seats.all,
-      seat => (today.names[seat], results.unpriced_receipt(today, outcome, seat)),
-    ),
-    standings: results.standings(today, gains, @totals),
-  }
-
-  @announce("\n== The closing call ==\n{call.announcement}")
-  for id, receipt in call.receipts { @tell(id, receipt) }
-  @announce("{call.standings}\n{results.advice(today.number)}")
-  @last_call = Frozen.of(call)
+  @make_call(@write_call(today, outcome, gains))
 
   for edit player in @players {
     player.seat = none
@@ -576,4 +596,60 @@ fn Market.end_day(edit self) {
     @totals.clear()
     @kept_places.clear()
   }
+}
+
+fn Market.write_call(self, today: Day, outcome: Closing, gains: [Int]) -> Call {
+  // **Own prices.** Each player who has a seat gets a receipt, and it's for their own seat.
+  claim every player in @players { player.seat is none or result.receipts.has(player.id) }
+  claim every id, text in result.receipts {
+    any seat: Seat {
+      is_seated(id, seat, @players) and text == results.receipt(today, outcome, seat)
+    }
+  }
+
+  // What's kept under a name is for the seat that had that name, and has no prices.
+  claim every name, text in result.unpriced_receipts {
+    any seat: Seat {
+      today.names[seat] == name and text == results.unpriced_receipt(today, outcome, seat)
+    }
+  }
+
+  var receipts = Map<PlayerId, Text>()
+  for at, player in @players {
+    invariant every earlier in @players[..at] { earlier.seat is none or receipts.has(earlier.id) }
+
+    if player.seat is some(seat) { receipts[player.id] = results.receipt(today, outcome, seat) }
+  }
+
+  Call {
+    day_number: today.number,
+    announcement: results.announcement(today, outcome),
+    receipts,
+    unpriced_receipts: Map.of(
+      seats.all,
+      seat => (today.names[seat], results.unpriced_receipt(today, outcome, seat)),
+    ),
+    standings: results.standings(today, gains, @totals),
+  }
+}
+
+fn Market.make_call(edit self, take call: Call) {
+  // **Word for word.** The call that's kept has just the parts that were told, each to its reader.
+  claim @last_call is some(kept) and identical(kept.value, call)
+  claim @notices
+    == old @notices
+      + @players.map(it => Notice {
+        to: it.id,
+        text: "\n== The closing call ==\n{call.announcement}",
+      })
+      + call.receipts.map((id, text) => Notice { to: id, text })
+      + @players.map(it => Notice {
+        to: it.id,
+        text: "{call.standings}\n{results.advice(call.day_number)}",
+      })
+
+  @announce("\n== The closing call ==\n{call.announcement}")
+  @tell_each(call.receipts)
+  @announce("{call.standings}\n{results.advice(call.day_number)}")
+  @last_call = Frozen.of(call)
 }

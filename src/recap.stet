@@ -21,3 +21,13 @@ pub fn Call.recap(self, reader: PlayerId, name: Name) -> Text {
   receipt = own else return "{heading}\n{@announcement}\n{@standings}"
   "{heading}\n{@announcement}\n{receipt}\n{@standings}"
 }
+
+// A recap depends on no other connection's receipt, and on no other name's. Nothing calls this.
+pub proof fn recap_shows_no_secret(a: Call, b: Call, reader: PlayerId, name: Name) {
+  require a.day_number == b.day_number
+  require a.announcement == b.announcement and a.standings == b.standings
+  require a.receipts.get(reader) == b.receipts.get(reader)
+  require a.unpriced_receipts.get(name) == b.unpriced_receipts.get(name)
+
+  claim a.recap(reader, name) == b.recap(reader, name)
+}
