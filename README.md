@@ -100,6 +100,13 @@ These are about one move at a time. That a whole day pays the margin, the order 
 
 These are about one screen or one move at a time. That each opening screen and each receipt goes to its own seat, that a refusal or other short reply gives nothing away, and that a notice reaches the right connection are only tested. Nothing checks what a reply's timing gives away.
 
+**Recap** (src/market.stet, src/recap.stet, src/closing_secrecy.stet)
+- **`recap` changes nothing, and only its player is told anything,** beyond what the clock was due to do anyway. It's refused exactly when the market has no call kept.
+- **The call that's kept** has just the parts that were told at the call, with each player's own receipt. No move, regular's turn, arrival, departure or new day changes it, until the next closing call.
+- **A recap's prices are the reader's own.** It depends on no other connection's receipt. What's kept under a name depends only on whom that seat shook hands with, on which camels, and what became of each, and on no price.
+
+That a recap puts those parts together in the call's order, under the right day's number, and that it has the handshakes of someone who comes back, are only tested.
+
 ## What's checked at run time
 A price is from 1 to 999, a name is well formed, and a day has six camels and twelve seats. A pass's new offer never meets a standing one, which is checked each time that it makes one. A panic in a market undoes the change that it was in.
 
@@ -108,5 +115,6 @@ A price is from 1 to 999, a name is well formed, and a day has six camels and tw
 - **Passes over a whole day.** All that's said and agreed around them is compared with a plain model. Other tests mix them with regulars, leavers and players who act at once, and check that others hear the same as if their offers were typed.
 - **Secrecy over a whole day.** Tests replay a day with other people's moves left out, or with the prices and worths that a seat may not know changed, and expect that seat to hear the same. One does so with a regular herder or buyer, leaving out the rivals' moves.
 - **A fair:** totals, ranks, who is listed as away, the winners' names, and the totals and jobs of players who leave and come back.
+- **Recaps over a fair and into the next,** as people leave and come back, are compared with what each heard. Someone who takes an absent player's name is shown the same whatever that player's prices were.
 - A regular broker's secret margins, that regulars alone sell 4.5 camels a day or more, and that a whole day leaves a regular broker no loss.
-- Parsing, a whisper's spaces, seating, the daily draw, the clock and its countdown, refusals, players who act at once, and clients that are silent or slow, flood or keep reconnecting. test/run.stet plays the busiest possible day in 25 full markets, on real sockets, and then a day in which every broker passes every camel.
+- Parsing, a whisper's spaces, seating, the daily draw, the clock and its countdown, refusals, players who act at once, and clients that are silent or slow, flood or keep reconnecting. test/run.stet plays the busiest possible day in 25 full markets, on real sockets, with a burst of recaps from every player, and then a day in which every broker passes every camel.
