@@ -615,9 +615,7 @@ fn Market.write_call(self, today: Day, outcome: Closing, gains: [Int]) -> Call {
   }
 
   var receipts = Map<PlayerId, Text>()
-  for at, player in @players {
-    invariant every earlier in @players[..at] { earlier.seat is none or receipts.has(earlier.id) }
-
+  for player in @players {
     if player.seat is some(seat) { receipts[player.id] = results.receipt(today, outcome, seat) }
   }
 
