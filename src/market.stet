@@ -619,12 +619,14 @@ fn Market.write_call(self, today: Day, outcome: Closing, gains: [Int]) -> Call {
     if player.seat is some(seat) { receipts[player.id] = results.receipt(today, outcome, seat) }
   }
 
+  // Nobody can come back under a regular's name.
+  played = seats.all.filter(seat => not regular_names.has(today.names[seat]))
   Call {
     day_number: today.number,
     announcement: results.announcement(today, outcome),
     receipts,
     unpriced_receipts: Map.of(
-      seats.all,
+      played,
       seat => (today.names[seat], results.unpriced_receipt(today, outcome, seat)),
     ),
     standings: results.standings(today, gains, @totals),

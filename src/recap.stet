@@ -6,7 +6,7 @@ import ./market { PlayerId }
 // `receipts` has what each player who had a seat was told of their own handshakes.
 //
 // Anyone may take an absent player's name, so prices are only kept under a connection's id. What's
-// kept under each seat's name is in `unpriced_receipts`.
+// kept under a player's name is in `unpriced_receipts`.
 pub data Call {
   day_number: Size,
   announcement: Text,
