@@ -360,11 +360,11 @@ test "a flood of recaps is slowed down, none is lost, and nobody else hears of i
 test "of clients that ask for a recap at once, only the one who stayed is shown their price"
     with scenarios {
   with_server(() => {
-    open_day_without_regulars()
+    open_day_for_three()
     _ = send("ann", "sell gool bo 777\n")
     _ = send("bo", "buy gool ann 777\n")
     close("bo")
-    wait(3m)
+    for name in ["ann", "cy"] { _ = send(name, "done\n") }
     for name in ["ann", "cy"] { _ = receive(name) }
 
     lines = [("ann", "recap\n"), ("bo-again", "join bo\nrecap\n"), ("cy", "recap\n")]
