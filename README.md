@@ -60,52 +60,53 @@ Say it again to change the margin. While it stands you can't `buy`, `sell` or `w
 Nobody is told that you're passing. But **a pass's offers move with the prices behind them, which others may guess.**
 
 ## What's proved
-The proofs cover the calls that return, and don't rule out a panic. They take as given the tables of who has which role, who knows whom and whose each camel is.
+Each proof is about one step, such as a move, a regular's turn, a screen or a closing call. What joins the steps up is only tested: that a line is read as the right move by the right player, that the move is carried out, and that the text says what was worked out and reaches the right connection.
+
+The proofs don't rule out a panic. They take as given the tables of who has which role, who knows whom and whose each camel is.
 
 **The closing call** (src/chains.stet, src/closing.stet)
-- **Tracing** finds every complete chain among the day's deals, and nothing else.
+- **Every complete chain is found,** and is made only of that day's deals.
 - **A chain settles whole or leaves everyone in it untouched.** What a seat gains in a day comes from all of its deals in settled chains, at each camel's own worth, and from no other deal.
 - **No camel is sold to two final buyers,** and no buyer gets more than two.
 - **Chains are taken in the order they were completed.** A complete chain settles unless chains that were completed no later took its camel or filled its buyer. Which comes first when one handshake completes several is only tested.
-- **The reason that a handshake is void is true.** It's "never completed" exactly when no complete chain ran through it. Otherwise each chain through it lost in that way.
+- **The reason that a handshake is void is true.** It's "never completed" exactly when no complete chain ran through it. Otherwise each chain through it lost its camel or its buyer to chains that came first.
 - **The margins along a chain add up** to exactly the buyer's price minus the herder's, and each is that broker's sale less their purchase.
 - **The missed trades** are exactly those where the camel is unsold, and the buyer has room and values it above its herder. None of them had a complete chain.
 - **The winners** are exactly those whose total nobody else's beats, whether or not they had a seat on the last day (src/results.stet). That everyone who has had a seat has a total, and adding those up, are only tested.
 
-These are about what's worked out. That the text says the same is only tested.
-
 **Bargaining** (src/cloth.stet, src/market.stet)
-- **A deal** is between acquaintances, at a price that one had standing, and no worse for the other than the price they named. Offers that meet always become one, and no later move, regular's turn, arrival or departure changes it. The closing call is worked out from all of the day's deals.
-- **An offer stands** through every other offer and withdrawal, until its maker replaces or withdraws it, or those two shake hands on that camel. A pass acts for its broker in this. Joining or leaving doesn't touch it, but the regular who takes over a leaver's seat may replace it. That other moves and the clock leave it alone is only tested.
-- **A player offers and withdraws only from their own seat,** for the camel, the person and the price in their move, and the same goes for setting or stopping a pass. No two players share a seat, and a regular never offers from a player's, though that player's pass may follow it. Reading a line as a move, and which player a connection is, are only tested.
-- **No regular names or takes a price that loses money** (src/day.stet). A herder's or buyer's price always beats the camel's worth to it. A broker's price always beats each price that it has agreed, has standing or names on that turn, on the other side for that camel. This is about one turn, and that a whole day leaves a broker no loss is only tested.
+- **A deal is between acquaintances, at a price that both accepted.** It's the price that one had standing, and no worse for the other than the price they named. Offers that meet always become a deal, and no later move, regular's turn, arrival or departure changes it. The closing call is worked out from all of the day's deals.
+- **Your offer stands** until you or your pass replace or withdraw it, or the two of you shake hands on that camel. If you leave it stays, but the regular who takes your seat may replace it. It's proved that other people's offers, withdrawals and passes leave it alone, and only tested that other moves and the clock do.
+- **A player offers and withdraws only from their own seat,** for the camel, the person and the price in their move, and the same goes for setting or stopping a pass. No two players share a seat, and a regular never offers from a player's, though that player's pass may follow it.
+- **No regular names or takes a price that loses money** (src/day.stet). A herder's or buyer's price always beats the camel's worth to it. A broker's price always beats each price that it has agreed, has standing or names on that turn, on the other side for that camel. That a whole day leaves a broker no loss is only tested.
 
 **Passes** (src/trading.stet, src/passes.stet)
 - **A pass's offers are up to date** after every offer, withdrawal and change of pass. Each person is offered the best price on the other side with the margin, and nothing if there's none, or if the result is outside 1 to 999.
 - **A pass makes both of its handshakes or neither.** One that stands has made none. Unless it's stopped or its broker leaves, it only ends once they have both bought and sold.
-- **A pass pays the margin that was last named.** Once it's used up, each of its broker's sales and leftover asks for that camel beats each purchase and leftover bid by that much or more. No one else's offer, withdrawal or pass undoes that, and nor does the broker's own withdrawal.
-- **A pass is refused** exactly when the seat isn't a broker's, has shaken hands on that camel, or has no supplier who could sell it. While one stands, its broker's own offers and withdrawals for that camel are refused. Stopping it leaves them no offer for that camel.
+- **A pass pays the margin that you last named, unless you leave or make another offer for that camel.** Once it's used up, each of your sales and leftover asks for that camel beats each purchase and leftover bid by that much or more. Nothing done from another seat undoes that, and nor does withdrawing. If you leave, the regular in your seat may settle for less.
+- **During a day, a pass is refused** exactly when you aren't a broker, have shaken hands on that camel, or have no supplier who could sell it. While it stands, your own offers and withdrawals for that camel are refused. Stopping it leaves you no offer for that camel.
 
-These are about one move at a time. That a whole day pays the margin, the order of a chain's handshakes, who is taken among equal prices, and that a leaver's passes end are only tested.
+That a whole day pays the margin, the order of a chain's handshakes, who is taken among equal prices, and that a leaver's passes end are only tested.
 
 **Secrecy** (src/secrecy.stet, src/closing_secrecy.stet, src/market.stet)
-- **A seat's view** of the bargaining has its own offers and deals, and other people's offers, handshakes and withdrawals leave it unchanged.
-- **The opening screen and `look`** depend on no other seat's worths, offers, deals or passes, and `look` shows a player only their own seat. The words for an offer, a withdrawal or a handshake depend only on its terms and on people's names.
-- **An offer, a withdrawal or a whisper** is told to nobody but its maker and the person that it names. The code that tells of a regular's offers reaches only the seats that they're between. Anyone else who hears something then is passing that camel, or could deal in it with someone who is.
+- **Your screens show only what you may know.** The opening screen and `look` depend on no worth or pass but yours, and on no offer or deal between two other people. `look` shows you only your own seat.
+- **What two others offer, withdraw or agree doesn't change your offers and deals,** unless it sets off a pass, which may then change its offers or shake hands.
+- **A whisper reaches only its two people. So does an offer or a withdrawal, if nobody is passing that camel.** If someone is, they and those who could deal with them in it may hear something too, but nobody else does. That those people aren't told of a withdrawal between two others is only tested.
+- **A notice of an offer, a withdrawal or a handshake** depends only on its terms and on people's names.
 - **Of a pass, others hear only the usual words** for an offer to them, its withdrawal or their own handshake. That those words have the pass's price, and not the one behind it, is only tested.
 - **A regular's offers** depend only on its own greed and secret margins, the time, and what a player in its seat would know.
 - **A regular herder or buyer bargains with you separately.** On any turn, the offers that it makes you and takes from you are the same whatever anyone else has offered or agreed.
-- **A regular broker's price to you doesn't come from your rival's.** Of its dealings, that price depends only on those with you and with its other side: its suppliers if you buy from it, and its customers if you sell to it. Whether it holds the offer back can depend on any of them.
-- **The closing call's text** depends only on the settled chains' camels, hands and margins, the missed trades with their worths, the gains and totals, and the reader's own handshakes with their fates. NOTES.md says what a player can work out from those.
+- **A regular broker's price to you doesn't come from your rival's.** The only dealings that affect it are those with you and with the broker's other side: its suppliers if you buy from it, and its customers if you sell to it. Any of its dealings may make it hold the offer back, and haggling can still find its dearest purchase or lowest sale.
+- **The closing call shows no price but your own.** Its parts depend only on the settled chains' camels, people and margins, the missed trades with their worths, the gains and totals, and your own handshakes with what became of each. But if you're in a settled chain, its margins let you work out its other prices.
 
-These are about one screen or one move at a time. That each opening screen and each receipt goes to its own seat, that a refusal or other short reply gives nothing away, and that a notice reaches the right connection are only tested. Nothing checks what a reply's timing gives away.
+That each opening screen goes to its own seat, that nothing else is added to the closing call, and that a refusal or other short reply gives nothing away are only tested. Nothing checks what a reply's timing gives away.
 
 **Recap** (src/market.stet, src/recap.stet, src/closing_secrecy.stet)
-- **`recap` changes nothing, and only its player is told anything,** beyond what the clock was due to do anyway. It's refused exactly when the market has no call kept.
-- **The call that's kept** has just the parts that were told at the call, with each player's own receipt. No move, regular's turn, arrival, departure or new day changes it, until the next closing call.
-- **A recap's prices are the reader's own.** It depends on no other connection's receipt. What's kept under a name depends only on whom that seat shook hands with, on which camels, and what became of each, and on no price.
+- **`recap` changes nothing, and nobody else hears of it.** Like any move, it first lets the clock do whatever was due. It's refused exactly when the market has no call kept.
+- **The call is kept in the words that were said,** with each player's own handshakes. Once the day has ended, no move, regular's turn, arrival, departure or new day changes it, until the next closing call.
+- **A recap shows no price but your own.** Prices are kept only for the connection that had the seat at the call. Anyone who takes that name later can see whom it shook hands with, on which camels and what became of each, without prices.
 
-That a recap puts those parts together in the call's order, under the right day's number, and that it has the handshakes of someone who comes back, are only tested.
+That a recap has the call's parts in order and the right day's number, that the call is still kept when a fair ends, and that someone who comes back is shown their handshakes at all are only tested.
 
 ## What's checked at run time
 A price is from 1 to 999, a name is well formed, and a day has six camels and twelve seats. A pass's new offer never meets a standing one, which is checked each time that it makes one. A panic in a market undoes the change that it was in.
