@@ -376,3 +376,29 @@ test "of clients that ask for a recap at once, only the one who stayed is shown 
     expect heard[2].contains("Your handshakes:\n  none\n")
   })
 }
+
+// ## The draw
+
+// Like `send`, but it doesn't wait for a reply, so the clock has no turn before the next step.
+fn send_now(connection: Str, text: Str) -> Text {
+  write_bytes(connection, text, 0s).bytes().utf8_lossy()
+}
+
+test "an offer that's repeated as the day comes due doesn't choose my seat" with scenarios {
+  does_bo_quit = each(true, false)
+  with_server(() => {
+    var best_seats = 0
+    for i in 0..300 {
+      for name in ["ann", "bo"] { join(name, "m{i}") }
+      _ = send_now("ann", "ready\n")
+      if does_bo_quit { _ = send_now("bo", "quit\n") } else { wait(30s) }
+      wait(1ms)
+      screen = send("ann", "sell dhudi roble 999\n".repeat(15))
+      expect screen.contains("You are a broker.")
+      if screen.contains(" (buyer)") { best_seats += 1 }
+      for name in ["ann", "bo"] { close(name) }
+    }
+
+    expect 65 <= best_seats <= 135
+  })
+}
