@@ -21,6 +21,9 @@ claim never uses cloth.Cloth.offer except [market.Market.make_move, market.Marke
 claim never uses cloth.Cloth.withdraw except [market.Market.make_move, market.Market.play_beat]
 claim never uses cloth.Cloth.lift except [market.Market.end_day]
 
+// A day is drawn only in the clock's own change, where no player's refusal can undo it.
+claim never uses market.Market.begin_day except [hall.advance]
+
 // At its longest, a day still ends before a silent player is disconnected.
 type DayLength = Duration where 1s <= it <= 20m
 

@@ -1,5 +1,6 @@
 // These tests run the real main on a simulated network and clock, so a wait takes no time and a
 // race can be repeated.
+import random
 import tasks
 import server/scenarios { checkpoint, close, send_sigterm, wait, write_bytes }
 
@@ -401,4 +402,72 @@ test "an offer that's repeated as the day comes due doesn't choose my seat" with
 
     expect 65 <= best_seats <= 135
   })
+}
+
+// Gives each run of the server the same draws.
+shared type SeededRandom { rng: random.Rng }
+
+SeededRandom is Random {
+  fn below(edit self, n: Int) -> Int { @rng.below(n) }
+
+  fn bytes(edit self, n: Int) -> List<u8> { List.filled_by(n, _ => u8(@rng.below(256))) }
+}
+
+// What `look` shows a player of who sits where, and of what the camels are worth.
+fn seen_of_draw(name: Str) -> List<Text> {
+  _ = receive(name)
+  send(name, "look\n")
+    .lines()
+    .filter(line => line.starts_with("You ") or line.contains("'s herd"))
+    .map(line => "{line}")
+}
+
+// Four people come, go, get ready and finish, mostly between two ticks of the clock. Returns all
+// that they see of the draws. With `is_noisy`, they also send lines that are sure to be refused.
+fn play_draws(seed: Int, is_noisy: Bool) -> List<Text> {
+  names: List<Text> = ["ann", "bo", "cy", "di"]
+  var rng = random.new(seed), here = Set<Text>(), seen = List<Text>()
+  for _ in 0..40 {
+    name = names[rng.below(4)]
+    if here.add(name) {
+      _ = send_now(name, "join {name}\n")
+    } else {
+      match rng.below(10) {
+        0..=3 => _ = send_now(name, "ready\n")
+        4 | 5 => _ = send_now(name, "done\n")
+        6 | 7 => {
+          _ = send_now(name, "quit\n")
+          wait(1ms)
+          close(name)
+          here.swap_remove(name)
+        }
+        8 => {
+          _ = send_now(name, "ready\n")
+          wait(30s)
+        }
+        else => seen.append(seen_of_draw(name))
+      }
+    }
+
+    wait(1ms)
+    (sender, line) = (names[rng.below(4)], ["sell gool nobody 5", "join abdi"][rng.below(2)])
+    if is_noisy { _ = send_now(sender, "{line}\n") }
+    wait(1ms)
+  }
+
+  seen + here.keys().flat_map(name => seen_of_draw(name))
+}
+
+test "no refused line changes who gets which seat, or what anything is worth" (seed: Int)
+    with scenarios {
+  var runs = List<List<Text>>()
+  for is_noisy in [false, true] {
+    scenarios.run(
+      () => with Random = SeededRandom { rng: random.new(seed) } { main() },
+      settings: ["--listen", "127.0.0.1:8090", "--day", "20m"],
+      () => runs.push(play_draws(seed, is_noisy)),
+    )
+  }
+
+  expect runs[0] == runs[1]
 }
