@@ -19,6 +19,7 @@
 13. During the day, nobody else is told that I'm passing, my margin, or the prices behind it.
 14. `recap` changes nothing in the market, and nobody else hears of it.
 15. If I heard a closing call and have stayed since, each part of its `recap` is word for word what I heard, whatever has happened since.
+16. No refused line, from anyone, changes who gets which seat, or what anything is worth.
 
 ## Other rules
 - Nobody is told during the day that a chain is complete.
@@ -41,6 +42,7 @@
 - An offer that arrives at the closing call or after it is refused. There's a warning when a sixth of the day is left.
 - `done` can't be taken back, but a player who is done can still trade until the call.
 - Someone who joins during the countdown to a day is told, alone and after their welcome, how many seconds are left. That's rounded up, and is at least 1.
+- A day opens as soon as it's due, so someone who joins just after that has no seat in it, and someone who leaves just after has one.
 - Someone who joins during a day hears its closing call, and gets a seat when the next opens.
 - If a player leaves or is cut off, their handshakes stand, and a regular plays their seat for the rest of the day. It may replace their offers with cheaper asks or higher bids, and its deals count toward their total. They can't get that seat back, since nothing proves who they are.
 - A fair's totals go by name, so someone who comes back under the same name keeps theirs. The standings list everyone, player or regular, who has had a seat in this fair, and the ranks and winners are among all of them. Those who tie all win.

@@ -2,7 +2,7 @@
 // change runs on a draft, so one that's refused or panics leaves no trace.
 import shared_state { SharedState, Table, Tx, Visitor }
 import tasks
-import ./commands { Name }
+import ./commands { Move, Name }
 import ./market { Market, PlayerId }
 
 const max_outbox_size = 64 << 10  // A player who falls further behind than this is disconnected.
@@ -32,30 +32,65 @@ pub fn new(day_length: Duration) -> SharedState<Hall> {
   shared_state.new(Hall { day_length }, Hall.visit_tables)
 }
 
+// ## What players do
+//
+// Each of these first does whatever the clock was due to, in a change of its own. So a refusal
+// can't undo that, and it makes no difference whose line comes first once a day is due.
+
+pub fn join(market_name: Name, name: Name) -> PlayerId {
+  now = Clock.monotonic()
+  advance(market_name, now)
+  shared_state.change(Shared, (hall, tx) => hall.join(edit tx, market_name, name, now))
+}
+
+pub fn play(market_name: Str, id: PlayerId, move: Move) {
+  now = Clock.monotonic()
+  advance(market_name, now)
+  shared_state.change(Shared, (hall, tx) => {
+    hall.update(edit tx, market_name, market => market.make_move(id, move, now))
+  })
+
+  advance(market_name, now)  // Everyone may now be ready, or done.
+}
+
+// It's safe to call this again, as a cleanup may.
+pub fn leave(market_name: Str, id: PlayerId) {
+  now = Clock.monotonic()
+  advance_or_log(market_name, now)
+  shared_state.change(Shared, (hall, tx) => hall.leave(edit tx, market_name, id, now))
+}
+
 // Opens the market if it's new.
-pub fn Hall.join(edit self, edit tx: Tx, market_name: Name, name: Name) -> PlayerId {
+fn Hall.join(
+  edit self,
+  edit tx: Tx,
+  market_name: Name,
+  name: Name,
+  now: MonotonicTime,
+) -> PlayerId {
   @joins += 1
   id = PlayerId(@joins)
   @outboxes.put(id, Outbox {})
   if not @markets.has(market_name) { @markets.put(market_name, Market(market_name, @day_length)) }
-  @update(edit tx, market_name, market => market.join(id, name, Clock.monotonic()))
+  @update(edit tx, market_name, market => market.join(id, name, now))
   id
 }
 
-// It's safe to call this again, as a cleanup may.
-pub fn Hall.leave(edit self, edit tx: Tx, market_name: Str, id: PlayerId) {
+fn Hall.leave(edit self, edit tx: Tx, market_name: Str, id: PlayerId, now: MonotonicTime) {
   if not @outboxes.has(id) { return }
-  @update(edit tx, market_name, market => market.leave(id, Clock.monotonic()))
+  @update(edit tx, market_name, market => market.leave(id, now))
   @outboxes.remove(id)
   if @markets.at(market_name).is_empty() { @markets.remove(market_name) }
 }
 
 // Changes a market, and posts whatever it has to tell its players.
-pub fn Hall.update<E>(edit self, edit tx: Tx, market_name: Str, change: fn(edit Market) fails E) {
+fn Hall.update<E>(edit self, edit tx: Tx, market_name: Str, change: fn(edit Market) fails E) {
   edit market = @markets.at_to_edit(market_name)
   change(edit market)
   for notice in market.take_notices() { @post(edit tx, notice.to, notice.text) }
 }
+
+// ## Outboxes
 
 fn Hall.post(edit self, edit tx: Tx, id: PlayerId, text: Str) {
   edit outbox = @outboxes.at_to_edit(id)
@@ -74,6 +109,8 @@ pub fn Hall.take_outbox(edit self, id: PlayerId) -> Outbox {
   replace(edit @outboxes.at_to_edit(id), Outbox {})
 }
 
+// ## The clock
+
 // Opens and closes each market's days as they come due, until it's canceled.
 pub fn keep_time() {
   while tasks.sleep(tick) is :woke {
@@ -82,16 +119,21 @@ pub fn keep_time() {
       Shared,
       hall => hall.markets.keys_where((_, market) => market.is_due(now)),
     )
-    for name in due {
-      tasks.isolated(() => advance(name)) catch why { Log.line("a market couldn't advance: {why}") }
-    }
+    for name in due { advance_or_log(name, Clock.monotonic()) }
   }
 }
 
-fn advance(market_name: Str) {
+// For a caller that has to carry on, even if the market panics.
+fn advance_or_log(market_name: Str, now: MonotonicTime) {
+  tasks.isolated(() => advance(market_name, now)) catch why {
+    Log.line("a market couldn't advance: {why}")
+  }
+}
+
+// Does nothing if there's no such market.
+fn advance(market_name: Str, now: MonotonicTime) {
   shared_state.change(Shared, (hall, tx) => {
-    // Its last player may have left since it was found to be due.
-    if not hall.markets.has(market_name) { return }
-    hall.update(edit tx, market_name, market => market.advance(Clock.monotonic()))
+    if hall.markets.get(market_name)?.is_due(now) != true { return }
+    hall.update(edit tx, market_name, market => market.advance(now))
   })
 }

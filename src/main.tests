@@ -2,7 +2,7 @@
 // race can be repeated.
 import random
 import tasks
-import server/scenarios { checkpoint, close, send_sigterm, wait, write_bytes }
+import server/scenarios { checkpoint, close, send_sigterm, wait, write_bytes, write_bytes_until }
 
 fn with_server(scenario: fn()) {
   scenarios.run(main, settings: ["--listen", "127.0.0.1:8090"], scenario)
@@ -381,9 +381,7 @@ test "of clients that ask for a recap at once, only the one who stayed is shown 
 // ## The draw
 
 // Like `send`, but it doesn't wait for a reply, so the clock has no turn before the next step.
-fn send_now(connection: Str, text: Str) -> Text {
-  write_bytes(connection, text, 0s).bytes().utf8_lossy()
-}
+fn send_now(connection: Str, text: Str) { _ = write_bytes_until(connection, text, 0s, _ => true) }
 
 test "an offer that's repeated as the day comes due doesn't choose my seat" with scenarios {
   does_bo_quit = each(true, false)
@@ -391,8 +389,8 @@ test "an offer that's repeated as the day comes due doesn't choose my seat" with
     var best_seats = 0
     for i in 0..300 {
       for name in ["ann", "bo"] { join(name, "m{i}") }
-      _ = send_now("ann", "ready\n")
-      if does_bo_quit { _ = send_now("bo", "quit\n") } else { wait(30s) }
+      send_now("ann", "ready\n")
+      if does_bo_quit { send_now("bo", "quit\n") } else { wait(30s) }
       wait(1ms)
       screen = send("ann", "sell dhudi roble 999\n".repeat(15))
       expect screen.contains("You are a broker.")
@@ -415,6 +413,7 @@ SeededRandom is Random {
 
 // What `look` shows a player of who sits where, and of what the camels are worth.
 fn seen_of_draw(name: Str) -> List<Text> {
+  wait(1s)  // So that an opening screen that's due isn't taken for part of the reply.
   _ = receive(name)
   send(name, "look\n")
     .lines()
@@ -430,19 +429,19 @@ fn play_draws(seed: Int, is_noisy: Bool) -> List<Text> {
   for _ in 0..40 {
     name = names[rng.below(4)]
     if here.add(name) {
-      _ = send_now(name, "join {name}\n")
+      send_now(name, "join {name}\n")
     } else {
       match rng.below(10) {
-        0..=3 => _ = send_now(name, "ready\n")
-        4 | 5 => _ = send_now(name, "done\n")
+        0..=3 => send_now(name, "ready\n")
+        4 | 5 => send_now(name, "done\n")
         6 | 7 => {
-          _ = send_now(name, "quit\n")
+          send_now(name, "quit\n")
           wait(1ms)
           close(name)
           here.swap_remove(name)
         }
         8 => {
-          _ = send_now(name, "ready\n")
+          send_now(name, "ready\n")
           wait(30s)
         }
         else => seen.append(seen_of_draw(name))
@@ -451,7 +450,7 @@ fn play_draws(seed: Int, is_noisy: Bool) -> List<Text> {
 
     wait(1ms)
     (sender, line) = (names[rng.below(4)], ["sell gool nobody 5", "join abdi"][rng.below(2)])
-    if is_noisy { _ = send_now(sender, "{line}\n") }
+    if is_noisy { send_now(sender, "{line}\n") }
     wait(1ms)
   }
 

@@ -168,21 +168,8 @@ pub fn Market.leave(edit self, id: PlayerId, now: MonotonicTime) {
 
 // ## Moves
 
-pub fn Market.play(edit self, id: PlayerId, move: Move, now: MonotonicTime) {
-  // **Recap.** Beyond what the clock was due to do anyway, it only tells its player something.
-  claim if move is :recap and not (old self).is_due(now) {
-    identical(self, Market { ..old self, notices: @notices })
-      and every at, notice in @notices { at < old @notices.size or notice.to == id }
-  }
-
-  claim identical(@last_call, old @last_call) or Market.end_day called
-
-  @advance(now)  // So that a late offer can't get in before the closing call is made.
-  @make_move(id, move, now)
-  @advance(now)
-}
-
-fn Market.make_move(edit self, id: PlayerId, move: Move, now: MonotonicTime) {
+// The day has to have been advanced to `now`, or a late offer could get in before the closing call.
+pub fn Market.make_move(edit self, id: PlayerId, move: Move, now: MonotonicTime) {
   // **Own seat.** A move offers just what its line said, and only from its player's seat.
   claim before Trading.offer(_, offer) {
     move is :offer(side, camel, other, price)

@@ -33,7 +33,8 @@ fn Market.is_here(self, player: Int) -> Bool { @players.any(it => Int(it.id) == 
 
 fn Market.send(edit self, player: Int, line: Str) {
   some(:play(move)) = commands.parse(line) else panic("not a move: {line}")
-  @play(PlayerId(player), move, Clock.monotonic())
+  @make_move(PlayerId(player), move, Clock.monotonic())
+  @advance(Clock.monotonic())
 }
 
 // Sends a line, and returns who was told what because of it.
@@ -533,16 +534,6 @@ test "however people come and go, all who had a seat are ranked, and the best wi
     most = sums.values().max()
     expect market.named_winners() == sums.keys().filter(name => sums[name] == most).sorted()
   }
-}
-
-test "an offer at the closing call is too late, even if the call hasn't been made yet" {
-  var market = full_market()
-  market.send(0, "sell dhudi p4 50")
-  market.send(0, "sell cawlo p4 50")
-  closes_at = market.open_day().opened_at + 3m
-  market.play(PlayerId(4), :offer(:buy, :dhudi, "p0", 50), closes_at - 1ms)
-  expect market.transcript(4).contains("Handshake")
-  expect market.play(PlayerId(4), :offer(:buy, :cawlo, "p0", 50), closes_at) fails :not_open
 }
 
 // ## Regulars

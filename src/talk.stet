@@ -29,11 +29,7 @@ pub const options: listener.Options = listener.Options {
 }
 
 // However the connection ends, even in a panic, its Member is dropped, and the player leaves.
-unique type Member { market: Text, id: PlayerId } cleanup leave(market, id)
-
-fn leave(market_name: Str, id: PlayerId) {
-  shared_state.change(Shared, (state, tx) => state.leave(edit tx, market_name, id))
-}
+unique type Member { market: Text, id: PlayerId } cleanup hall.leave(market, id)
 
 pub fn handle_connection(edit connection: listener.Connection) {
   connection.send("{greeting}\n")
@@ -65,7 +61,7 @@ fn admit(edit connection: listener.Connection) -> Member? {
       line = connection.read_line(max_line_size) catch :too_long { skip_long_line(edit connection) }
       match commands.parse(line) else continue {
         :join(name, market_name) => {
-          id = shared_state.change(Shared, (state, tx) => state.join(edit tx, market_name, name))
+          id = hall.join(market_name, name)
           return Member { market: market_name, id }
         }
         :play(_) => fail Refusal.join_first
@@ -103,9 +99,7 @@ fn make_move(
     if tasks.sleep(delay) is not :woke { fail listener.EndReason.draining }
   }
 
-  shared_state.change(Shared, (state, tx) => {
-    state.update(edit tx, member.market, market => market.play(member.id, move, Clock.monotonic()))
-  })
+  hall.play(member.market, member.id, move)
 }
 
 fn skip_long_line(edit connection: listener.Connection) -> never {
