@@ -4,8 +4,10 @@ import random
 import tasks
 import server/scenarios { checkpoint, close, send_sigterm, wait, write_bytes, write_bytes_until }
 
-fn with_server(scenario: fn()) {
-  scenarios.run(main, settings: ["--listen", "127.0.0.1:8090"], scenario)
+fn with_server(scenario: fn()) { with_days_of("3m", scenario) }
+
+fn with_days_of(length: Str, scenario: fn()) {
+  scenarios.run(main, settings: ["--listen", "127.0.0.1:8090", "--day", length], scenario)
 }
 
 // Sends text on the named connection, which stays open, and returns what arrives within a second.
@@ -469,4 +471,43 @@ test "no refused line changes who gets which seat, or what anything is worth" (s
   }
 
   expect runs[0] == runs[1]
+}
+
+// ## News before refusals
+
+test "if my bid was taken just before I withdraw it, I hear of the handshake first" with scenarios {
+  herders = ["deeqa", "sahra", "nimco"]  // Any of them may have dhudi.
+  with_server(() => {
+    var handshakes = 0
+    for i in 0..30 {
+      join("ann", "m{i}")
+      send_now("ann", "ready\n{herders.map(name => "buy dhudi {name} 400\n").join("")}")
+      wait(650ms)
+      heard = send("ann", herders.map(name => "withdraw dhudi {name}\n").join(""))
+      (before, after) = heard.cut_text("* Handshake: you buy dhudi")
+      if after is not none {
+        handshakes += 1
+        expect not before.contains("No: you have no such offer standing.")
+      }
+
+      close("ann")
+    }
+
+    expect handshakes > 0
+  })
+}
+
+test "a look just after the day's end gets the whole closing call, and then its refusal"
+    with scenarios {
+  with_days_of("1s", () => {
+    join("ann")
+    wait(each(0ms, 50ms, 100ms, 150ms))  // The day opens at any point between two ticks.
+    send_now("ann", "ready\n")
+    wait(1010ms)
+    heard = send("ann", "look\n")
+    expect heard.count("== The closing call ==") == 1
+    expect heard.ends_with(
+      "\nFor the next day, say: ready\nNo: the market isn't open. For the next day, say: ready\n"
+    )
+  })
 }
