@@ -3,6 +3,7 @@
 import random
 import tasks
 import server/scenarios { checkpoint, close, send_sigterm, wait, write_bytes, write_bytes_until }
+import ./refusals { Refusal }
 
 fn with_server(scenario: fn()) { with_days_of("3m", scenario) }
 
@@ -509,5 +510,69 @@ test "a look just after the day's end gets the whole closing call, and then its 
     expect heard.ends_with(
       "\nFor the next day, say: ready\nNo: the market isn't open. For the next day, say: ready\n"
     )
+  })
+}
+
+// What a player can tell from the lines so far, if all of their moves are for one camel and person.
+data Knowledge {
+  is_open: Bool = false,
+  has_offer: Bool = false,
+  has_agreed: Bool = false,
+  is_passing: Bool = false,
+  has_other_left: Bool = false,
+}
+
+// Takes in one line. A refusal mustn't be a surprise.
+fn Knowledge.hear(edit self, line: Str) {
+  if line.ends_with(" is open ==") { self = Knowledge { is_open: true } }
+  if line == "== The closing call ==" { self = Knowledge {} }
+  if line.starts_with("You bid ") or line.starts_with("You ask ") { @has_offer = true }
+  if line.starts_with("You withdraw ") { @has_offer = false }
+  if line.starts_with("You pass ") { @is_passing = true }
+  if line.starts_with("You stop passing ") { @is_passing = false }
+  if line.ends_with(" has left.") { @has_other_left = true }
+  if line.starts_with("* Handshake: ") {
+    self = Knowledge { ..self, has_offer: false, has_agreed: true, is_passing: false }
+  }
+
+  refusal = Refusal.all.first_where(it => line == "No: {it.message}") else return
+  expect match refusal {
+    :not_open => not @is_open
+    :already_open => @is_open
+    :no_offer => not @has_offer
+    :already_agreed | :already_dealt => @has_agreed
+    :no_pass => not @is_passing
+    :not_listening => @has_other_left
+    else => true
+  }
+}
+
+test "whatever two players send, and whenever, each hears the news before a refusal that rests on it" (
+  seed: Int,
+) with scenarios {
+  with_days_of("2s", () => {
+    players = [("ann", "sell", "bo"), ("bo", "buy", "ann")]
+    for (name, _, _) in players { join(name) }
+    transcripts = tasks.map(players, ((name, side, other)) => {
+      lines = ["ready", "done", "look", "{side} gool {other} 80", "withdraw gool {other}"].map(
+        line => "{line}"
+      ) + ["pass gool 5", "pass gool off", "say {other} hi"]
+
+      // They send enough to be slowed down, so news also comes while a line is waiting its turn.
+      var rng = random.new(seed +% name.size), heard = ""
+      for _ in 0..rng.between(5, 15) {
+        wait(1ms * rng.below(400))
+        burst = List.filled_by(rng.between(1, 12), _ => "{lines[rng.below(lines.size)]}\n")
+        heard += write_bytes(name, burst.join(""), 0s).bytes().utf8_lossy()
+      }
+
+      goodbye = write_bytes_until(name, "quit\n", 1m, reply => reply.is_closed())
+      heard + goodbye.bytes().utf8_lossy()
+    })
+
+    for heard in transcripts {
+      var knowledge = Knowledge {}
+      for line in heard.lines() { knowledge.hear(line) }
+    }
   })
 }
