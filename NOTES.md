@@ -20,6 +20,7 @@
 14. `recap` changes nothing in the market, and nobody else hears of it.
 15. If I heard a closing call and have stayed since, each part of its `recap` is word for word what I heard, whatever has happened since.
 16. No refused line, from anyone, changes who gets which seat, or what anything is worth.
+17. Before I'm refused, I've been sent all the news for me that the refusal rests on.
 
 ## Other rules
 - Nobody is told during the day that a chain is complete.

@@ -92,7 +92,7 @@ fn Hall.update<E>(edit self, edit tx: Tx, market_name: Str, change: fn(edit Mark
 
 // ## Outboxes
 
-fn Hall.post(edit self, edit tx: Tx, id: PlayerId, text: Str) {
+pub fn Hall.post(edit self, edit tx: Tx, id: PlayerId, text: Str) {
   edit outbox = @outboxes.at_to_edit(id)
   if outbox.is_last { return }
   outbox.is_last = outbox.text.size + text.size > max_outbox_size

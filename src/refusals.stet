@@ -32,3 +32,5 @@ pub table Refusal | message: Str {
   no_pass         | "you aren't passing that camel on."
   passing         | "you are passing that camel on. To stop, say: pass CAMEL off"
 }
+
+pub fn Refusal.reply(self) -> Text { "No: {@message}" }

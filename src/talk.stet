@@ -48,7 +48,8 @@ pub fn handle_connection(edit connection: listener.Connection) {
         :quit => return
       }
     } catch Refusal(refusal) {
-      refuse(edit connection, refusal)
+      // It waits its turn in the outbox, behind any news that explains it.
+      shared_state.change(Shared, (state, tx) => state.post(edit tx, member.id, refusal.reply()))
     }
   }
 }
@@ -69,7 +70,7 @@ fn admit(edit connection: listener.Connection) -> Member? {
         :quit => return none
       }
     } catch Refusal(refusal) {
-      refuse(edit connection, refusal)
+      connection.send("{refusal.reply()}\n")
     }
   }
 }
@@ -105,10 +106,6 @@ fn make_move(
 fn skip_long_line(edit connection: listener.Connection) -> never {
   connection.skip_line()
   fail Refusal.too_long
-}
-
-fn refuse(edit connection: listener.Connection, refusal: Refusal) {
-  connection.send("No: {refusal.message}\n")
 }
 
 // The listener calls this whenever a connection ends, unless handle_connection returned normally.
