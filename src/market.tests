@@ -441,6 +441,33 @@ test "a kept place turns nobody away, and its owner can still come back to anoth
   expect market.arrive(100, "p7") fails :market_full
 }
 
+test "a newcomer gets the old place of someone who's back in another, and not an absent player's" {
+  var market = market_of(12)
+  for line in ["ready", "done"] { market.all_say(line) }
+  market.depart(5)
+  market.arrive(20, "xx")
+  market.depart(7)
+  market.arrive(5, "p5")
+  market.depart(20)
+  market.depart(3)
+  market.arrive(21, "yy")
+  market.arrive(3, "p3")
+
+  var jobs = Map<Int, List<Text>>()
+  for _ in 2..=4 {
+    market.all_say("ready")
+    for id in [3, 21, 5] {
+      jobs.get_or_insert(id, []).push(seats.role(market.seat_of(PlayerId(id))).name)
+    }
+
+    market.all_say("done")
+  }
+
+  expect jobs[3] == ["broker", "broker", "buyer"]
+  expect jobs[21] == ["buyer", "herder", "broker"]
+  expect jobs[5] == ["broker", "broker", "buyer"]
+}
+
 test "a place is kept only until the fair ends" {
   var market = market_of(2)
   for line in ["ready", "done"] { market.all_say(line) }
