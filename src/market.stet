@@ -123,6 +123,20 @@ pub fn Market.join(edit self, id: PlayerId, name: Name, now: MonotonicTime) {
   claim identical(@phase, old @phase)
   claim identical(@last_call, old @last_call)
 
+  // **Places.** Someone who comes back has their own place if it's free. Otherwise nobody takes an
+  // absent player's place while there's a free one that nobody is coming back to.
+  claim if succeeds {
+    @players.last() is some(joined)
+      and joined.name == name
+      and if @kept_places.get(name) is some(own) and is_free(own, old @players) {
+        joined.place == own
+      } else {
+        not is_absent_players(joined.place, old self) or every other: Place {
+          not is_free(other, old @players) or is_absent_players(other, old self)
+        }
+      }
+  }
+
   if regular_names.has(name) or @players.any(player => player.name == name) {
     fail Refusal.name_taken
   }
@@ -139,6 +153,16 @@ pub fn Market.join(edit self, id: PlayerId, name: Name, now: MonotonicTime) {
 
   @tell(id, "Welcome to the market at {@name}, {name}.\n{next_step}")
   if @phase is :opening(at) { @tell(id, opening_countdown(at - now)) }
+}
+
+spec fn is_free(place: Place, players: [Player]) -> Bool {
+  every player in players { player.place != place }
+}
+
+spec fn is_absent_players(place: Place, market: Market) -> Bool {
+  any owner, kept in market.kept_places {
+    kept == place and every player in market.players { player.name != owner }
+  }
 }
 
 // The time may have run out, if the clock hasn't yet got round to opening the day.
