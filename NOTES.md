@@ -48,7 +48,7 @@
 - If a player leaves or is cut off, their handshakes stand, and a regular plays their seat for the rest of the day. It may replace their offers with cheaper asks or higher bids, and its deals count toward their total. They can't get that seat back, since nothing proves who they are.
 - A fair's totals go by name, so someone who comes back under the same name keeps theirs. The standings list everyone, player or regular, who has had a seat in this fair, and the ranks and winners are among all of them. Those who tie all win.
 - In the standings, someone who had no seat that day is marked `(away today)`. Among equal totals they come after the seated, in alphabetical order, with digits before letters.
-- An absent player's place is kept until the fair ends, so their jobs carry on in order when they come back. A newcomer gets it only if no other is free. Its owner then gets another, and may have a job again.
+- An absent player's place is kept until the fair ends, so their jobs carry on in order when they come back. A newcomer gets it only if no other is free. Its owner then gets another, and may have a job again. While they're there, their old place is kept for nobody.
 - A market ends when its last player leaves. Anyone who knows its name can join it.
 - Names aren't protected for now, so anyone who takes an absent player's name gets their total, and their handshakes in `recap`, without prices. One person may take several places, and deal between them.
 - A name is 2 to 12 ASCII letters or digits, and begins with a letter. Case is ignored, and the twelve regulars' names are taken.

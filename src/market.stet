@@ -111,12 +111,16 @@ fn Market.player(self, id: PlayerId) -> edit Player {
 
 fn Market.has_player(self, seat: Seat) -> Bool { @players.any(player => player.seat == seat) }
 
-// Someone who comes back has their own place again. A place that's kept for someone else is given
-// away only if no other is free. Returns none if the market is full.
+fn Market.has_name(self, name: Name) -> Bool { @players.any(player => player.name == name) }
+
+// Someone who comes back has their own place again. A place that's kept for someone who's absent is
+// given away only if no other is free. Returns none if the market is full.
 fn Market.place_for(self, name: Name) -> Place? {
   free = seats.places.filter(place => not @players.any(player => player.place == place))
   if @kept_places.get(name) is some(own) and free.has(own) { return own }
-  free.first_where(place => not @kept_places.any((_, kept) => kept == place)) else free.first()
+  free.first_where(
+    place => not @kept_places.any((owner, kept) => kept == place and not @has_name(owner))
+  ) else free.first()
 }
 
 pub fn Market.join(edit self, id: PlayerId, name: Name, now: MonotonicTime) {
@@ -137,10 +141,7 @@ pub fn Market.join(edit self, id: PlayerId, name: Name, now: MonotonicTime) {
       }
   }
 
-  if regular_names.has(name) or @players.any(player => player.name == name) {
-    fail Refusal.name_taken
-  }
-
+  if regular_names.has(name) or @has_name(name) { fail Refusal.name_taken }
   place = @place_for(name) else fail Refusal.market_full
 
   if @allow_news(now) { @announce("{name} has come to the market.") }
