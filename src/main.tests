@@ -576,3 +576,29 @@ test "whatever two players send, and whenever, each hears the news before a refu
     }
   })
 }
+
+// ## The warning
+
+test "a one-second day has one warning and then its call, whenever it opens" with scenarios {
+  with_days_of("1s", () => {
+    for i in 0..120 {
+      send_now("ann{i}", "join ann m{i}\nready\n")
+      wait(5ms)
+    }
+
+    wait(2s)
+    for i in 0..120 {
+      heard = receive("ann{i}")
+      (before, after) = heard.cut_text("== The closing call ==")
+      expect after is not none and before.contains("\n! The closing call is in 0:0")
+      expect heard.count("\n! ") == 1
+    }
+  })
+}
+
+test "a day that ends at once has no warning" with scenarios {
+  with_server(() => {
+    heard = send("ann", "join ann\nready\ndone\n")
+    expect heard.contains("== The closing call ==") and not heard.contains("\n! ")
+  })
+}
