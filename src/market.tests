@@ -563,6 +563,41 @@ test "however people come and go, all who had a seat are ranked, and the best wi
   }
 }
 
+test "however long a day is and however late the clock, it has one warning if it reaches its last sixth" (
+  seed: Int,
+) {
+  var rng = random.new(seed)
+  length = each(1s, 1300ms, 3m, 20m)
+  var market = Market("burco", length)
+  market.arrive(0, "ann")
+  market.send(0, "ready")
+  opened_at = market.open_day().opened_at
+
+  // The clock looks in at any times at all, until the day ends or ann says that she's done.
+  done_at = each(length * rng.below(1200) / 1000, length * 5 / 6, length * 5 / 6 - 1us, length * 3)
+  var elapsed = 0s, warned_at: Duration? = none
+  while market.phase is :open(_) {
+    elapsed = min(elapsed + length * rng.below(1500) / 1000, done_at)
+    if elapsed >= length * 5 / 6 and warned_at is none { warned_at = elapsed }
+    market.advance(opened_at + elapsed)
+    if elapsed == done_at and market.phase is :open(_) {
+      market.make_move(PlayerId(0), :done, opened_at + elapsed)
+      market.advance(opened_at + elapsed)
+    }
+  }
+
+  expected = warned_at.map(at => {
+    seconds = max((length - at).ms(), 0).ceil_div(1000)
+    "! The closing call is in {seconds / 60}:{(seconds % 60).zero_pad(2)}."
+  })
+
+  heard = market.transcript(0)
+  before_call = heard.cut_text("== The closing call ==").0
+  expect before_call.lines().first_where(line => line.starts_with("! ")).map(it => "{it}")
+    == expected
+  expect heard.count("\n! ") <= 1
+}
+
 // ## Regulars
 
 // Plays a day in which the only player does nothing, and returns it as it stood at the last beat.
