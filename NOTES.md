@@ -40,7 +40,8 @@
 - A missed trade reveals what the unsold camel was worth to its herder and to that buyer. A sold camel's worths are never shown.
 - A market keeps only its latest closing call for `recap`, until the next one, even into a new fair. Before its first, `recap` is refused.
 - `recap` shows a handshake's price only on the connection that held that seat at the call. Anyone else who has that seat's name is shown its handshakes without prices, as in `buy gool from bo: SETTLED`. That includes void ones, and those that a regular made there.
-- An offer that arrives at the closing call or after it is refused. There's a warning when a sixth of the day is left.
+- An offer that arrives at the closing call or after it is refused.
+- There's one warning, before the call, when a sixth of the day is left. If it's late, it may say `0:00`. A day that ends before its last sixth has none.
 - `done` can't be taken back, but a player who is done can still trade until the call.
 - Someone who joins during the countdown to a day is told, alone and after their welcome, how many seconds are left. That's rounded up, and is at least 1.
 - A day opens as soon as it's due, so someone who joins just after that has no seat in it, and someone who leaves just after has one.

@@ -39,7 +39,8 @@ pub fn Day.next_beat_at(self) -> MonotonicTime {
   @opened_at + @length * (@beats_played + 1) / beats_per_day
 }
 
-pub fn Day.time_left(self, now: MonotonicTime) -> Duration { @opened_at + @length - now }
+// The clock may be late, and only come to the warning once the time has run out.
+pub fn Day.time_left(self, now: MonotonicTime) -> Duration { max(@opened_at + @length - now, 0s) }
 
 // Finds one of a seat's acquaintances by name.
 pub fn Day.acquaintance(self, seat: Seat, name: Str) -> Seat {

@@ -547,11 +547,11 @@ fn Market.play_beat(edit self, now: MonotonicTime) {
   if not @has_player(seat) { @make_offers(@open_day().regular_offers(seat)) }
 
   :open(today) = edit @phase else panic("only an open day has beats")
-  is_on_time = today.next_beat_at() <= now < today.opened_at + today.length
+  is_early = now < today.next_beat_at()  // Everyone is done, so the day is being played out.
   today.beats_played += 1
   if today.is_over() {
     @end_day()
-  } else if today.beats_played == day.warning_beat and is_on_time {
+  } else if today.beats_played == day.warning_beat and not is_early {
     @announce("! {screens.countdown(today, now)}")
   }
 }
