@@ -1,7 +1,7 @@
 # Notes
 
 ## Open questions
-- Should someone who comes back see their prices in `recap`? For now they see each handshake and what became of it, without its price. Anyone can take an absent player's name, so showing prices by name would break rule 1. It would take a way to prove who they are, such as a password.
+- Rule 18 is about whoever comes back first, who always has their own place. In a fair of more than twelve people, two may have played from one place, and the second to come back then gets another, as in any market. Should they be given one with the same order of jobs, if there is one?
 
 ## Rules that must always hold
 1. The server never tells me a price between two other people. Until the closing call, it doesn't even tell me that they've dealt.
@@ -21,6 +21,7 @@
 15. If I heard a closing call and have stayed since, each part of its `recap` is word for word what I heard, whatever has happened since.
 16. No refused line, from anyone, changes who gets which seat, or what anything is worth.
 17. Before I'm refused, I've been sent all the news for me that the refusal rests on.
+18. If I come back to a kept market, I have my whole total, and my jobs go on in order.
 
 ## Other rules
 - Nobody is told during the day that a chain is complete.
@@ -50,8 +51,11 @@
 - A fair's totals go by name, so someone who comes back under the same name keeps theirs. The standings list everyone, player or regular, who has had a seat in this fair, and the ranks and winners are among all of them. Those who tie all win.
 - In the standings, someone who had no seat that day is marked `(away today)`. Among equal totals they come after the seated, in alphabetical order, with digits before letters.
 - An absent player's place is kept until the fair ends, so their jobs carry on in order when they come back. A newcomer gets it only if no other is free. Its owner then gets another, and may have a job again. While they're there, their old place is kept for nobody.
-- A market ends when its last player leaves. Anyone who knows its name can join it.
-- Names aren't protected for now, so anyone who takes an absent player's name gets their total, and their handshakes in `recap`, without prices. One person may take several places, and deal between them.
+- Anyone who knows a market's name can join it.
+- If a market's last player says `quit`, it ends at once. If they go in any other way, regulars finish an open day at once, and a countdown is called off. The market is then kept for ten minutes, if it has had a closing call, counting that day's. Otherwise it ends.
+- If a player named in its latest standings joins a kept market, even one marked as away, it carries on, with its totals, places and `recap`. After the welcome, they hear that it was kept. Anyone else who joins first gets a new market, and the kept one ends. A refused `join` ends nothing.
+- At most 1,000 markets are kept. For one more, the one that's been empty longest ends.
+- Names aren't protected, and there are to be no passwords. So anyone who takes an absent player's name gets their total, their kept market, and their handshakes in `recap`, without prices. One person may take several places, and deal between them.
 - A name is 2 to 12 ASCII letters or digits, and begins with a letter. Case is ignored, and the twelve regulars' names are taken.
 - A regular knows only what a player in its seat would. It takes a turn 24 times a day, and asks for less as the day goes on. It takes any offer that leaves it two thirds of the gain that it hopes for just then, so it may give me a better price than my rival's.
 - A regular broker works out its asks from the least that it can buy for, and its bids from the most that it can sell for, and never from my rival's price. It holds back an offer that could lose it money.
