@@ -3,6 +3,7 @@
 import random
 import tasks
 import server/scenarios { checkpoint, close, send_sigterm, wait, write_bytes, write_bytes_until }
+import ./camels { Camel }
 import ./refusals { Refusal }
 
 fn with_server(scenario: fn()) { with_days_of("3m", scenario) }
@@ -600,5 +601,171 @@ test "a day that ends at once has no warning" with scenarios {
   with_server(() => {
     heard = send("ann", "join ann\nready\ndone\n")
     expect heard.contains("== The closing call ==") and not heard.contains("\n! ")
+  })
+}
+
+// ## Kept markets
+
+const kept_line = "The market was kept for you. To see the last closing call, say: recap\n"
+
+fn usual_welcome(name: Str) -> Text {
+  "Welcome to the market at burco, {name}.\nRegulars take any empty seats. When your friends are here, say: ready\n"
+}
+
+// Connects and joins, and returns all that's said after the greeting.
+fn come(name: Str) -> Text {
+  _ = receive(name)
+  send(name, "join {name}\n")
+}
+
+fn go(name: Str, has_quit: Bool = false) {
+  if has_quit { _ = send(name, "quit\n") }
+  close(name)
+  wait(1ms)
+}
+
+// A player's total, and what they gained that day, in the standings of a call.
+fn standing_of(name: Str, call: Str) -> (Int, Int) {
+  line = call.lines().first_where(line => line.contains(". {name} ")) else panic("no {name}")
+  words = line.words().list()
+  gain = if words[3] == "(away" { 0 } else { words[3].trim_prefix("(").to_int() }
+  (words[2].to_int() else panic("no total"), gain else panic("no gain"))
+}
+
+// Ann has played day 1 alone, and has shaken hands on day 2. Returns her total after day 1.
+fn play_into_second_day() -> Int {
+  join("ann")
+  _ = send("ann", "ready\n")
+
+  // At prices like these, her chains come first, and she makes a loss.
+  trade_with_all("ann", "buy", "You buy from ", 900)
+  trade_with_all("ann", "sell", "You sell to ", 1)
+  (total, _) = standing_of("ann", send("ann", "done\n"))
+  expect total < 0
+
+  _ = send("ann", "ready\n")
+  trade_with_all("ann", "buy", "You buy from ", 900)
+  total
+}
+
+// Offers a price for every camel to everyone on one side, and waits for a regular to take it.
+fn trade_with_all(name: Str, side: Str, prefix: Str, price: Int) {
+  screen = send(name, "look\n")
+  line = screen.lines().first_where(line => line.starts_with(prefix)) else panic("nobody")
+  others = line.trim_prefix(prefix).words().filter(word => not word.starts_with("("))
+  offers = others.flat_map(other => Camel.all.map(it => "{side} {it.name} {other} {price}\n"))
+  heard = send(name, offers.join(""))
+  wait(8s)
+  expect (heard + receive(name)).contains("* Handshake: you {side} ")
+}
+
+test "a lone player who's cut off and comes back goes on with their fair" with scenarios {
+  with_server(() => {
+    first_total = play_into_second_day()
+    go("ann")
+    wait(each(0s, 9m + 55s))
+    if each(false, true) {
+      expect send("abdi", "join abdi\n").contains("No: someone in that")
+    }
+
+    expect come("ann") == usual_welcome("ann") + kept_line
+    recap = send("ann", "recap\n")
+    expect recap.starts_with("== The closing call of day 2, again ==\n")
+    expect recap.contains("Your handshakes:\n  buy ") and not recap.contains(" for 900")
+
+    expect send("ann", "ready\n").contains("== Day 3 of 4 is open ==\nYou are a buyer.")
+    (total, third_gain) = standing_of("ann", send("ann", "done\n"))
+    expect total == first_total + standing_of("ann", recap).1 + third_gain
+  })
+}
+
+test "a lone player who's cut off on the last day can learn who won, and start a new fair"
+    with scenarios {
+  with_server(() => {
+    _ = send("ann", "join ann\n{"ready\ndone\n".repeat(3)}ready\n")
+    go("ann")
+    expect come("ann").ends_with(kept_line)
+    expect send("ann", "recap\n").contains("\n== The fair is won by ")
+    expect send("ann", "ready\n").contains("== Day 1 of 4 is open ==")
+  })
+}
+
+fn expect_new_market(name: Str) {
+  expect come(name) == usual_welcome(name)
+  expect send(name, "recap\n") == no_call_yet
+}
+
+test "a market isn't kept for someone who quit, or who's more than ten minutes late"
+    with scenarios {
+  with_server(() => {
+    _ = play_into_second_day()
+    has_quit = each(true, false)
+    go("ann", has_quit)
+    if not has_quit { wait(10m) }
+    expect_new_market("ann")
+    expect send("ann", "ready\n").contains("== Day 1 of 4 is open ==")
+  })
+}
+
+test "a market isn't kept if its first day never opened" with scenarios {
+  with_server(() => {
+    join("ann")
+    go("ann")
+    expect_new_market("ann")
+    expect send("ann", "ready\n").contains("== Day 1 of 4 is open ==")
+  })
+}
+
+test "a stranger who comes first gets a new market, and the kept one ends" with scenarios {
+  with_server(() => {
+    _ = play_into_second_day()
+    go("ann")
+    expect_new_market("di")
+    expect_new_market("ann")
+    expect send("ann", "who\n") == "Playing at burco: di, ann.\n"
+  })
+}
+
+test "a market is kept for someone who was away at its last call, too" with scenarios {
+  with_server(() => {
+    for name in ["ann", "bo"] { join(name) }
+    for line in ["ready\n", "done\n"] {
+      for name in ["ann", "bo"] { _ = send(name, line) }
+    }
+
+    go("bo", has_quit: true)
+    expect send("ann", "ready\n").contains("== Day 2 of 4 is open ==")
+    go("ann")
+
+    expect come("bo") == usual_welcome("bo") + kept_line
+    expect come("ann") == usual_welcome("ann")
+    _ = send("ann", "ready\n")
+    expect send("bo", "ready\n").contains("== Day 3 of 4 is open ==\nYou are a herder.")
+    expect receive("ann").contains("== Day 3 of 4 is open ==\nYou are a buyer.")
+  })
+}
+
+test "a countdown is called off when the last player is cut off" with scenarios {
+  with_server(() => {
+    join("ann")
+    _ = send("ann", "ready\ndone\n")
+    join("bo")
+    expect send("ann", "ready\n").contains("The day opens in 30s")
+    for name in ["ann", "bo"] { go(name) }
+    wait(each(0s, 1m))
+
+    expect come("ann") == usual_welcome("ann") + kept_line
+    wait(1m)
+    expect send("ann", "recap\n").starts_with("== The closing call of day 1, again ==\n")
+  })
+}
+
+test "a market is kept for a lone player who's dropped for silence" with scenarios {
+  with_server(() => {
+    _ = send("ann", "join ann\nready\ndone\n")
+    wait(31m)
+    expect receive("ann").ends_with("You have been silent for too long. Goodbye.\n")
+    close("ann")
+    expect come("ann").ends_with(kept_line)
   })
 }
