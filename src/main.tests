@@ -769,3 +769,94 @@ test "a market is kept for a lone player who's dropped for silence" with scenari
     expect come("ann").ends_with(kept_line)
   })
 }
+
+// A market as its rules describe it. `totals` and `jobs` are for the current fair, and `ranked`
+// has the players who are named in the latest standings.
+data PlainMarket {
+  here: List<Text> = [],
+  seated: List<Text> = [],
+  last_day: Int = 0,
+  ranked: List<Text> = [],
+  totals: Map<Text, Int> = Map(),
+  jobs: Map<Text, List<Text>> = Map(),
+  is_call_unread: Bool = false,
+}
+
+fn PlainMarket.close_day(edit self) {
+  for name in take replace(edit @seated, []) { @totals.get_or_insert(name, 0) += 0 }
+  @last_day = @last_day % 4 + 1
+  @ranked = @totals.keys()
+  @is_call_unread = true
+}
+
+// Checks a player's recap. Each total in a new call should be the one before it, and the day's
+// gain.
+fn PlainMarket.read_call(edit self, reader: Str) {
+  recap = send(reader, "recap\n")
+  if @last_day == 0 {
+    expect recap.ends_with(no_call_yet)
+    return
+  }
+
+  call = recap.cut_text("== The closing call of day {@last_day}, again ==").1 else panic("{recap}")
+  if not replace(edit @is_call_unread, false) { return }
+  for name in @ranked {
+    (total, gain) = standing_of(name, call)
+    expect total == replace(edit @totals[name], total) + gain
+  }
+
+  if @last_day == 4 {
+    @totals.clear()
+    @jobs.clear()
+  }
+}
+
+// Everyone gets ready. Each should have the job that follows from those that they've had.
+fn PlainMarket.open_day(edit self) {
+  for name in @here { send_now(name, "ready\n") }
+  @seated = @here
+  order = ["herder", "broker", "broker", "buyer"]
+  day = @last_day % 4
+  for name in @here {
+    screen = receive(name).cut_text("== Day {day + 1} of 4 is open ==\nYou are a ").1
+    edit jobs = @jobs.get_or_insert(name, ["", "", "", ""])
+    jobs[day] = (screen else panic("the day didn't open")).cut('.').0
+    expect [0, 1, 2, 3].any(
+      shift => [0, 1, 2, 3].all(at => jobs[at] == "" or jobs[at] == order[(at + shift) % 4])
+    )
+  }
+}
+
+test "however people come, quit and are cut off, a fair goes on just when it should, and whole" (
+  seed: Int,
+) with scenarios {
+  with_days_of("20m", () => {
+    var market = PlainMarket {}, rng = random.new(seed)
+    for _ in 0..25 {
+      name = ["ann", "ann", "bo", "cy"][rng.below(4)]
+      if not market.here.has(name) {
+        is_kept = market.here.is_empty() and market.ranked.has(name)
+        if market.here.is_empty() and not is_kept { market = PlainMarket {} }
+        expect come(name).contains(kept_line) == is_kept
+        market.here.push(name)
+      } else if market.seated.is_empty() and rng.below(3) > 0 {
+        market.open_day()
+      } else {
+        has_quit = rng.below(5) == 0
+        go(name, has_quit)
+        market.here.retain(other => other != name)
+        if not market.seated.is_empty() and not market.here.any(it => market.seated.has(it)) {
+          market.close_day()
+        }
+
+        if market.here.is_empty() {
+          absence = [0s, 1s, 1s, 10m - 5s, 10m][rng.below(5)]
+          wait(absence)
+          if has_quit or absence == 10m { market = PlainMarket {} }
+        }
+      }
+
+      if market.here.first() is some(reader) { market.read_call(reader) }
+    }
+  })
+}
