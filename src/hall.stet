@@ -1,11 +1,12 @@
 // The state that all connections share: the markets, and what each player has yet to be sent. A
 // change runs on a draft, so one that's refused or panics leaves no trace.
-import shared_state { SharedState, Table, Tx, Visitor }
+import shared_state { KeyQueue, SharedState, Table, Tx, Visitor }
 import tasks
 import ./commands { Move, Name }
 import ./market { Market, PlayerId }
 
 const max_outbox_size = 64 << 10  // A player who falls further behind than this is disconnected.
+const max_kept_markets = 1000
 const tick = 200ms
 const output_added = tasks.Notify.new()
 
@@ -14,17 +15,19 @@ pub shared port Shared = SharedState<Hall>
 // If `is_last` is set, the connection ends once the text has been sent.
 pub data Outbox { text: Text = "", is_last: Bool = false }
 
-// A market lasts only while it has a player, so the listener's limit on connections bounds both
-// tables.
+// `kept` names the markets that have no player, from the one that's been empty longest. The
+// listener's limit on connections bounds the other markets, and the outboxes.
 pub type Hall {
   day_length: Duration,
   markets: Table<Text, Market> = Table(),
+  kept: KeyQueue<Text> = KeyQueue(),
   outboxes: Table<PlayerId, Outbox> = Table(),
   joins: Int = 0,
 }
 
 fn Hall.visit_tables(edit self, edit visitor: Visitor) {
   @markets.visit(edit visitor)
+  @kept.visit(edit visitor)
   @outboxes.visit(edit visitor)
 }
 
@@ -54,13 +57,13 @@ pub fn play(market_name: Str, id: PlayerId, move: Move) {
 }
 
 // It's safe to call this again, as a cleanup may.
-pub fn leave(market_name: Str, id: PlayerId) {
+pub fn leave(market_name: Str, id: PlayerId, has_quit: Bool = false) {
   now = Clock.monotonic()
   advance_or_log(market_name, now)
-  shared_state.change(Shared, (hall, tx) => hall.leave(edit tx, market_name, id, now))
+  shared_state.change(Shared, (hall, tx) => hall.leave(edit tx, market_name, id, has_quit, now))
 }
 
-// Opens the market if it's new.
+// Starts a new market, unless one of that name has players, or was kept for this one.
 fn Hall.join(
   edit self,
   edit tx: Tx,
@@ -71,16 +74,43 @@ fn Hall.join(
   @joins += 1
   id = PlayerId(@joins)
   @outboxes.put(id, Outbox {})
-  if not @markets.has(market_name) { @markets.put(market_name, Market(market_name, @day_length)) }
+  @kept.remove(market_name)
+  if @markets.get(market_name)?.carries_on_for(name, now) != true {
+    @markets.put(market_name, Market(market_name, @day_length))
+  }
+
   @update(edit tx, market_name, market => market.join(id, name, now))
   id
 }
 
-fn Hall.leave(edit self, edit tx: Tx, market_name: Str, id: PlayerId, now: MonotonicTime) {
+fn Hall.leave(
+  edit self,
+  edit tx: Tx,
+  market_name: Str,
+  id: PlayerId,
+  has_quit: Bool,
+  now: MonotonicTime,
+) {
   if not @outboxes.has(id) { return }
   @update(edit tx, market_name, market => market.leave(id, now))
   @outboxes.remove(id)
-  if @markets.at(market_name).is_empty() { @markets.remove(market_name) }
+  if not @markets.at(market_name).is_empty() { return }
+
+  if has_quit or not @markets.at(market_name).is_kept(now) {
+    @markets.remove(market_name)
+  } else {
+    @kept.push_back(market_name)
+    @trim_kept(now)
+  }
+}
+
+// Ends the kept markets whose time has run out, and any that are over the limit.
+fn Hall.trim_kept(edit self, now: MonotonicTime) {
+  while @kept.first() is some(oldest)
+      and (@kept.size() > max_kept_markets or not @markets.at(oldest).is_kept(now)) {
+    @kept.remove(oldest)
+    @markets.remove(oldest)
+  }
 }
 
 // Changes a market, and posts whatever it has to tell its players.
@@ -111,10 +141,12 @@ pub fn Hall.take_outbox(edit self, id: PlayerId) -> Outbox {
 
 // ## The clock
 
-// Opens and closes each market's days as they come due, until it's canceled.
+// Opens and closes each market's days as they come due, and ends those that nobody came back to,
+// until it's canceled.
 pub fn keep_time() {
   while tasks.sleep(tick) is :woke {
     now = Clock.monotonic()
+    shared_state.change(Shared, (hall, _) => hall.trim_kept(now))
     due = shared_state.read(
       Shared,
       hall => hall.markets.keys_where((_, market) => market.is_due(now)),

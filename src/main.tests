@@ -783,7 +783,6 @@ data PlainMarket {
 }
 
 fn PlainMarket.close_day(edit self) {
-  for name in take replace(edit @seated, []) { @totals.get_or_insert(name, 0) += 0 }
   @last_day = @last_day % 4 + 1
   @ranked = @totals.keys()
   @is_call_unread = true
@@ -819,6 +818,7 @@ fn PlainMarket.open_day(edit self) {
   day = @last_day % 4
   for name in @here {
     screen = receive(name).cut_text("== Day {day + 1} of 4 is open ==\nYou are a ").1
+    @totals.get_or_insert(name, 0) += 0
     edit jobs = @jobs.get_or_insert(name, ["", "", "", ""])
     jobs[day] = (screen else panic("the day didn't open")).cut('.').0
     expect [0, 1, 2, 3].any(
@@ -845,9 +845,9 @@ test "however people come, quit and are cut off, a fair goes on just when it sho
         has_quit = rng.below(5) == 0
         go(name, has_quit)
         market.here.retain(other => other != name)
-        if not market.seated.is_empty() and not market.here.any(it => market.seated.has(it)) {
-          market.close_day()
-        }
+        was_seated = market.seated.has(name)
+        market.seated.retain(other => other != name)
+        if was_seated and market.seated.is_empty() { market.close_day() }
 
         if market.here.is_empty() {
           absence = [0s, 1s, 1s, 10m - 5s, 10m][rng.below(5)]
@@ -858,5 +858,20 @@ test "however people come, quit and are cut off, a fair goes on just when it sho
 
       if market.here.first() is some(reader) { market.read_call(reader) }
     }
+  })
+}
+
+test "of a player and a stranger who join a kept market at once, the first decides for both"
+    with scenarios {
+  with_server(() => {
+    _ = send("ann", "join ann\nready\n")
+    go("ann")
+    heard = simulate(
+      only: [],
+      () => tasks.map(["ann", "di"], name => send(name, "join {name}\nrecap\n") + receive(name)),
+    )
+    is_ann_first = heard[0].contains("di has come to the market.")
+    expect heard.map(text => text.contains(kept_line)) == [is_ann_first, false]
+    expect heard.all(text => text.contains("of day 1, again ==") == is_ann_first)
   })
 }

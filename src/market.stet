@@ -23,6 +23,11 @@ const regular_names: List<Name> = [
 // Once one player is ready, this is the longest that the others can keep them waiting.
 const max_wait_for_others = 30s
 
+// How long a market waits for someone to come back, once it's empty.
+const keeping_time = 10m
+
+const kept_notice = "The market was kept for you. To see the last closing call, say: recap"
+
 // The most that players are told of who has come, left or is ready. Anyone can cause that news, and
 // a new connection starts with a new allowance of moves, so the market needs a limit of its own.
 const news_limit = rate_limit.WindowLimit { n: 60, per: 12s }
@@ -43,6 +48,7 @@ type Phase = waiting | opening(at: MonotonicTime) | open(Day)
 // `days_played`, `totals` and `kept_places` are for the current fair. A place decides the order of
 // a player's jobs, so `kept_places` has the one from which each name last played.
 // `last_call` is frozen, since each move works on a copy of the market.
+// `kept_until` is only set while it's empty, and has a fair that someone could come back to.
 pub type Market {
   name: Name,
   day_length: Duration,
@@ -52,6 +58,7 @@ pub type Market {
   totals: Map<Name, Int> = Map(),
   kept_places: Map<Name, Place> = Map(),
   last_call: Frozen<Call>? = none,
+  kept_until: MonotonicTime? = none,
   notices: List<Notice> = [],
   recent_news: rate_limit.Window = rate_limit.Window.new(),
 }
@@ -65,6 +72,13 @@ pub type Market {
 pub fn Market.new(take name: Name, day_length: Duration) -> Market { Market { name, day_length } }
 
 pub fn Market.is_empty(self) -> Bool { @players.is_empty() }
+
+pub fn Market.is_kept(self, now: MonotonicTime) -> Bool { @kept_until is some(end) and now <= end }
+
+// Whether someone of this name would join this market, and not a new one in its place.
+pub fn Market.carries_on_for(self, name: Name, now: MonotonicTime) -> Bool {
+  not @is_empty() or (@is_kept(now) and @last_call is some(call) and call.ranked.has(name))
+}
 
 // ## Telling players
 
@@ -126,6 +140,7 @@ fn Market.place_for(self, name: Name) -> Place? {
 pub fn Market.join(edit self, id: PlayerId, name: Name, now: MonotonicTime) {
   claim identical(@phase, old @phase)
   claim identical(@last_call, old @last_call)
+  claim has_same_fair(self, old self)
 
   // **Places.** Someone who comes back has their own place if it's free. Otherwise nobody takes an
   // absent player's place while there's a free one that nobody is coming back to.
@@ -154,6 +169,14 @@ pub fn Market.join(edit self, id: PlayerId, name: Name, now: MonotonicTime) {
 
   @tell(id, "Welcome to the market at {@name}, {name}.\n{next_step}")
   if @phase is :opening(at) { @tell(id, opening_countdown(at - now)) }
+  if @kept_until.take() is not none { @tell(id, kept_notice) }
+}
+
+// **The fair lasts.** It's at the same day, and everyone has the same total and place.
+spec fn has_same_fair(a: Market, b: Market) -> Bool {
+  a.days_played == b.days_played
+    and identical(a.totals, b.totals)
+    and identical(a.kept_places, b.kept_places)
 }
 
 spec fn is_free(place: Place, players: [Player]) -> Bool {
@@ -178,10 +201,15 @@ pub fn Market.leave(edit self, id: PlayerId, now: MonotonicTime) {
     :open(was) => @phase is :open(today)
       and identical(today, Day { ..was, trading: today.trading })
       and identical(today.trading.cloth, was.trading.cloth)
-    :waiting | :opening(_) => identical(@phase, old @phase)
+    :waiting | :opening(_) => if @players.is_empty() {
+      @phase is :waiting
+    } else {
+      identical(@phase, old @phase)
+    }
   }
 
   claim identical(@last_call, old @last_call)
+  claim has_same_fair(self, old self)
 
   Player { name, seat, .. } = copy @player(id)
   @players.retain(player => player.id != id)
@@ -189,6 +217,11 @@ pub fn Market.leave(edit self, id: PlayerId, now: MonotonicTime) {
 
   // A seat is left at most once a day, and the others need to know that a regular now has it.
   if seat is not none or @allow_news(now) { @announce("{name} has left.") }
+  if not @is_empty() { return }
+
+  // An open day is now due to be played out by the regulars, and so will have a closing call.
+  if @phase is :opening(_) { @phase = :waiting }
+  if @phase is :open(_) or @last_call is not none { @kept_until = now + keeping_time }
 }
 
 // ## Moves
@@ -642,6 +675,7 @@ fn Market.write_call(self, today: Day, outcome: Closing, gains: [Int]) -> Call {
       seat => (today.names[seat], results.unpriced_receipt(today, outcome, seat)),
     ),
     standings: results.standings(today, gains, @totals),
+    ranked: @totals.keys(),
   }
 }
 

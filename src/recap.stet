@@ -7,12 +7,15 @@ import ./market { PlayerId }
 //
 // Anyone may take an absent player's name, so prices are only kept under a connection's id. What's
 // kept under a player's name is in `unpriced_receipts`.
+//
+// `ranked` has everyone who's named in the standings.
 pub data Call {
   day_number: Size,
   announcement: Text,
   receipts: Map<PlayerId, Text>,
   unpriced_receipts: Map<Name, Text>,
   standings: Text,
+  ranked: List<Name>,
 }
 
 pub fn Call.recap(self, reader: PlayerId, name: Name) -> Text {

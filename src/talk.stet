@@ -45,7 +45,7 @@ pub fn handle_connection(edit connection: listener.Connection) {
         :join(_, _) => fail Refusal.already_joined
         :play(move) => make_move(edit connection, edit allowance, member, move)
         :help => connection.send("{commands.help}\n")
-        :quit => return
+        :quit => return hall.leave(member.market, member.id, has_quit: true)
       }
     } catch Refusal(refusal) {
       // It waits its turn in the outbox, behind any news that explains it.
