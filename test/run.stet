@@ -3,9 +3,11 @@
 import exec
 import net
 import settings
+import tasks
 
 const full_market_count = 25
 const solo_market_count = 100
+const max_kept_markets = 1000
 const recap_count = 10
 const camels: List<Text> = ["dhudi", "cawlo", "siigo", "gool", "xiito", "idin"]
 
@@ -128,6 +130,28 @@ fn play_solo_fairs(port: net.Port) {
   for client in clients { _ = read_until(client, "The fair is won by") }
 }
 
+// Joins as ann, and hangs up on the reply to `line`. Returns all that was said.
+fn visit(port: net.Port, market: Str, line: Str, reply: Str) -> Text {
+  client = net.connect("127.0.0.1", port)
+  client.add("join ann {market}\n{line}\n".bytes)
+  read_until(client, reply)
+}
+
+// One more lone player than can be kept is cut off during a day.
+fn fill_kept_markets(port: net.Port) {
+  for i in 0..=max_kept_markets {
+    _ = visit(port, "kept{i}", "ready", "is open")
+    _ = tasks.sleep(if i == 0 or i == max_kept_markets { 1s } else { 0s })  // So that it's seen.
+  }
+
+  for i in 0..=max_kept_markets {
+    heard = visit(port, "kept{i}", "recap\nwho", "Playing at")
+    if heard.contains("The closing call of day 1, again") != (i > 0) {
+      panic("all but the first should be kept: {heard}")
+    }
+  }
+}
+
 fn main() {
   program = Env.get("PROGRAM") else panic("PROGRAM isn't set")
   port = settings.port("PORT") else panic("PORT isn't set")
@@ -139,6 +163,7 @@ fn main() {
   play_full_markets(port)
   play_passing_markets(port)
   play_solo_fairs(port)
+  fill_kept_markets(port)
 
   if exec.stop(server, :term, 10s) is not :exited(0) { panic("the server didn't stop cleanly") }
 }
