@@ -151,7 +151,10 @@ pub fn keep_time() {
       Shared,
       hall => hall.markets.keys_where((_, market) => market.is_due(now)),
     )
-    for name in due { advance_or_log(name, Clock.monotonic()) }
+    for name in due {
+      if tasks.is_canceled() { return }  // A shutdown leaves every open day due to be played out.
+      advance_or_log(name, Clock.monotonic())
+    }
   }
 }
 
