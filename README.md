@@ -50,6 +50,11 @@ A regular bargains with each acquaintance separately. A regular broker has to qu
 | `recap` | Shows the last closing call again, at any time, with or without a seat. If you've left and come back, it shows what became of your handshakes but not their prices, since anyone could have taken your name |
 | `who`, `help`, `quit` | Lists the players, explains the game, or leaves |
 
+### If you're cut off
+A regular plays your seat for the rest of the day. Join the same market under the same name, and you have your total, and a seat when the next day opens.
+
+If you were its last player, the regulars finish the day at once, and a market that has had a closing call is kept for ten minutes. It carries on if the first to join is named in its latest standings, and anyone else gets a new one. The server keeps the 1,000 that were left most recently. If the last player says `quit`, the market ends at once.
+
 ### Passing a camel on
 A broker can name a margin once, and stop copying prices from one side to the other. `pass gool 10` withdraws your typed offers for gool. It then asks each customer your suppliers' lowest ask plus 10, and bids each supplier your customers' highest bid less 10. Those offers follow every change at once. Others hear of them as yours, and you see them in `look`.
 
@@ -73,6 +78,11 @@ The proofs don't rule out a panic. They take as given the tables of who has whic
 - **The margins along a chain add up** to exactly the buyer's price minus the herder's, and each is that broker's sale less their purchase.
 - **The missed trades** are exactly those where the camel is unsold, and the buyer has room and values it above its herder. None of them had a complete chain.
 - **The winners** are exactly those whose total nobody else's beats, whether or not they had a seat on the last day (src/results.stet). That everyone who has had a seat has a total, and adding those up, are only tested.
+
+**Seats and places** (src/market.stet, src/main.stet)
+- **A refusal can't undo a day's draw.** Only the clock opens a day, in a step of its own that no player's move is part of. That a refused line changes no seat or worth in some other way is only tested.
+- **You get your own place back if it's free,** and nobody takes an absent player's place while there's a free one that's no absent player's. That each place is remembered for the right name, and decides the order of its jobs, is only tested.
+- **Joining or leaving a market changes no total, no remembered place, and not the count of days played.** When an empty market is kept, for whom and for how long are only tested.
 
 **Bargaining** (src/cloth.stet, src/market.stet)
 - **A deal is between acquaintances, at a price that both accepted.** It's the price that one had standing, and no worse for the other than the price they named. Offers that meet always become a deal, and no later move, regular's turn, arrival or departure changes it. The closing call is worked out from all of the day's deals.
@@ -102,7 +112,7 @@ That a whole day pays the margin, the order of a chain's handshakes, who is take
 That each opening screen goes to its own seat, that nothing else is added to the closing call, and that a refusal or other short reply gives nothing away are only tested. Nothing checks what a reply's timing gives away.
 
 **Recap** (src/market.stet, src/recap.stet, src/closing_secrecy.stet)
-- **`recap` changes nothing, and nobody else hears of it.** Like any move, it first lets the clock do whatever was due. It's refused exactly when the market has no call kept.
+- **`recap` changes nothing, and nobody else hears of it.** As with any move, the clock first does whatever was due, in a step of its own. It's refused exactly when the market has no call kept.
 - **The call is kept in the words that were said,** with each player's own handshakes. Once the day has ended, no move, regular's turn, arrival, departure or new day changes it, until the next closing call.
 - **A recap shows no price but your own.** Prices are kept only for the connection that had the seat at the call. Anyone who takes that name later can see whom it shook hands with, on which camels and what became of each, without prices.
 
@@ -117,5 +127,8 @@ A price is from 1 to 999, a name is well formed, and a day has six camels and tw
 - **Secrecy over a whole day.** Tests replay a day with other people's moves left out, or with the prices and worths that a seat may not know changed, and expect that seat to hear the same. One does so with a regular herder or buyer, leaving out the rivals' moves.
 - **A fair:** totals, ranks, who is listed as away, the winners' names, and the totals and jobs of players who leave and come back.
 - **Recaps over a fair and into the next,** as people leave and come back, are compared with what each heard. Someone who takes an absent player's name is shown the same whatever that player's prices were.
+- **Kept markets** are compared with a plain model, as people come, quit and are cut off: whether the fair carries on, its day, each total and the order of jobs.
+- **Refused lines.** The same comings and goings are played with and without them, and have to give the same seats and worths. While two players send lines at once, each refusal has to follow from the news that came before it.
+- **The warning** comes once on days of any length, however late the clock is, unless the day ends before its last sixth.
 - A regular broker's secret margins, that regulars alone sell 4.5 camels a day or more, and that a whole day leaves a regular broker no loss.
-- Parsing, a whisper's spaces, seating, the daily draw, the clock and its countdown, refusals, players who act at once, and clients that are silent or slow, flood or keep reconnecting. test/run.stet plays the busiest possible day in 25 full markets, on real sockets, with a burst of recaps from every player, and then a day in which every broker passes every camel.
+- Parsing, a whisper's spaces, seating, the daily draw, the clock and its countdown, refusals, players who act at once, and clients that are silent or slow, flood or keep reconnecting. test/run.stet plays the busiest possible day in 25 full markets, on real sockets, with a burst of recaps from every player, and then a day in which every broker passes every camel. It also leaves 1,001 markets to be kept.
