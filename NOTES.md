@@ -1,8 +1,5 @@
 # Notes
 
-## Open questions
-- Rule 18 is about whoever comes back first, who always has their own place. In a fair of more than twelve people, two may have played from one place, and the second to come back then gets another, as in any market. Should they be given one with the same order of jobs, if there is one?
-
 ## Rules that must always hold
 1. The server never tells me a price between two other people. Until the closing call, it doesn't even tell me that they've dealt.
 2. I deal only with my acquaintances, and I'm never bound to a price that's worse than the one I named. With a pass, what I name is the margin.
@@ -21,7 +18,7 @@
 15. If I heard a closing call and have stayed since, each part of its `recap` is word for word what I heard, whatever has happened since.
 16. No refused line, from anyone, changes who gets which seat, or what anything is worth.
 17. Before I'm refused, I've been sent all the news for me that the refusal rests on.
-18. If I come back to a kept market, I have my whole total, and my jobs go on in order.
+18. If I come back to a kept market, I have my whole total. If I'm the first back, my jobs go on in order, and later arrivals get places as in any market.
 
 ## Other rules
 - Nobody is told during the day that a chain is complete.
