@@ -52,6 +52,15 @@ test "a bad line is refused, and the connection carries on" with scenarios {
   })
 }
 
+test "a line may have 256 bytes before its newline, and no more" with scenarios {
+  with_server(() => {
+    join("ann")
+    expect send("ann", "{"who".pad_end(256)}\n") == "Playing at burco: ann.\n"
+    expect send("ann", "{"who".pad_end(257)}\n") == "No: that line is too long.\n"
+    expect send("ann", "who\n") == "Playing at burco: ann.\n"
+  })
+}
+
 test "a market holds twelve, and a dropped connection frees its place and name" with scenarios {
   with_server(() => {
     for i in 0..12 { join("player{i}") }
@@ -80,6 +89,29 @@ test "a shutdown says goodbye, and doesn't wait for an idle player" with scenari
     elapsed_ms = checkpoint().at - since.at
     expect elapsed_ms < 3000
     expect receive("ann") == "The server is shutting down. Goodbye.\n"
+  })
+}
+
+test "a day shorter than a second or longer than 20 minutes is a bad option" with scenarios {
+  length = each("999ms", "21m")
+  with_server(() => {
+    ending = scenarios.run_command("--listen 127.0.0.1:8091 --day {length}")
+    expect ending.exit_code == 2 and ending.stdout == ""
+    expect ending.stderr.lines().first() == "error: --day must be 1s to 20m"
+  })
+}
+
+test "a day may last 20 minutes" with scenarios {
+  with_days_of("20m", () => {
+    join("ann")
+    expect send("ann", "ready\n").contains("\nThe closing call is in 20:00.\n")
+  })
+}
+
+test "a second server on a port that's in use exits with 1" with scenarios {
+  with_server(() => {
+    expect scenarios.run_command("--listen 127.0.0.1:8090").exit_code == 1
+    join("ann")
   })
 }
 
@@ -158,6 +190,67 @@ test "someone who comes during a day hears its closing call, and plays the next"
     wait(1s)
     expect receive("bo").contains("== The closing call ==")
     expect send("bo", "ready\n").contains("== Day 2 of 4 is open ==")
+  })
+}
+
+test "between days, a move that needs a seat is refused, and nobody else hears of it"
+    with scenarios {
+  with_server(() => {
+    for name in ["ann", "bo"] { join(name) }
+    _ = receive("ann")
+    for line in ["done", "say bo hi", "withdraw gool bo"] {
+      expect send("ann", "{line}\n") == "No: the market isn't open. For the next day, say: ready\n"
+    }
+
+    expect receive("bo") == ""
+  })
+}
+
+test "a day ends once all who have seats are done, however often one of them says so"
+    with scenarios {
+  // The day is long, so that no regular makes an offer between these lines.
+  with_days_of("20m", () => {
+    for name in ["ann", "bo"] { join(name) }
+    for name in ["ann", "bo"] { _ = send(name, "ready\n") }
+    join("cy")
+    for line in ["done", "say bo hi"] {
+      expect send("cy", "{line}\n") == "No: you'll have a seat when the next day opens.\n"
+    }
+
+    expect send("cy", "ready\n") == "No: the market is already open.\n"
+
+    for _ in 0..2 { _ = send("ann", "done\n") }
+    expect receive("bo") == "cy has come to the market.\n{"ann is done for the day.\n".repeat(2)}"
+    expect receive("cy") == "ann is done for the day.\n".repeat(2)
+
+    calls = [send("bo", "done\n"), receive("ann"), receive("cy")]
+    expect calls.map(heard => heard.count("== The closing call ==")) == [1, 1, 1]
+    expect calls.map(heard => heard.contains("Your handshakes:")) == [true, true, false]
+  })
+}
+
+test "saying ready again doesn't put the opening off" with scenarios {
+  with_server(() => {
+    for name in ["ann", "bo"] { join(name) }
+    _ = send("ann", "ready\n")
+    wait(10s)
+    expect send("ann", "ready\n") == "ann is ready.\n"
+    wait(18.5s)
+    expect receive("ann") == ""  // This listens until the last half second.
+    wait(0.5s)
+    expect receive("ann").contains("== Day 1 of 4 is open ==")
+  })
+}
+
+test "the countdown goes on for the others if the only player who's ready quits" with scenarios {
+  with_server(() => {
+    for name in ["ann", "bo"] { join(name) }
+    _ = send("ann", "ready\nquit\n")
+    expect receive("bo").ends_with("ann has left.\n")
+    wait(28.5s)
+    expect receive("bo") == ""  // This listens until the last half second.
+    wait(0.5s)
+    expect receive("bo").contains("== Day 1 of 4 is open ==")
   })
 }
 
@@ -707,6 +800,16 @@ test "a market isn't kept for someone who quit, or who's more than ten minutes l
   })
 }
 
+test "a market that was kept ends if its player comes back and quits" with scenarios {
+  with_server(() => {
+    _ = send("ann", "join ann\nready\n")
+    go("ann")
+    expect come("ann") == usual_welcome("ann") + kept_line
+    go("ann", has_quit: true)
+    expect_new_market("ann")
+  })
+}
+
 test "a market isn't kept if its first day never opened" with scenarios {
   with_server(() => {
     join("ann")
@@ -742,6 +845,34 @@ test "a market is kept for someone who was away at its last call, too" with scen
     _ = send("ann", "ready\n")
     expect send("bo", "ready\n").contains("== Day 3 of 4 is open ==\nYou are a herder.")
     expect receive("ann").contains("== Day 3 of 4 is open ==\nYou are a buyer.")
+  })
+}
+
+test "of two who played from one place, the first back has it, and the second gets another"
+    with scenarios {
+  with_server(() => {
+    var names = List.filled_by(12, i => "p{i}")
+    for name in names { join(name) }
+    for line in ["ready\n", "done\n"] {
+      for name in names { _ = send(name, line) }
+    }
+
+    go("p3", has_quit: true)
+    join("xx")
+    names[3] = "xx"
+    for line in ["ready\n", "done\n"] {
+      for name in names { _ = send(name, line) }
+    }
+
+    for name in names { go(name) }
+    expect come("p3") == usual_welcome("p3") + kept_line
+    expect come("xx") == usual_welcome("xx")
+    for (day, p3_job, xx_job) in [(3, "broker", "buyer"), (4, "buyer", "herder")] {
+      _ = send("p3", "ready\n")
+      expect send("xx", "ready\n").contains("== Day {day} of 4 is open ==\nYou are a {xx_job}.")
+      expect receive("p3").contains("== Day {day} of 4 is open ==\nYou are a {p3_job}.")
+      for name in ["p3", "xx"] { _ = send(name, "done\n") }
+    }
   })
 }
 
