@@ -1,6 +1,6 @@
 import random
 import ./camels { Appraisal }
-import ./fixtures { plain_pen, shuffled_deals, varied_pen }
+import ./fixtures { deals_of, plain_pen, shuffled_deals, varied_pen }
 import ./cloth { Deal }
 import ./chains
 import ./regulars { SecretMargins }
@@ -37,11 +37,16 @@ fn Market.send(edit self, player: Int, line: Str) {
   @advance(Clock.monotonic())
 }
 
+// Who has been told what since the notices were last taken.
+fn Market.take_told(edit self) -> List<(Int, Text)> {
+  @take_notices().map(notice => (Int(notice.to), notice.text))
+}
+
 // Sends a line, and returns who was told what because of it.
 fn Market.answers(edit self, player: Int, line: Str) -> List<(Int, Text)> {
   _ = @take_notices()
   @send(player, line)
-  @take_notices().map(notice => (Int(notice.to), notice.text))
+  @take_told()
 }
 
 test "the day opens when everyone is ready, and the first to come is a broker" {
@@ -172,7 +177,7 @@ test "look shows a seat its own worths, offers and deals" {
   market.send(0, "sell cawlo p4 90")
   market.send(4, "buy cawlo p0 45")
   market.send(3, "buy cawlo p0 50")
-  expect market.answers(0, "look")[0].1 == """
+  expect market.look(0) == """
     You are a herder. Sell your two camels for more than they're worth to you.
     You sell to p3 (broker), p4 (broker).
       dhudi  lean, from p0's herd, worth 40 to you
@@ -188,13 +193,13 @@ test "look shows a buyer each camel's own grade and worth, and a broker no worth
   pen = varied_pen(seed)
   market.open_day().pen = pen
   buyer = each(seats.buyers)
-  screen = market.answers(buyer, "look")[0].1
+  screen = market.look(buyer)
   for at, appraisal in pen.appraisals {
     camel = "{Camel.all[at].name.pad_end(6)} {appraisal.grade.name}, from p{at / 2}'s herd"
     expect screen.contains("{camel}, worth {appraisal.values[buyer - 9]} to you\n")
   }
 
-  expect not market.answers(4, "look")[0].1.contains("worth")
+  expect not market.look(4).contains("worth")
 }
 
 test "someone who comes during the day can't see into a seat, even under its player's name" {
@@ -205,9 +210,10 @@ test "someone who comes during the day can't see into a seat, even under its pla
   expect market.answers(0, "sell dhudi p3 70") == [(0, "You ask p3 70 for dhudi.")]
 }
 
-fn Market.shake_hands(edit self, camel: Camel, seller: Seat, buyer: Seat, price: Int) {
-  @send(seller, "sell {camel.name} p{buyer} {price}")
-  @send(buyer, "buy {camel.name} p{seller} {price}")
+// Two players shake hands, wherever they're sitting.
+fn Market.shake_hands(edit self, camel: Camel, seller: Int, buyer: Int, price: Int) {
+  @send(seller, "sell {camel.name} {@player(PlayerId(buyer)).name} {price}")
+  @send(buyer, "buy {camel.name} {@player(PlayerId(seller)).name} {price}")
 }
 
 fn Market.all_say(edit self, line: Str) {
@@ -366,9 +372,14 @@ test "a leader who misses the last day is still ranked and wins, but isn't in th
   expect not market.transcript(0).contains("p4")
 }
 
-// One of twelve people leaves if they're in the market, and otherwise joins it.
-fn Market.come_or_go(edit self, person: Int) {
-  if @is_here(person) { @depart(person) } else { @arrive(person, "p{person}") }
+// Whoever is called "p{person}" leaves if they're in the market, and otherwise joins it. They join
+// as player `person`, unless `new_id` gives them a new connection.
+fn Market.come_or_go(edit self, person: Int, new_id: Int? = none) {
+  name: Name = "p{person}"
+  match @players.first_where(player => player.name == name).map(player => Int(player.id)) {
+    some(id) => @depart(id)
+    none => @arrive(new_id else person, name)
+  }
 }
 
 test "however twelve people come and go, nobody has a job more often than a fair allows" (
@@ -1173,8 +1184,7 @@ test "a regular takes a pass's bid as it would a typed one, and the pass sells a
   market.send(ann, "buy gool bo 80")
   expect read_look(market.look(bo)).has("gool you bid hal 70")
   market.advance(opened_at + 9s)
-  expect market.take_notices().map(notice => (Int(notice.to), notice.text))
-    == market.handshake(hal, bo, 70)[1..] + market.handshake(bo, ann, 80)
+  expect market.take_told() == market.handshake(hal, bo, 70)[1..] + market.handshake(bo, ann, 80)
 }
 
 // ## Bargaining, against a plain model
@@ -1294,7 +1304,7 @@ test "every reply to a bargain, and every look afterward, agrees with a plain mo
     expected =
       model.get_or_insert((step.camel, step.seller, buyer), Haggle {}).take_step(step, buyer)
     market.take_step(step)
-    told = market.take_notices().map(notice => (Int(notice.to), notice.text))
+    told = market.take_told()
     if expected.is_empty() {
       expect told.size == 1 and Refusal.all.any(refusal => refusal.message == told[0].1)
     } else {
@@ -1310,7 +1320,7 @@ test "every reply to a bargain, and every look afterward, agrees with a plain mo
   }
 
   for seat, items in shown {
-    expect read_look(market.answers(seat, "look")[0].1).sorted() == items.sorted()
+    expect read_look(market.look(seat)).sorted() == items.sorted()
   }
 }
 
@@ -1696,25 +1706,17 @@ test "as a day opens, each player is shown their own seat, and no other" {
   }
 }
 
-// The camel's worths and all of its prices are raised by the same amount.
-fn closed_market(raise: u8) -> Market {
-  var market = full_market()
-  market.open_day().pen.appraisals[0] = Appraisal {
-    grade: :lean,
-    worth: 40 + Int(raise),
-    values: [100 + Int(raise); 3],
-  }
-
-  for (seller, buyer, price) in [(0, 3, 50), (3, 6, 61), (6, 9, 83), (6, 10, 90)] {
-    market.shake_hands(:dhudi, seller, buyer, price + raise)
-  }
-
-  market.all_say("done")
-  market
+// A day on which dhudi's worths, and all of its prices, are raised by the same amount.
+fn raised_day(raise: Int) -> (List<Deal>, Pen) {
+  var pen = plain_pen
+  pen.appraisals[0] = Appraisal { grade: :lean, worth: 40 + raise, values: [100 + raise; 3] }
+  deals =
+    deals_of([(:dhudi, 0, 3, 50), (:dhudi, 3, 6, 61), (:dhudi, 6, 9, 83), (:dhudi, 6, 10, 90)])
+  (deals.map(deal => Deal { ..deal, price: deal.price + raise }), pen)
 }
 
 test "the closing call tells an outsider no price" (raise: u8) {
-  (plain, raised) = (closed_market(0), closed_market(raise))
+  (plain, raised) = (closed_after(raised_day(0)), closed_after(raised_day(raise)))
   for outsider in [1, 2, 4, 5, 7, 8, 11] {
     expect plain.transcript(outsider) == raised.transcript(outsider)
   }
@@ -1727,7 +1729,9 @@ fn draw_deals(seed: Int) -> List<Deal> {
     .map(deal => Deal { ..deal, price: deal.price / 2 + 1 })
 }
 
-fn closed_after(deals: [Deal], pen: Pen) -> Market {
+// A full market that has made these deals in these camels, and has had its closing call.
+fn closed_after(dealings: (List<Deal>, Pen)) -> Market {
+  (deals, pen) = dealings
   var market = full_market()
   market.open_day().pen = pen
   for deal in deals {
@@ -1762,7 +1766,7 @@ test "on any day, the closing call's text says just what was worked out" {
   for seed in 0..360 {
     (me, deals, pen) = (Seat(seed % 12), draw_deals(seed), varied_pen(seed))
     outcome = closing.close(deals, pen)
-    heard = closed_after(deals, pen).transcript(me)
+    heard = closed_after((deals, pen)).transcript(me)
     lines = heard.lines().map(line => "{line}")
     expect lines.filter(line => line.contains(" > "))
       == outcome.settled.map(chain => expected_chain_line(chain.deals))
@@ -1821,9 +1825,8 @@ fn disguise(me: Seat, deals: [Deal], pen: Pen) -> (List<Deal>, Pen) {
 test "I hear the same day and closing call, whatever the prices and worths that I may not know" {
   for seed in 0..360 {
     (me, deals, pen) = (Seat(seed % 12), draw_deals(seed), varied_pen(seed))
-    (other_deals, other_pen) = disguise(me, deals, pen)
-    expect closed_after(deals, pen).transcript(me)
-      == closed_after(other_deals, other_pen).transcript(me)
+    expect closed_after((deals, pen)).transcript(me)
+      == closed_after(disguise(me, deals, pen)).transcript(me)
   }
 }
 
@@ -1854,17 +1857,11 @@ fn Market.call_again(self, player: Int, day_number: Int) -> Text {
 fn market_after_anns_deals() -> Market {
   var market = named_market()
   for (seller, buyer, price) in [(0, 3, 71), (3, cy, 72), (cy, ann, 73), (ann, di, 94)] {
-    market.deal(:dhudi, seller, buyer, price)
+    market.shake_hands(:dhudi, seller, buyer, price)
   }
 
-  market.deal(:gool, ann, ed, 85)
+  market.shake_hands(:gool, ann, ed, 85)
   market
-}
-
-// Two players shake hands, wherever they're sitting.
-fn Market.deal(edit self, camel: Camel, seller: Int, buyer: Int, price: Int) {
-  @send(seller, "sell {camel.name} {@player(PlayerId(buyer)).name} {price}")
-  @send(buyer, "buy {camel.name} {@player(PlayerId(seller)).name} {price}")
 }
 
 fn market_after_first_call() -> Market {
@@ -1903,7 +1900,7 @@ test "my recap stays the same as I trade from another seat, until that day's cal
 
   customer = copy market.open_day().names[seats.customers(seat)[0]]
   buyer = market.players.find_where(player => player.name == customer) else panic("a regular")
-  market.deal(:gool, ann, buyer, 444)
+  market.shake_hands(:gool, ann, buyer, 444)
   market.send(ann, "sell idin {customer} 555")
   screen = market.look(ann)
   expect market.ask_recap(ann) == first and market.look(ann) == screen
@@ -1983,8 +1980,8 @@ test "whoever comes back under my name is told what became of my handshakes, but
 
 test "when I come back, my recap has the handshakes that a regular made in my seat" {
   var market = named_market()
-  market.deal(:gool, hal, bo, 45)
-  market.deal(:siigo, hal, bo, 46)
+  market.shake_hands(:gool, hal, bo, 45)
+  market.shake_hands(:siigo, hal, bo, 46)
   market.send(9, "buy gool bo 300")
   market.depart(bo)
   market.all_say("done")
@@ -2007,7 +2004,7 @@ test "someone who takes over my place under another name isn't shown my handshak
 }
 
 test "someone who takes an absent player's name learns none of that player's prices" (raise: u8) {
-  var plain = closed_market(0), raised = closed_market(raise)
+  var plain = closed_after(raised_day(0)), raised = closed_after(raised_day(raise))
   absent = each(0, 3, 6, 9, 10)
   plain.depart(absent)
   raised.depart(absent)
@@ -2043,15 +2040,6 @@ fn expected_unpriced(today: Day, deals: [Deal], seat: Seat) -> Text {
   if lines.is_empty() { "  none\n" } else { lines.join("") }
 }
 
-// Either a player leaves, or a new connection joins under their name. Player 0 always stays.
-fn Market.reconnect_or_go(edit self, new_id: Int, edit rng: random.Rng) {
-  name: Name = "p{rng.between(1, 7)}"
-  match @players.first_where(player => player.name == name).map(player => Int(player.id)) {
-    some(id) => @depart(id)
-    none => @arrive(new_id, name)
-  }
-}
-
 test "however people come and go, a recap is what was heard, with prices only for those who stayed" (
   seed: Int,
 ) {
@@ -2073,7 +2061,7 @@ test "however people come and go, a recap is what was heard, with prices only fo
 
     for _ in 0..rng.below(4) {
       next_id += 1
-      market.reconnect_or_go(next_id, edit rng)
+      market.come_or_go(rng.between(1, 7), new_id: next_id)
     }
 
     market.advance(today.opened_at + 3m - 1ms)
@@ -2089,7 +2077,7 @@ test "however people come and go, a recap is what was heard, with prices only fo
 
     for _ in 0..6 {
       next_id += 1
-      market.reconnect_or_go(next_id, edit rng)
+      market.come_or_go(rng.between(1, 7), new_id: next_id)
       for player in copy market.players {
         text = market.ask_recap(Int(player.id))
         (own, rest) = split_recap(text)
