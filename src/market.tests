@@ -676,7 +676,7 @@ test "whatever players offer, a regular broker never takes a loss" (steps: List<
   for regular in [4, 6] { market.depart(regular) }
   var now = market.open_day().opened_at
   for step in steps.first_items(30) {
-    if step.maker() is not some(4 | 6) { market.take_step(step) }
+    if step.maker is not (4 | 6) { market.take_step(step) }
     now += 5s
     market.advance(now)
   }
@@ -1191,39 +1191,45 @@ test "a regular takes a pass's bid as it would a typed one, and the pass sells a
 
 type Favorite = Camel where it is :dhudi | :gool  // With only two, steps often meet.
 
-// An offer by one side of a link, or with no price, its withdrawal.
-data Step { seller: Seat, customer: u8, camel: Favorite, side: cloth.Side, price: camels.Price? }
-
-fn Step.buyer(self) -> Seat? {
-  customers = seats.customers(@seller)
-  if customers.is_empty() { none } else { customers[@customer % customers.size] }
+fn draw_favorite(edit rng: random.Rng) -> Favorite {
+  if rng.below(2) == 0 { :dhudi } else { :gool }
 }
 
-fn Step.maker(self) -> Seat? {
-  if @side == :sell { @seller } else { @buyer() }
-}
+// An offer from one seat to another, or with no price, its withdrawal.
+data Step { maker: Seat, side: Side, other: Seat, camel: Favorite, price: camels.Price? }
+  where if side == :sell { seats.sells_to(maker, other) } else { seats.sells_to(other, maker) }
 
-fn Market.take_step(edit self, step: Step) {
-  buyer = step.buyer() else return
-  (seat, other) = if step.side == :sell { (step.seller, buyer) } else { (buyer, step.seller) }
-  line = match step.price {
-    some(price) => "{step.side.name} {step.camel.name} p{other} {price}"
-    none => "withdraw {step.camel.name} p{other}"
+fn Step.involves(self, seat: Seat) -> Bool { @maker == seat or @other == seat }
+
+fn Step.line(self) -> Text {
+  match @price {
+    some(price) => "{@side.name} {@camel.name} p{@other} {price}"
+    none => "withdraw {@camel.name} p{@other}"
   }
+}
 
-  @send(seat, line) catch Refusal(refusal) { @tell(PlayerId(seat), refusal.message) }
+// A refusal is told to the step's maker, as a connection would tell it.
+fn Market.take_step(edit self, step: Step) {
+  @send(step.maker, step.line()) catch Refusal(refusal) {
+    @tell(PlayerId(step.maker), refusal.message)
+  }
+}
+
+// The seller, and then the buyer.
+fn Step.pair(self) -> (Seat, Seat) {
+  if @side == :sell { (@maker, @other) } else { (@other, @maker) }
 }
 
 // What there is between two people for one camel.
 data Haggle { ask: Int? = none, bid: Int? = none, agreed: Int? = none }
 
 // Takes a step, and returns who should be told what. It's empty if the step should be refused.
-fn Haggle.take_step(edit self, step: Step, buyer: Seat) -> List<(Int, Text)> {
-  (seller, camel) = (step.seller, step.camel.name)
+fn Haggle.take_step(edit self, step: Step) -> List<(Int, Text)> {
+  (seller, buyer) = step.pair()
+  (me, other, camel) = (step.maker, step.other, step.camel.name)
   if @agreed is not none or (seller < 3 and seller != step.camel.herder) { return [] }
 
   is_sale = step.side == :sell
-  (me, other) = if is_sale { (seller, buyer) } else { (buyer, seller) }
   (verb, answer) = if is_sale { ("ask", "buy") } else { ("bid", "sell") }
   last = if is_sale { replace(edit @ask, step.price) } else { replace(edit @bid, step.price) }
   price = step.price else {
@@ -1287,11 +1293,17 @@ fn read_look(screen: Str) -> List<Text> {
 
 // With so few prices, offers often meet exactly, or miss by a shilling.
 fn draw_step(edit rng: random.Rng) -> Step {
+  seller = Seat(rng.below(9))
+  customers = seats.customers(seller)
+  buyer = customers[rng.below(customers.size)]
+  camel = draw_favorite(edit rng)
+  side = Side.all[rng.below(2)]
+  (maker, other) = if side == :sell { (seller, buyer) } else { (buyer, seller) }
   Step {
-    seller: rng.below(9),
-    customer: u8(rng.below(6)),
-    camel: if rng.below(2) == 0 { :dhudi } else { :gool },
-    side: cloth.Side.all[rng.below(2)],
+    maker,
+    side,
+    other,
+    camel,
     price: if rng.below(4) == 0 { none } else { rng.between(50, 55) },
   }
 }
@@ -1300,9 +1312,8 @@ test "every reply to a bargain, and every look afterward, agrees with a plain mo
   var market = full_market(), rng = random.new(seed), model = Map<(Camel, Seat, Seat), Haggle>()
   for _ in 0..150 {
     step = draw_step(edit rng)
-    buyer = step.buyer() else panic("only buyers have no customers")
-    expected =
-      model.get_or_insert((step.camel, step.seller, buyer), Haggle {}).take_step(step, buyer)
+    (seller, buyer) = step.pair()
+    expected = model.get_or_insert((step.camel, seller, buyer), Haggle {}).take_step(step)
     market.take_step(step)
     told = market.take_told()
     if expected.is_empty() {
@@ -1329,7 +1340,7 @@ test "every reply to a bargain, and every look afterward, agrees with a plain mo
 // Twelve players' dealings in one camel, worked out one offer at a time. `told` has what each
 // should hear, and `handshakes` has each one's seller, buyer and price, in order.
 data PlainDay {
-  camel: Camel,
+  camel: Favorite,
   haggles: Map<(Seat, Seat), Haggle> = Map(),
   margins: Map<Seat, Int> = Map(),
   told: List<(Int, Text)> = [],
@@ -1362,27 +1373,19 @@ fn PlainDay.best(self, seat: Seat, side: Side) -> (Seat, Int)? {
   best
 }
 
-// An offer or a withdrawal, and all that it sets off. Returns false if it should be refused.
-fn PlainDay.act(
-  edit self,
-  maker: Seat,
-  side: Side,
-  other: Seat,
-  price: Int?,
-  is_typed: Bool,
-) -> Bool {
-  (seller, buyer) = if side == :sell { (maker, other) } else { (other, maker) }
-  step = Step { seller, customer: 0, camel: @camel, side, price: price.map(it => camels.Price(it)) }
-  told = @haggles.get_or_insert((seller, buyer), Haggle {}).take_step(step, buyer)
+// Takes a step, and does all that it sets off. Returns false if it should be refused.
+fn PlainDay.take_step(edit self, step: Step, is_typed: Bool = false) -> Bool {
+  (seller, buyer) = step.pair()
+  told = @haggles.get_or_insert((seller, buyer), Haggle {}).take_step(step)
   if told.is_empty() { return false }
 
   if @haggles[(seller, buyer)].agreed is some(agreed) {
     @told.append(told)
     @handshakes.push((seller, buyer, agreed))
-    if @margins.swap_remove(other) is not none { @take_best(other, side) }
+    if @margins.swap_remove(step.other) is not none { @take_best(step.other, step.side) }
   } else {
-    @told.append(told.filter(((to, _)) => is_typed or to != maker))
-    @update_offers(other)
+    @told.append(told.filter(((to, _)) => is_typed or to != step.maker))
+    @update_offers(step.other)
   }
 
   true
@@ -1390,13 +1393,14 @@ fn PlainDay.act(
 
 fn PlainDay.take_best(edit self, seat: Seat, side: Side) {
   (other, price) = @best(seat, side) else panic("a pass made one handshake only")
-  expect @act(seat, side, other, price, false)
+  expect @take_step(Step { maker: seat, side, other, camel: @camel, price })
 }
 
 // Has the seat offer this price, or nothing, to everyone on one side.
 fn PlainDay.offer_all(edit self, seat: Seat, side: Side, price: Int?, is_typed: Bool = false) {
   for other in @partners(seat, side) {
-    if @price(seat, side, other) != price { expect @act(seat, side, other, price, is_typed) }
+    if @price(seat, side, other) == price { continue }
+    expect @take_step(Step { maker: seat, side, other, camel: @camel, price }, is_typed)
   }
 }
 
@@ -1438,37 +1442,44 @@ fn PlainDay.stop(edit self, seat: Seat) -> Bool {
   true
 }
 
-// One line about a camel. An offer with no price is a withdrawal, and a pass with no margin is off.
-type Line = offer(side: Side, other: Seat, price: Int?) | pass(margin: Int?)
+// What a player does on one turn. A pass with no margin is off.
+type Turn = step(Step) | pass(seat: Seat, camel: Favorite, margin: Int?)
 
-fn Line.text(self, camel: Camel) -> Text {
+fn Turn.seat(self) -> Seat {
   match self {
-    :offer(side, other, some(price)) => "{side.name} {camel.name} p{other} {price}"
-    :offer(_, other, none) => "withdraw {camel.name} p{other}"
-    :pass(some(margin)) => "pass {camel.name} {margin}"
-    :pass(none) => "pass {camel.name} off"
+    :step(step) => step.maker
+    :pass(seat, _, _) => seat
+  }
+}
+
+fn Turn.line(self) -> Text {
+  match self {
+    :step(step) => step.line()
+    :pass(_, camel, some(margin)) => "pass {camel.name} {margin}"
+    :pass(_, camel, none) => "pass {camel.name} off"
   }
 }
 
 // Prices are from `lowest` to 30 above it. Herders and buyers make most of the offers, and asks
 // tend to be above bids, so that passes have time to line up.
-fn draw_line(edit rng: random.Rng, camel: Camel, lowest: Int) -> (Seat, Line) {
+fn draw_turn(edit rng: random.Rng, camel: Favorite, lowest: Int) -> Turn {
   if rng.below(5) < 2 {
-    return (rng.between(3, 8), :pass(if rng.below(8) == 0 { none } else { rng.between(1, 4) }))
+    return :pass(rng.between(3, 8), camel, if rng.below(8) == 0 { none } else { rng.between(1, 4) })
   }
 
-  seat = Seat([camel.herder, rng.between(9, 11), rng.between(3, 8)][rng.below(3)])
-  side = if seat < 3 or (seat < 9 and rng.below(2) == 0) { Side.sell } else { :buy }
-  others = if side == :sell { seats.customers(seat) } else { seats.suppliers(seat) }
+  maker = Seat([camel.herder, rng.between(9, 11), rng.between(3, 8)][rng.below(3)])
+  side = if maker < 3 or (maker < 9 and rng.below(2) == 0) { Side.sell } else { :buy }
+  others = if side == :sell { seats.customers(maker) } else { seats.suppliers(maker) }
   price = lowest + rng.below(29) + if side == :sell { 2 } else { 0 }
-  (seat, :offer(side, others[rng.below(others.size)], if rng.below(6) == 0 { none } else { price }))
+  other = others[rng.below(others.size)]
+  :step(Step { maker, side, other, camel, price: if rng.below(6) == 0 { none } else { price } })
 }
 
-fn PlainDay.send(edit self, seat: Seat, line: Line) -> Bool {
-  match line {
-    :offer(side, other, price) => not @margins.has(seat) and @act(seat, side, other, price, true)
-    :pass(some(margin)) => @pass(seat, margin)
-    :pass(none) => @stop(seat)
+fn PlainDay.take_turn(edit self, turn: Turn) -> Bool {
+  match turn {
+    :step(step) => not @margins.has(step.maker) and @take_step(step, is_typed: true)
+    :pass(seat, _, some(margin)) => @pass(seat, margin)
+    :pass(seat, _, none) => @stop(seat)
   }
 }
 
@@ -1476,13 +1487,14 @@ test "all that's said and agreed around passes is as in a plain model" (seed: In
   (camel, lowest) = (each(Camel.dhudi, Camel.gool), each(1, 500, 969))
   var market = full_market(), rng = random.new(seed), model = PlainDay { camel }
   for _ in 0..60 {
-    (seat, line) = draw_line(edit rng, camel, lowest)
-    if not model.send(seat, line) {
-      _ = market.refusal(seat, line.text(camel))
+    turn = draw_turn(edit rng, camel, lowest)
+    if not model.take_turn(turn) {
+      _ = market.refusal(turn.seat(), turn.line())
       continue
     }
 
-    expect market.answers(seat, line.text(camel)).sorted() == replace(edit model.told, []).sorted()
+    expect market.answers(turn.seat(), turn.line()).sorted()
+      == replace(edit model.told, []).sorted()
     deals = market.open_day().trading.cloth.lift()
     expect deals.map(deal => (deal.link.seller, deal.link.buyer, Int(deal.price)))
       == model.handshakes
@@ -1491,28 +1503,29 @@ test "all that's said and agreed around passes is as in a plain model" (seed: In
 
 // ## What a pass must never do
 
-// Plays most of a day of drawn lines about two camels. Some seats are left to regulars from the
+// Plays most of a day of drawn turns about two camels. Some seats are left to regulars from the
 // start, and others as it goes on. Returns the margin that each broker last named for each camel,
 // unless they then stopped, left or traded it by hand.
 fn Market.play_with_passes(edit self, seed: Int) -> Map<(Seat, Camel), Int> {
   var rng = random.new(seed), named = Map<(Seat, Camel), Int>(), now = @open_day().opened_at
-  for turn in 0..140 {
+  for at in 0..140 {
     leaver = Seat(rng.below(12))
-    if (turn < 5 or turn % 40 == 0) and @is_here(leaver) {
+    if (at < 5 or at % 40 == 0) and @is_here(leaver) {
       @depart(leaver)
       named.retain(((seat, _), _) => seat != leaver)
     }
 
     now += 1250ms
     @advance(now)
-    camel = if rng.below(2) == 0 { Camel.dhudi } else { :gool }
-    (seat, line) = draw_line(edit rng, camel, 60)
+    camel = draw_favorite(edit rng)
+    turn = draw_turn(edit rng, camel, 60)
+    seat = turn.seat()
     if not @is_here(seat) { continue }
-    @send(seat, line.text(camel)) catch Refusal(_) { continue }
-    match line {
-      :pass(some(margin)) => named[(seat, camel)] = margin
-      :pass(none) | :offer(_, _, some(_)) => _ = named.swap_remove((seat, camel))
-      :offer(_, _, none) => {}
+    @send(seat, turn.line()) catch Refusal(_) { continue }
+    match turn {
+      :pass(_, _, some(margin)) => named[(seat, camel)] = margin
+      :pass(_, _, none) => _ = named.swap_remove((seat, camel))
+      :step(step) => if step.price is not none { _ = named.swap_remove((seat, camel)) }
     }
   }
 
@@ -1632,7 +1645,7 @@ test "a day looks the same to me, whatever others' worths are and whatever they 
   busy.open_day().pen = redrawn_around(me, plain_pen, seed)
   for step in steps {
     busy.take_step(step)
-    if step.seller == me or step.buyer() == me { quiet.take_step(step) }
+    if step.involves(me) { quiet.take_step(step) }
   }
 
   busy.send(me, "look")
@@ -1653,7 +1666,7 @@ test "a regular bargains the same way, whatever others' worths, greeds and margi
   for edit market in markets {
     market.depart(regular)
     for step in steps {
-      if step.maker() != regular { market.take_step(step) }
+      if step.maker != regular { market.take_step(step) }
     }
 
     market.advance(market.open_day().opened_at + 40s)
@@ -1666,7 +1679,7 @@ test "a regular bargains the same way, whatever others' worths, greeds and margi
 fn draw_step_toward(regular: Seat, edit rng: random.Rng) -> Step {
   loop {
     step = draw_step(edit rng)
-    if step.maker() != regular and (step.seller == regular or step.buyer() == regular) {
+    if step.other == regular {
       return Step { ..step, price: if step.price is none { none } else { rng.between(20, 140) } }
     }
   }
@@ -1677,11 +1690,11 @@ test "a regular herder or buyer treats me the same all day, whatever my rivals d
   var busy = full_market(), rng = random.new(seed)
   busy.depart(regular)
   var quiet = copy busy, now = busy.open_day().opened_at
-  me = draw_step_toward(regular, edit rng).maker() else panic("a step has a maker")
+  me = draw_step_toward(regular, edit rng).maker
   for _ in 0..35 {
     step = draw_step_toward(regular, edit rng)
     busy.take_step(step)
-    if step.maker() == me { quiet.take_step(step) }
+    if step.maker == me { quiet.take_step(step) }
     now += 5s
     busy.advance(now)
     quiet.advance(now)
