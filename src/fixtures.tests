@@ -52,3 +52,25 @@ pub fn shuffled_deals(seed: Int) -> List<Deal> {
   rng.shuffle(edit steps)
   deals_of(steps)
 }
+
+// One line of the standings. `today` is none for someone who was away.
+pub data Standing { rank: Int, name: Text, total: Int, today: Int? }
+
+// Someone who was away gained nothing.
+pub fn Standing.gain(self) -> Int { @today else 0 }
+
+pub fn read_number(word: Str) -> Int { word.to_int() else panic("not a number: {word}") }
+
+pub fn read_standings(text: Str) -> List<Standing> {
+  text.lines()
+    .filter(line => line.contains(" today as a ") or line.ends_with("(away today)"))
+    .map(line => {
+      words = line.words().list()
+      Standing {
+        rank: read_number(words[0].trim_suffix(".")),
+        name: words[1],
+        total: read_number(words[2]),
+        today: if words[3] == "(away" { none } else { read_number(words[3].trim_prefix("(")) },
+      }
+    })
+}

@@ -4,6 +4,7 @@ import random
 import tasks
 import server/scenarios { checkpoint, close, send_sigterm, wait, write_bytes, write_bytes_until }
 import ./camels { Camel }
+import ./fixtures { Standing, read_standings }
 import ./refusals { Refusal }
 
 fn with_server(scenario: fn()) { with_days_of("3m", scenario) }
@@ -19,9 +20,11 @@ fn send(connection: Str, text: Str) -> Text {
 
 fn receive(connection: Str) -> Text { send(connection, "") }
 
-// Connects as a player, on a connection of the same name.
-fn join(name: Str, market_name: Str = "") {
-  expect send(name, "join {name} {market_name}\n").contains("Welcome")
+// Joins as a player, on a connection of the same name. Returns all that's said after the greeting.
+fn join(name: Str, market_name: Str = "") -> ignorable Text {
+  heard = send(name, "join {name} {market_name}\n")
+  expect heard.contains("Welcome")
+  heard.cut_text("For the rules and the commands, say: help\n").1 else heard
 }
 
 test "players see who comes and goes in their own market, and in no other" with scenarios {
@@ -705,24 +708,14 @@ fn usual_welcome(name: Str) -> Text {
   "Welcome to the market at burco, {name}.\nRegulars take any empty seats. When your friends are here, say: ready\n"
 }
 
-// Connects and joins, and returns all that's said after the greeting.
-fn come(name: Str) -> Text {
-  _ = receive(name)
-  send(name, "join {name}\n")
-}
-
 fn go(name: Str, has_quit: Bool = false) {
   if has_quit { _ = send(name, "quit\n") }
   close(name)
   wait(1ms)
 }
 
-// A player's total, and what they gained that day, in the standings of a call.
-fn standing_of(name: Str, call: Str) -> (Int, Int) {
-  line = call.lines().first_where(line => line.contains(". {name} ")) else panic("no {name}")
-  words = line.words().list()
-  gain = if words[3] == "(away" { 0 } else { words[3].trim_prefix("(").to_int() }
-  (words[2].to_int() else panic("no total"), gain else panic("no gain"))
+fn standing_of(name: Str, call: Str) -> Standing {
+  read_standings(call).first_where(line => line.name == name) else panic("no {name}")
 }
 
 // Ann has played day 1 alone, and has shaken hands on day 2. Returns her total after day 1.
@@ -733,7 +726,7 @@ fn play_into_second_day() -> Int {
   // At prices like these, her chains come first, and she makes a loss.
   trade_with_all("ann", "buy", "You buy from ", 900)
   trade_with_all("ann", "sell", "You sell to ", 1)
-  (total, _) = standing_of("ann", send("ann", "done\n"))
+  total = standing_of("ann", send("ann", "done\n")).total
   expect total < 0
 
   _ = send("ann", "ready\n")
@@ -761,14 +754,14 @@ test "a lone player who's cut off and comes back goes on with their fair" with s
       expect send("abdi", "join abdi\n").contains("No: someone in that")
     }
 
-    expect come("ann") == usual_welcome("ann") + kept_line
+    expect join("ann") == usual_welcome("ann") + kept_line
     recap = send("ann", "recap\n")
     expect recap.starts_with("== The closing call of day 2, again ==\n")
     expect recap.contains("Your handshakes:\n  buy ") and not recap.contains(" for 900")
 
     expect send("ann", "ready\n").contains("== Day 3 of 4 is open ==\nYou are a buyer.")
-    (total, third_gain) = standing_of("ann", send("ann", "done\n"))
-    expect total == first_total + standing_of("ann", recap).1 + third_gain
+    third = standing_of("ann", send("ann", "done\n"))
+    expect third.total == first_total + standing_of("ann", recap).gain() + third.gain()
   })
 }
 
@@ -777,14 +770,14 @@ test "a lone player who's cut off on the last day can learn who won, and start a
   with_server(() => {
     _ = send("ann", "join ann\n{"ready\ndone\n".repeat(3)}ready\n")
     go("ann")
-    expect come("ann").ends_with(kept_line)
+    expect join("ann").ends_with(kept_line)
     expect send("ann", "recap\n").contains("\n== The fair is won by ")
     expect send("ann", "ready\n").contains("== Day 1 of 4 is open ==")
   })
 }
 
 fn expect_new_market(name: Str) {
-  expect come(name) == usual_welcome(name)
+  expect join(name) == usual_welcome(name)
   expect send(name, "recap\n") == no_call_yet
 }
 
@@ -804,7 +797,7 @@ test "a market that was kept ends if its player comes back and quits" with scena
   with_server(() => {
     _ = send("ann", "join ann\nready\n")
     go("ann")
-    expect come("ann") == usual_welcome("ann") + kept_line
+    expect join("ann") == usual_welcome("ann") + kept_line
     go("ann", has_quit: true)
     expect_new_market("ann")
   })
@@ -840,8 +833,8 @@ test "a market is kept for someone who was away at its last call, too" with scen
     expect send("ann", "ready\n").contains("== Day 2 of 4 is open ==")
     go("ann")
 
-    expect come("bo") == usual_welcome("bo") + kept_line
-    expect come("ann") == usual_welcome("ann")
+    expect join("bo") == usual_welcome("bo") + kept_line
+    expect join("ann") == usual_welcome("ann")
     _ = send("ann", "ready\n")
     expect send("bo", "ready\n").contains("== Day 3 of 4 is open ==\nYou are a herder.")
     expect receive("ann").contains("== Day 3 of 4 is open ==\nYou are a buyer.")
@@ -865,8 +858,8 @@ test "of two who played from one place, the first back has it, and the second ge
     }
 
     for name in names { go(name) }
-    expect come("p3") == usual_welcome("p3") + kept_line
-    expect come("xx") == usual_welcome("xx")
+    expect join("p3") == usual_welcome("p3") + kept_line
+    expect join("xx") == usual_welcome("xx")
     for (day, p3_job, xx_job) in [(3, "broker", "buyer"), (4, "buyer", "herder")] {
       _ = send("p3", "ready\n")
       expect send("xx", "ready\n").contains("== Day {day} of 4 is open ==\nYou are a {xx_job}.")
@@ -885,7 +878,7 @@ test "a countdown is called off when the last player is cut off" with scenarios 
     for name in ["ann", "bo"] { go(name) }
     wait(each(0s, 1m))
 
-    expect come("ann") == usual_welcome("ann") + kept_line
+    expect join("ann") == usual_welcome("ann") + kept_line
     wait(1m)
     expect send("ann", "recap\n").starts_with("== The closing call of day 1, again ==\n")
   })
@@ -897,7 +890,7 @@ test "a market is kept for a lone player who's dropped for silence" with scenari
     wait(31m)
     expect receive("ann").ends_with("You have been silent for too long. Goodbye.\n")
     close("ann")
-    expect come("ann").ends_with(kept_line)
+    expect join("ann").ends_with(kept_line)
   })
 }
 
@@ -931,8 +924,8 @@ fn PlainMarket.read_call(edit self, reader: Str) {
   call = recap.cut_text("== The closing call of day {@last_day}, again ==").1 else panic("{recap}")
   if not replace(edit @is_call_unread, false) { return }
   for name in @ranked {
-    (total, gain) = standing_of(name, call)
-    expect total == replace(edit @totals[name], total) + gain
+    line = standing_of(name, call)
+    expect line.total == replace(edit @totals[name], line.total) + line.gain()
   }
 
   if @last_day == 4 {
@@ -968,7 +961,7 @@ test "however people come, quit and are cut off, a fair goes on just when it sho
       if not market.here.has(name) {
         is_kept = market.here.is_empty() and market.ranked.has(name)
         if market.here.is_empty() and not is_kept { market = PlainMarket {} }
-        expect come(name).contains(kept_line) == is_kept
+        expect join(name).contains(kept_line) == is_kept
         market.here.push(name)
       } else if market.seated.is_empty() and rng.below(3) > 0 {
         market.open_day()

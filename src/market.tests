@@ -1,6 +1,6 @@
 import random
 import ./camels { Appraisal }
-import ./fixtures { deals_of, plain_pen, shuffled_deals, varied_pen }
+import ./fixtures { deals_of, plain_pen, read_number, read_standings, shuffled_deals, varied_pen }
 import ./cloth { Deal }
 import ./chains
 import ./regulars { SecretMargins }
@@ -498,25 +498,6 @@ test "a player who is done can still trade, and doesn't close the day for the ot
   expect not market.transcript(0).contains("== The closing call ==")
   market.send(11, "done")
   expect market.transcript(0).contains("dhudi  p0 > p4 (+40) > p9")
-}
-
-// One line of the standings. `today` is none for someone who was away.
-data Standing { rank: Int, name: Text, total: Int, today: Int? }
-
-fn read_number(word: Str) -> Int { word.to_int() else panic("not a number: {word}") }
-
-fn read_standings(text: Str) -> List<Standing> {
-  text.lines()
-    .filter(line => line.contains(" today as a ") or line.ends_with("(away today)"))
-    .map(line => {
-      words = line.words().list()
-      Standing {
-        rank: read_number(words[0].trim_suffix(".")),
-        name: words[1],
-        total: read_number(words[2]),
-        today: if words[3] == "(away" { none } else { read_number(words[3].trim_prefix("(")) },
-      }
-    })
 }
 
 test "in a busy fair, each total is the sum of its days, and the best come first" {
