@@ -27,25 +27,34 @@ fn names_after(screen: Str, prefix: Str) -> List<Text> {
   line.trim_prefix(prefix).words().filter(word => not word.starts_with("(")).map(word => "{word}")
 }
 
+// Lines that offer this price for every camel, to each acquaintance on an opening screen.
+fn offers_to_all(screen: Str, price: Int) -> Text {
+  var lines = ""
+  for camel in camels {
+    for name in names_after(screen, "You buy from ") { lines.add("buy {camel} {name} {price}\n") }
+    for name in names_after(screen, "You sell to ") { lines.add("sell {camel} {name} {price}\n") }
+  }
+
+  lines
+}
+
+// Fills markets whose names begin with `prefix`, and opens a day in each. Returns every player's
+// connection, and their opening screens in the same order.
+fn open_full_markets(port: net.Port, prefix: Str) -> (List<net.Conn>, List<Text>) {
+  var clients = List<net.Conn>()
+  for _ in 0..12 * full_market_count { clients.push(net.connect("127.0.0.1", port)) }
+  for i, client in clients { client.add("join player{i} {prefix}{i / 12}\n".bytes) }
+  for client in clients { _ = read_until(client, "Welcome") }
+  for client in clients { client.add("ready\n".bytes) }
+  screens = clients.map(client => read_until(client, "The closing call is in"))
+  (clients, screens)
+}
+
 // The busiest day that there can be: twelve players agree on every camel along every link. Each
 // then asks for its closing call again, in a burst.
 fn play_full_markets(port: net.Port) {
-  var clients = List<net.Conn>()
-  for _ in 0..12 * full_market_count { clients.push(net.connect("127.0.0.1", port)) }
-  for i, client in clients { client.add("join player{i} full{i / 12}\n".bytes) }
-  for client in clients { _ = read_until(client, "Welcome") }
-  for client in clients { client.add("ready\n".bytes) }
-
-  for client in clients {
-    screen = read_until(client, "The closing call is in")
-    var lines = ""
-    for camel in camels {
-      for name in names_after(screen, "You buy from ") { lines.add("buy {camel} {name} 100\n") }
-      for name in names_after(screen, "You sell to ") { lines.add("sell {camel} {name} 100\n") }
-    }
-
-    client.add("{lines}done\n".bytes)
-  }
+  (clients, screens) = open_full_markets(port, "full")
+  for i, client in clients { client.add("{offers_to_all(screens[i], 100)}done\n".bytes) }
 
   var recaps = List<Text>()
   for client in clients {
@@ -69,12 +78,7 @@ fn play_full_markets(port: net.Port) {
 // Every broker passes every camel that they can. The herders and buyers then haggle toward each
 // other through all of those passes, until the buyers take what they're asked.
 fn play_passing_markets(port: net.Port) {
-  var clients = List<net.Conn>()
-  for _ in 0..12 * full_market_count { clients.push(net.connect("127.0.0.1", port)) }
-  for i, client in clients { client.add("join player{i} passing{i / 12}\n".bytes) }
-  for client in clients { _ = read_until(client, "Welcome") }
-  for client in clients { client.add("ready\n".bytes) }
-  screens = clients.map(client => read_until(client, "The closing call is in"))
+  (clients, screens) = open_full_markets(port, "passing")
 
   rounds: List<(Text, Int)> = [
     ("broker", 7),
@@ -87,20 +91,10 @@ fn play_passing_markets(port: net.Port) {
     actors =
       List.filled_by(clients.size, i => i).filter(i => screens[i].contains("You are a {role}."))
     for i in actors {
-      var lines = ""
-      for camel in camels {
-        if role == "broker" {
-          lines.add("pass {camel} {amount}\n")
-          continue
-        }
-
-        for name in names_after(screens[i], "You buy from ") {
-          lines.add("buy {camel} {name} {amount}\n")
-        }
-
-        for name in names_after(screens[i], "You sell to ") {
-          lines.add("sell {camel} {name} {amount}\n")
-        }
+      lines = if role == "broker" {
+        camels.map(camel => "pass {camel} {amount}\n").join("")
+      } else {
+        offers_to_all(screens[i], amount)
       }
 
       clients[i].add("{lines}who\n".bytes)
