@@ -4,6 +4,8 @@ import ./fixtures { deals_of, plain_pen, read_number, read_standings, shuffled_d
 import ./cloth { Deal }
 import ./chains
 import ./regulars { SecretMargins }
+import ./market/plain_trading { Haggle, PlainDay }
+import ./market/steps { Step, draw_favorite, draw_step, draw_step_toward, draw_turn }
 
 // A market in which player i is called "p{i}".
 fn market_of(player_count: Size) -> Market {
@@ -1170,94 +1172,11 @@ test "a regular takes a pass's bid as it would a typed one, and the pass sells a
 
 // ## Bargaining, against a plain model
 
-type Favorite = Camel where it is :dhudi | :gool  // With only two, steps often meet.
-
-fn draw_favorite(edit rng: random.Rng) -> Favorite {
-  if rng.below(2) == 0 { :dhudi } else { :gool }
-}
-
-// An offer from one seat to another, or with no price, its withdrawal.
-data Step { maker: Seat, side: Side, other: Seat, camel: Favorite, price: camels.Price? }
-  where if side == :sell { seats.sells_to(maker, other) } else { seats.sells_to(other, maker) }
-
-fn Step.involves(self, seat: Seat) -> Bool { @maker == seat or @other == seat }
-
-fn Step.line(self) -> Text {
-  match @price {
-    some(price) => "{@side.name} {@camel.name} p{@other} {price}"
-    none => "withdraw {@camel.name} p{@other}"
-  }
-}
-
 // A refusal is told to the step's maker, as a connection would tell it.
 fn Market.take_step(edit self, step: Step) {
   @send(step.maker, step.line()) catch Refusal(refusal) {
     @tell(PlayerId(step.maker), refusal.message)
   }
-}
-
-// The seller, and then the buyer.
-fn Step.pair(self) -> (Seat, Seat) {
-  if @side == :sell { (@maker, @other) } else { (@other, @maker) }
-}
-
-// What there is between two people for one camel.
-data Haggle { ask: Int? = none, bid: Int? = none, agreed: Int? = none }
-
-// Takes a step, and returns who should be told what. It's empty if the step should be refused.
-fn Haggle.take_step(edit self, step: Step) -> List<(Int, Text)> {
-  (seller, buyer) = step.pair()
-  (me, other, camel) = (step.maker, step.other, step.camel.name)
-  if @agreed is not none or (seller < 3 and seller != step.camel.herder) { return [] }
-
-  is_sale = step.side == :sell
-  (verb, answer) = if is_sale { ("ask", "buy") } else { ("bid", "sell") }
-  last = if is_sale { replace(edit @ask, step.price) } else { replace(edit @bid, step.price) }
-  price = step.price else {
-    if last is none { return [] }
-    return [
-      (me, "You withdraw your offer to p{other} for {camel}."),
-      (other, "p{me} withdraws the offer for {camel}."),
-    ]
-  }
-
-  if @ask is some(ask) and @bid is some(bid) and ask <= bid {
-    agreed = if is_sale { bid } else { ask }
-    self = Haggle { agreed }
-    ending = "for {agreed}, if a chain settles through you both."
-    return [
-      (seller, "* Handshake: you sell {camel} to p{buyer} {ending}"),
-      (buyer, "* Handshake: you buy {camel} from p{seller} {ending}"),
-    ]
-  }
-
-  [
-    (me, "You {verb} p{other} {price} for {camel}."),
-    (other, "p{me} {verb}s {price} for {camel}. To agree: {answer} {camel} p{me} {price}"),
-  ]
-}
-
-// What `look` should show of it to the seller, and to the buyer.
-fn Haggle.shown(self, seller: Seat, buyer: Seat) -> (List<Text>, List<Text>) {
-  if @agreed is some(price) {
-    return (
-      ["agreed: you sell to p{buyer} for {price}"],
-      ["agreed: you buy from p{seller} for {price}"],
-    )
-  }
-
-  var to_seller = List<Text>(), to_buyer = List<Text>()
-  if @ask is some(price) {
-    to_seller.push("you ask p{buyer} {price}")
-    to_buyer.push("p{seller} asks {price}")
-  }
-
-  if @bid is some(price) {
-    to_seller.push("p{buyer} bids {price}")
-    to_buyer.push("you bid p{seller} {price}")
-  }
-
-  (to_seller, to_buyer)
 }
 
 // Each offer and deal that `look` shows, after the name of the camel that it's under.
@@ -1270,23 +1189,6 @@ fn read_look(screen: Str) -> List<Text> {
   }
 
   items
-}
-
-// With so few prices, offers often meet exactly, or miss by a shilling.
-fn draw_step(edit rng: random.Rng) -> Step {
-  seller = Seat(rng.below(9))
-  customers = seats.customers(seller)
-  buyer = customers[rng.below(customers.size)]
-  camel = draw_favorite(edit rng)
-  side = Side.all[rng.below(2)]
-  (maker, other) = if side == :sell { (seller, buyer) } else { (buyer, seller) }
-  Step {
-    maker,
-    side,
-    other,
-    camel,
-    price: if rng.below(4) == 0 { none } else { rng.between(50, 55) },
-  }
 }
 
 test "every reply to a bargain, and every look afterward, agrees with a plain model" (seed: Int) {
@@ -1317,152 +1219,6 @@ test "every reply to a bargain, and every look afterward, agrees with a plain mo
 }
 
 // ## Passes, against a plain model
-
-// Twelve players' dealings in one camel, worked out one offer at a time. `told` has what each
-// should hear, and `handshakes` has each one's seller, buyer and price, in order.
-data PlainDay {
-  camel: Favorite,
-  haggles: Map<(Seat, Seat), Haggle> = Map(),
-  margins: Map<Seat, Int> = Map(),
-  told: List<(Int, Text)> = [],
-  handshakes: List<(Seat, Seat, Int)> = [],
-}
-
-// Those to whom the seat could sell the camel, or from whom it could buy it.
-fn PlainDay.partners(self, seat: Seat, side: Side) -> List<Seat> {
-  if side == :sell { return seats.customers(seat) }
-  seats.suppliers(seat).filter(seller => seller >= 3 or seller == @camel.herder)
-}
-
-fn PlainDay.price(self, maker: Seat, side: Side, other: Seat) -> Int? {
-  if side == :sell { @haggles.get((maker, other))?.ask } else { @haggles.get((other, maker))?.bid }
-}
-
-// With whom the seat could best take this side, and at what price.
-fn PlainDay.best(self, seat: Seat, side: Side) -> (Seat, Int)? {
-  var best: (Seat, Int)? = none
-  for other in @partners(seat, side) {
-    price = @price(other, side.opposite(), seat) else continue
-    if best is some((_, to_beat))
-        and (if side == :sell { price <= to_beat } else { price >= to_beat }) {
-      continue
-    }
-
-    best = (other, price)
-  }
-
-  best
-}
-
-// Takes a step, and does all that it sets off. Returns false if it should be refused.
-fn PlainDay.take_step(edit self, step: Step, is_typed: Bool = false) -> Bool {
-  (seller, buyer) = step.pair()
-  told = @haggles.get_or_insert((seller, buyer), Haggle {}).take_step(step)
-  if told.is_empty() { return false }
-
-  if @haggles[(seller, buyer)].agreed is some(agreed) {
-    @told.append(told)
-    @handshakes.push((seller, buyer, agreed))
-    if @margins.swap_remove(step.other) is not none { @take_best(step.other, step.side) }
-  } else {
-    @told.append(told.filter(((to, _)) => is_typed or to != step.maker))
-    @update_offers(step.other)
-  }
-
-  true
-}
-
-fn PlainDay.take_best(edit self, seat: Seat, side: Side) {
-  (other, price) = @best(seat, side) else panic("a pass made one handshake only")
-  expect @take_step(Step { maker: seat, side, other, camel: @camel, price })
-}
-
-// Has the seat offer this price, or nothing, to everyone on one side.
-fn PlainDay.offer_all(edit self, seat: Seat, side: Side, price: Int?, is_typed: Bool = false) {
-  for other in @partners(seat, side) {
-    if @price(seat, side, other) == price { continue }
-    expect @take_step(Step { maker: seat, side, other, camel: @camel, price }, is_typed)
-  }
-}
-
-fn PlainDay.update_offers(edit self, seat: Seat) {
-  margin = @margins.get(seat) else return
-  ask = @best(seat, :buy).map(((_, lowest)) => lowest + margin)
-  bid = @best(seat, :sell).map(((_, highest)) => highest - margin)
-  for (side, wanted) in [(Side.sell, ask), (Side.buy, bid)] {
-    @offer_all(seat, side, if wanted is some(1..=999) { wanted } else { none })
-  }
-}
-
-fn PlainDay.pass(edit self, seat: Seat, margin: Int) -> Bool {
-  has_dealt = @handshakes.any(((seller, buyer, _)) => seller == seat or buyer == seat)
-  if seat < 3 or seat > 8 or has_dealt or @partners(seat, :buy).is_empty() { return false }
-
-  if @margins.swap_remove(seat) is none {
-    for side in Side.all { @offer_all(seat, side, none, is_typed: true) }
-  }
-
-  @told.push((seat, "You pass {@camel.name} on, for a margin of {margin}."))
-  if @best(seat, :buy) is some((_, ask))
-      and @best(seat, :sell) is some((_, bid))
-      and bid - ask >= margin {
-    @take_best(seat, :buy)
-    @take_best(seat, :sell)
-  } else {
-    @margins[seat] = margin
-    @update_offers(seat)
-  }
-
-  true
-}
-
-fn PlainDay.stop(edit self, seat: Seat) -> Bool {
-  if @margins.swap_remove(seat) is none { return false }
-  @told.push((seat, "You stop passing {@camel.name}."))
-  for side in Side.all { @offer_all(seat, side, none) }
-  true
-}
-
-// What a player does on one turn. A pass with no margin is off.
-type Turn = step(Step) | pass(seat: Seat, camel: Favorite, margin: Int?)
-
-fn Turn.seat(self) -> Seat {
-  match self {
-    :step(step) => step.maker
-    :pass(seat, _, _) => seat
-  }
-}
-
-fn Turn.line(self) -> Text {
-  match self {
-    :step(step) => step.line()
-    :pass(_, camel, some(margin)) => "pass {camel.name} {margin}"
-    :pass(_, camel, none) => "pass {camel.name} off"
-  }
-}
-
-// Prices are from `lowest` to 30 above it. Herders and buyers make most of the offers, and asks
-// tend to be above bids, so that passes have time to line up.
-fn draw_turn(edit rng: random.Rng, camel: Favorite, lowest: Int) -> Turn {
-  if rng.below(5) < 2 {
-    return :pass(rng.between(3, 8), camel, if rng.below(8) == 0 { none } else { rng.between(1, 4) })
-  }
-
-  maker = Seat([camel.herder, rng.between(9, 11), rng.between(3, 8)][rng.below(3)])
-  side = if maker < 3 or (maker < 9 and rng.below(2) == 0) { Side.sell } else { :buy }
-  others = if side == :sell { seats.customers(maker) } else { seats.suppliers(maker) }
-  price = lowest + rng.below(29) + if side == :sell { 2 } else { 0 }
-  other = others[rng.below(others.size)]
-  :step(Step { maker, side, other, camel, price: if rng.below(6) == 0 { none } else { price } })
-}
-
-fn PlainDay.take_turn(edit self, turn: Turn) -> Bool {
-  match turn {
-    :step(step) => not @margins.has(step.maker) and @take_step(step, is_typed: true)
-    :pass(seat, _, some(margin)) => @pass(seat, margin)
-    :pass(seat, _, none) => @stop(seat)
-  }
-}
 
 test "all that's said and agreed around passes is as in a plain model" (seed: Int) {
   (camel, lowest) = (each(Camel.dhudi, Camel.gool), each(1, 500, 969))
@@ -1654,16 +1410,6 @@ test "a regular bargains the same way, whatever others' worths, greeds and margi
   }
 
   expect markets[0].notices == markets[1].notices
-}
-
-// An offer or a withdrawal that one of the regular's acquaintances makes to it.
-fn draw_step_toward(regular: Seat, edit rng: random.Rng) -> Step {
-  loop {
-    step = draw_step(edit rng)
-    if step.other == regular {
-      return Step { ..step, price: if step.price is none { none } else { rng.between(20, 140) } }
-    }
-  }
 }
 
 test "a regular herder or buyer treats me the same all day, whatever my rivals do" (seed: Int) {
