@@ -7,6 +7,8 @@ import ./regulars { SecretMargins }
 import ./market/plain_trading { Haggle, PlainDay }
 import ./market/steps { Step, draw_favorite, draw_step, draw_step_toward, draw_turn }
 
+// ## Markets to start from
+
 // A market in which player i is called "p{i}".
 fn market_of(player_count: Size) -> Market {
   var market = Market("burco", 3m)
@@ -25,6 +27,64 @@ fn full_market() -> Market {
   market
 }
 
+// ann is a broker who buys from the brokers bo and cy, and sells to the buyers di and ed. bo buys
+// from two herders, of whom hal has gool, and neither has idin.
+const hal = 1
+const bo = 4
+const cy = 6
+const ann = 7
+const di = 10
+const ed = 11
+
+fn named_market() -> Market {
+  var market = full_market()
+  cast: List<(Seat, Name)> = [
+    (hal, "hal"),
+    (bo, "bo"),
+    (cy, "cy"),
+    (ann, "ann"),
+    (di, "di"),
+    (ed, "ed"),
+  ]
+  for (seat, name) in cast {
+    market.players[seat].name = name
+    market.open_day().names[seat] = name
+  }
+
+  market
+}
+
+// A full market that has made these deals in these camels, and has had its closing call.
+fn closed_after(dealings: (List<Deal>, Pen)) -> Market {
+  (deals, pen) = dealings
+  var market = full_market()
+  market.open_day().pen = pen
+  for deal in deals {
+    market.shake_hands(deal.link.camel, deal.link.seller, deal.link.buyer, deal.price)
+  }
+
+  market.all_say("done")
+  market
+}
+
+// A day on which dhudi's worths, and all of its prices, are raised by the same amount.
+fn raised_day(raise: Int) -> (List<Deal>, Pen) {
+  var pen = plain_pen
+  pen.appraisals[0] = Appraisal { grade: :lean, worth: 40 + raise, values: [100 + raise; 3] }
+  deals =
+    deals_of([(:dhudi, 0, 3, 50), (:dhudi, 3, 6, 61), (:dhudi, 6, 9, 83), (:dhudi, 6, 10, 90)])
+  (deals.map(deal => Deal { ..deal, price: deal.price + raise }), pen)
+}
+
+// Up to 60 of the possible deals, at prices that leave room to be raised.
+fn draw_deals(seed: Int) -> List<Deal> {
+  shuffled_deals(seed)
+    .first_items(seed % 61)
+    .map(deal => Deal { ..deal, price: deal.price / 2 + 1 })
+}
+
+// ## Coming and going
+
 fn Market.arrive(edit self, player: Int, name: Name) {
   @join(PlayerId(player), name, Clock.monotonic())
 }
@@ -33,10 +93,61 @@ fn Market.depart(edit self, player: Int) { @leave(PlayerId(player), Clock.monoto
 
 fn Market.is_here(self, player: Int) -> Bool { @players.any(it => Int(it.id) == player) }
 
+// Whoever is called "p{person}" leaves if they're in the market, and otherwise joins it. They join
+// as player `person`, unless `new_id` gives them a new connection.
+fn Market.come_or_go(edit self, person: Int, new_id: Int? = none) {
+  name: Name = "p{person}"
+  match @players.first_where(player => player.name == name).map(player => Int(player.id)) {
+    some(id) => @depart(id)
+    none => @arrive(new_id else person, name)
+  }
+}
+
+// The seat's player leaves it to a regular with a greed of 30.
+fn Market.hand_over(edit self, seat: Seat) {
+  @open_day().greeds[seat] = 30
+  @depart(seat)
+}
+
+// ## Moves
+
 fn Market.send(edit self, player: Int, line: Str) {
   some(:play(move)) = commands.parse(line) else panic("not a move: {line}")
   @make_move(PlayerId(player), move, Clock.monotonic())
   @advance(Clock.monotonic())
+}
+
+fn Market.all_say(edit self, line: Str) {
+  for id in @players.map(player => player.id) { @send(Int(id), line) }
+}
+
+// Two players shake hands, wherever they're sitting.
+fn Market.shake_hands(edit self, camel: Camel, seller: Int, buyer: Int, price: Int) {
+  @send(seller, "sell {camel.name} {@player(PlayerId(buyer)).name} {price}")
+  @send(buyer, "buy {camel.name} {@player(PlayerId(seller)).name} {price}")
+}
+
+// A refusal is told to the step's maker, as a connection would tell it.
+fn Market.take_step(edit self, step: Step) {
+  @send(step.maker, step.line()) catch Refusal(refusal) {
+    @tell(PlayerId(step.maker), refusal.message)
+  }
+}
+
+// Closes the open day, and then plays days in which no player does anything.
+fn Market.idle_through(edit self, days: Size) {
+  @all_say("done")
+  for _ in 0..days {
+    @all_say("ready")
+    @all_say("done")
+  }
+}
+
+// ## What players were told
+
+// All that a player has been told since the notices were last taken.
+fn Market.transcript(self, player: Int) -> Text {
+  @notices.filter(notice => Int(notice.to) == player).map(notice => notice.text).join("\n")
 }
 
 // Who has been told what since the notices were last taken.
@@ -50,6 +161,22 @@ fn Market.answers(edit self, player: Int, line: Str) -> List<(Int, Text)> {
   @send(player, line)
   @take_told()
 }
+
+fn Market.look(edit self, player: Int) -> Text { @answers(player, "look")[0].1 }
+
+// Each offer and deal that `look` shows, after the name of the camel that it's under.
+fn read_look(screen: Str) -> List<Text> {
+  var items = List<Text>(), camel = ""
+  for line in screen.lines() {
+    if line.contains("'s herd") { camel = line.trim().cut(' ').0 }
+    if not line.starts_with("      ") { continue }
+    for item in line.replace(" |", ",").split(',') { items.push("{camel} {item.trim()}") }
+  }
+
+  items
+}
+
+// ## Tests
 
 test "the day opens when everyone is ready, and the first to come is a broker" {
   var market = market_of(2)
@@ -212,21 +339,6 @@ test "someone who comes during the day can't see into a seat, even under its pla
   expect market.answers(0, "sell dhudi p3 70") == [(0, "You ask p3 70 for dhudi.")]
 }
 
-// Two players shake hands, wherever they're sitting.
-fn Market.shake_hands(edit self, camel: Camel, seller: Int, buyer: Int, price: Int) {
-  @send(seller, "sell {camel.name} {@player(PlayerId(buyer)).name} {price}")
-  @send(buyer, "buy {camel.name} {@player(PlayerId(seller)).name} {price}")
-}
-
-fn Market.all_say(edit self, line: Str) {
-  for id in @players.map(player => player.id) { @send(Int(id), line) }
-}
-
-// All that a player has been told since the notices were last taken.
-fn Market.transcript(self, player: Int) -> Text {
-  @notices.filter(notice => Int(notice.to) == player).map(notice => notice.text).join("\n")
-}
-
 test "the closing call reveals margins, missed trades and what became of each handshake" {
   var market = full_market()
   market.shake_hands(:dhudi, 0, 4, 50)
@@ -287,15 +399,6 @@ test "gains add up over four days, and then a new fair begins from nothing" {
   expect market.transcript(0).contains("after day 4 of 4:\n   1. p4              40   (0 today")
   expect market.transcript(0).count("The fair is won by p4 ==") == 1
   expect market.open_day().number == 1 and market.totals.is_empty()
-}
-
-// Closes the open day, and then plays days in which no player does anything.
-fn Market.idle_through(edit self, days: Size) {
-  @all_say("done")
-  for _ in 0..days {
-    @all_say("ready")
-    @all_say("done")
-  }
 }
 
 // In order of name, since the order that they're announced in depends on the last day's seats.
@@ -372,16 +475,6 @@ test "a leader who misses the last day is still ranked and wins, but isn't in th
   for line in ["ready", "done"] { market.all_say(line) }
   expect market.transcript(0).contains("after day 1 of 4")
   expect not market.transcript(0).contains("p4")
-}
-
-// Whoever is called "p{person}" leaves if they're in the market, and otherwise joins it. They join
-// as player `person`, unless `new_id` gives them a new connection.
-fn Market.come_or_go(edit self, person: Int, new_id: Int? = none) {
-  name: Name = "p{person}"
-  match @players.first_where(player => player.name == name).map(player => Int(player.id)) {
-    some(id) => @depart(id)
-    none => @arrive(new_id else person, name)
-  }
 }
 
 test "however twelve people come and go, nobody has a job more often than a fair allows" (
@@ -694,12 +787,6 @@ test "a regular broker sells above all that it paid, however its acquaintances h
   }
 }
 
-// The seat's player leaves it to a regular with a greed of 30.
-fn Market.hand_over(edit self, seat: Seat) {
-  @open_day().greeds[seat] = 30
-  @depart(seat)
-}
-
 // Lets the rest of the day go by, and returns each price that the player was told for the camel.
 fn Market.listen(edit self, player: Int, camel: Camel) -> List<Int> {
   _ = @take_notices()
@@ -843,33 +930,6 @@ test "a regular broker's margin for buying says nothing of its margin for sellin
 
 // ## Passes
 
-// ann is a broker who buys from the brokers bo and cy, and sells to the buyers di and ed. bo buys
-// from two herders, of whom hal has gool, and neither has idin.
-const hal = 1
-const bo = 4
-const cy = 6
-const ann = 7
-const di = 10
-const ed = 11
-
-fn named_market() -> Market {
-  var market = full_market()
-  cast: List<(Seat, Name)> = [
-    (hal, "hal"),
-    (bo, "bo"),
-    (cy, "cy"),
-    (ann, "ann"),
-    (di, "di"),
-    (ed, "ed"),
-  ]
-  for (seat, name) in cast {
-    market.players[seat].name = name
-    market.open_day().names[seat] = name
-  }
-
-  market
-}
-
 // The prices that ann has before she says: pass gool 10
 fn market_with_prices() -> Market {
   var market = named_market()
@@ -899,8 +959,6 @@ fn Market.refusal(edit self, player: Int, line: Str) -> Refusal {
 fn own_offers(view: cloth.View, camel: Camel) -> List<Offer> {
   view.offers.filter(it => it.link.camel == camel and it.link.party(it.side) == view.seat)
 }
-
-fn Market.look(edit self, player: Int) -> Text { @answers(player, "look")[0].1 }
 
 test "only a broker's opening screen explains pass, and look doesn't" {
   var market = full_market()
@@ -1172,25 +1230,6 @@ test "a regular takes a pass's bid as it would a typed one, and the pass sells a
 
 // ## Bargaining, against a plain model
 
-// A refusal is told to the step's maker, as a connection would tell it.
-fn Market.take_step(edit self, step: Step) {
-  @send(step.maker, step.line()) catch Refusal(refusal) {
-    @tell(PlayerId(step.maker), refusal.message)
-  }
-}
-
-// Each offer and deal that `look` shows, after the name of the camel that it's under.
-fn read_look(screen: Str) -> List<Text> {
-  var items = List<Text>(), camel = ""
-  for line in screen.lines() {
-    if line.contains("'s herd") { camel = line.trim().cut(' ').0 }
-    if not line.starts_with("      ") { continue }
-    for item in line.replace(" |", ",").split(',') { items.push("{camel} {item.trim()}") }
-  }
-
-  items
-}
-
 test "every reply to a bargain, and every look afterward, agrees with a plain model" (seed: Int) {
   var market = full_market(), rng = random.new(seed), model = Map<(Camel, Seat, Seat), Haggle>()
   for _ in 0..150 {
@@ -1446,40 +1485,11 @@ test "as a day opens, each player is shown their own seat, and no other" {
   }
 }
 
-// A day on which dhudi's worths, and all of its prices, are raised by the same amount.
-fn raised_day(raise: Int) -> (List<Deal>, Pen) {
-  var pen = plain_pen
-  pen.appraisals[0] = Appraisal { grade: :lean, worth: 40 + raise, values: [100 + raise; 3] }
-  deals =
-    deals_of([(:dhudi, 0, 3, 50), (:dhudi, 3, 6, 61), (:dhudi, 6, 9, 83), (:dhudi, 6, 10, 90)])
-  (deals.map(deal => Deal { ..deal, price: deal.price + raise }), pen)
-}
-
 test "the closing call tells an outsider no price" (raise: u8) {
   (plain, raised) = (closed_after(raised_day(0)), closed_after(raised_day(raise)))
   for outsider in [1, 2, 4, 5, 7, 8, 11] {
     expect plain.transcript(outsider) == raised.transcript(outsider)
   }
-}
-
-// Up to 60 of the possible deals, at prices that leave room to be raised.
-fn draw_deals(seed: Int) -> List<Deal> {
-  shuffled_deals(seed)
-    .first_items(seed % 61)
-    .map(deal => Deal { ..deal, price: deal.price / 2 + 1 })
-}
-
-// A full market that has made these deals in these camels, and has had its closing call.
-fn closed_after(dealings: (List<Deal>, Pen)) -> Market {
-  (deals, pen) = dealings
-  var market = full_market()
-  market.open_day().pen = pen
-  for deal in deals {
-    market.shake_hands(deal.link.camel, deal.link.seller, deal.link.buyer, deal.price)
-  }
-
-  market.all_say("done")
-  market
 }
 
 fn expected_chain_line(deals: [Deal]) -> Text {
