@@ -1,5 +1,6 @@
 // One market: who is playing in it, what they may do, and what each of them is told.
 part market/telling
+part market/seating
 
 import rate_limit
 import ./camels { Camel, Pen }
@@ -24,11 +25,6 @@ const regular_names: List<Name> = [
 
 // Once one player is ready, this is the longest that the others can keep them waiting.
 const max_wait_for_others = 30s
-
-// How long a market waits for someone to come back, once it's empty.
-const keeping_time = 10m
-
-const kept_notice = "The market was kept for you. To see the last closing call, say: recap"
 
 // Stands for one connection. It's never used again, though a name may be.
 pub type PlayerId = distinct Int
@@ -75,8 +71,6 @@ pub fn Market.carries_on_for(self, name: Name, now: MonotonicTime) -> Bool {
   not @is_empty() or (@is_kept(now) and @last_call is some(call) and call.ranked.has(name))
 }
 
-// ## Coming and going
-
 fn Market.player(self, id: PlayerId) -> edit Player {
   @players.first_where(player => player.id == id)
     else panic("a player only acts in their own market")
@@ -86,101 +80,10 @@ fn Market.has_player(self, seat: Seat) -> Bool { @players.any(player => player.s
 
 fn Market.has_name(self, name: Name) -> Bool { @players.any(player => player.name == name) }
 
-// Someone who comes back has their own place again. A place that's kept for someone who's absent is
-// given away only if no other is free. Returns none if the market is full.
-fn Market.place_for(self, name: Name) -> Place? {
-  free = seats.places.filter(place => not @players.any(player => player.place == place))
-  if @kept_places.get(name) is some(own) and free.has(own) { return own }
-  free.first_where(
-    place => not @kept_places.any((owner, kept) => kept == place and not @has_name(owner))
-  ) else free.first()
-}
-
-pub fn Market.join(edit self, id: PlayerId, name: Name, now: MonotonicTime) {
-  claim identical(@phase, old @phase)
-  claim identical(@last_call, old @last_call)
-  claim has_same_fair(self, old self)
-
-  // **Places.** Someone who comes back has their own place if it's free. Otherwise nobody takes an
-  // absent player's place while there's a free one that nobody is coming back to.
-  claim if succeeds {
-    @players.last() is some(joined)
-      and joined.name == name
-      and if @kept_places.get(name) is some(own) and is_free(own, old @players) {
-        joined.place == own
-      } else {
-        not is_absent_players(joined.place, old self) or every other: Place {
-          not is_free(other, old @players) or is_absent_players(other, old self)
-        }
-      }
-  }
-
-  if regular_names.has(name) or @has_name(name) { fail Refusal.name_taken }
-  place = @place_for(name) else fail Refusal.market_full
-
-  if @allow_news(now) { @announce("{name} has come to the market.") }
-  @players.push(Player { id, name, place })
-  next_step = if @phase is not :open(_) {
-    "Regulars take any empty seats. When your friends are here, say: ready"
-  } else {
-    "Trading is under way, and you'll have a seat when the next day opens."
-  }
-
-  @tell(id, "Welcome to the market at {@name}, {name}.\n{next_step}")
-  if @phase is :opening(at) { @tell(id, opening_countdown(at - now)) }
-  if @kept_until.take() is not none { @tell(id, kept_notice) }
-}
-
-// **The fair lasts.** It's at the same day, and everyone has the same total and place.
-spec fn has_same_fair(a: Market, b: Market) -> Bool {
-  a.days_played == b.days_played
-    and identical(a.totals, b.totals)
-    and identical(a.kept_places, b.kept_places)
-}
-
-spec fn is_free(place: Place, players: [Player]) -> Bool {
-  every player in players { player.place != place }
-}
-
-spec fn is_absent_players(place: Place, market: Market) -> Bool {
-  any owner, kept in market.kept_places {
-    kept == place and every player in market.players { player.name != owner }
-  }
-}
-
 // The time may have run out, if the clock hasn't yet got round to opening the day.
 fn opening_countdown(time_left: Duration) -> Text {
   seconds = max(time_left.round_up(1s).seconds(), 1)
   "The day opens in {seconds}s, or once everyone has said: ready"
-}
-
-pub fn Market.leave(edit self, id: PlayerId, now: MonotonicTime) {
-  // Their offers and handshakes stand, and only the day's passes may change.
-  claim match old @phase {
-    :open(was) => @phase is :open(today)
-      and identical(today, Day { ..was, trading: today.trading })
-      and identical(today.trading.cloth, was.trading.cloth)
-    :waiting | :opening(_) => if @players.is_empty() {
-      @phase is :waiting
-    } else {
-      identical(@phase, old @phase)
-    }
-  }
-
-  claim identical(@last_call, old @last_call)
-  claim has_same_fair(self, old self)
-
-  Player { name, seat, .. } = copy @player(id)
-  @players.retain(player => player.id != id)
-  if seat is some(vacated) and edit @phase is :open(today) { today.trading.end_passes(vacated) }
-
-  // A seat is left at most once a day, and the others need to know that a regular now has it.
-  if seat is not none or @allow_news(now) { @announce("{name} has left.") }
-  if not @is_empty() { return }
-
-  // An open day is now due to be played out by the regulars, and so will have a closing call.
-  if @phase is :opening(_) { @phase = :waiting }
-  if @phase is :open(_) or @last_call is not none { @kept_until = now + keeping_time }
 }
 
 // ## Moves
