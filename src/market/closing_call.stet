@@ -1,0 +1,48 @@
+// The end of a day: its closing call is worked out and told, and its gains go into the totals.
+part of market
+
+fn Market.end_day(edit self) {
+  // The closing call is worked out from all of the day's deals, and from its own worths.
+  claim before closing.close(deals, pen) {
+    (old @phase) is :open(today) and deals == today.trading.cloth.lift() and pen == today.pen
+  }
+
+  :open(today) = replace(edit @phase, :waiting) else panic("only an open day ends")
+  outcome = closing.close(today.trading.cloth.lift(), today.pen)
+  gains = seats.all.map(seat => outcome.gain(seat, today.pen))
+  for seat, gain in gains { @totals.get_or_insert(today.names[seat], 0) += gain }
+
+  @make_call(@write_call(today, outcome, gains))
+
+  for edit player in @players {
+    player.seat = none
+    player.is_ready = false
+  }
+
+  @days_played = today.number % day.days_per_fair
+  if @days_played == 0 {
+    @totals.clear()
+    @kept_places.clear()
+  }
+}
+
+fn Market.make_call(edit self, take call: Call) {
+  // **Word for word.** The call that's kept has just the parts that were told, each to its reader.
+  claim @last_call is some(kept) and identical(kept.value, call)
+  claim @notices
+    == old @notices
+      + @players.map(it => Notice {
+        to: it.id,
+        text: "\n== The closing call ==\n{call.announcement}",
+      })
+      + call.receipts.map((id, text) => Notice { to: id, text })
+      + @players.map(it => Notice {
+        to: it.id,
+        text: "{call.standings}\n{results.advice(call.day_number)}",
+      })
+
+  @announce("\n== The closing call ==\n{call.announcement}")
+  @tell_each(call.receipts)
+  @announce("{call.standings}\n{results.advice(call.day_number)}")
+  @last_call = Frozen.of(call)
+}
