@@ -3,6 +3,7 @@ part market/telling
 part market/seating
 part market/clock
 part market/closing_call
+part market/recaps
 
 import rate_limit
 import ./camels { Camel, Pen }
@@ -195,11 +196,6 @@ fn Market.seat_of(self, id: PlayerId) -> Seat {
   @player(id).seat else fail Refusal.no_seat
 }
 
-fn Market.recap(edit self, id: PlayerId) {
-  call = @last_call else fail Refusal.no_call
-  @tell(id, call.recap(id, @player(id).name))
-}
-
 // Players and regulars both bargain through this. Each acquaintance gets one line for all of the
 // offers that are left standing.
 fn Market.make_offers(edit self, offers: [Offer]) {
@@ -374,40 +370,4 @@ fn Market.whisper(edit self, seat: Seat, other_name: Str, message: Str) {
   if not @has_player(other) { fail Refusal.not_listening }
   @tell_seat(seat, "You whisper to {other_name}: {message}")
   @tell_seat(other, "{@open_day().names[seat]} whispers: {message}")
-}
-
-fn Market.write_call(self, today: Day, outcome: Closing, gains: [Int]) -> Call {
-  // **Own prices.** Each player who has a seat gets a receipt, and it's for their own seat.
-  claim every player in @players { player.seat is none or result.receipts.has(player.id) }
-  claim every id, text in result.receipts {
-    any seat: Seat {
-      is_seated(id, seat, @players) and text == results.receipt(today, outcome, seat)
-    }
-  }
-
-  // What's kept under a name is for the seat that had that name, and has no prices.
-  claim every name, text in result.unpriced_receipts {
-    any seat: Seat {
-      today.names[seat] == name and text == results.unpriced_receipt(today, outcome, seat)
-    }
-  }
-
-  var receipts = Map<PlayerId, Text>()
-  for player in @players {
-    if player.seat is some(seat) { receipts[player.id] = results.receipt(today, outcome, seat) }
-  }
-
-  // Nobody can come back under a regular's name.
-  played = seats.all.filter(seat => not regular_names.has(today.names[seat]))
-  Call {
-    day_number: today.number,
-    announcement: results.announcement(today, outcome),
-    receipts,
-    unpriced_receipts: Map.of(
-      played,
-      seat => (today.names[seat], results.unpriced_receipt(today, outcome, seat)),
-    ),
-    standings: results.standings(today, gains, @totals),
-    ranked: @totals.keys(),
-  }
 }
