@@ -4,6 +4,7 @@ part market/seating
 part market/clock
 part market/closing_call
 part market/recaps
+part market/regular_turns
 
 import rate_limit
 import ./camels { Camel, Pen }
@@ -19,12 +20,6 @@ import ./results
 import ./screens
 import ./seats { Place, Seat }
 import ./trading { Event, Trading }
-
-// Whoever has each place while no player does.
-const regular_names: List<Name> = [
-  "abdi", "hodan", "warsame", "sahra", "guled", "ifrah", "liban", "nimco", "bile", "ubah", "roble",
-  "deeqa",
-]
 
 // Stands for one connection. It's never used again, though a name may be.
 pub type PlayerId = distinct Int

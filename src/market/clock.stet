@@ -92,8 +92,7 @@ fn Market.play_beat(edit self, now: MonotonicTime) {
   claim before Market.end_day(market) { keeps_deals(old @phase, market.phase) }
   claim identical(@last_call, old @last_call) or Market.end_day called
 
-  seat = @open_day().whose_turn()
-  if not @has_player(seat) { @make_offers(@open_day().regular_offers(seat)) }
+  @play_regular_turn()
 
   :open(today) = edit @phase else panic("only an open day has beats")
   is_early = now < today.next_beat_at()  // Everyone is done, so the day is being played out.
