@@ -5,6 +5,7 @@ part market/clock
 part market/closing_call
 part market/recaps
 part market/regular_turns
+part market/passing
 
 import rate_limit
 import ./camels { Camel, Pen }
@@ -290,30 +291,6 @@ fn Market.tell_handshake(edit self, terms: Terms) {
   @tell_seat(link.buyer, screens.handshake(@open_day(), link, :buy, price))
 }
 
-// Others hear what a pass does as if its broker had typed it. The broker hears only the handshakes.
-fn Market.tell_events(edit self, events: [Event]) {
-  claim before Market.tell_seat(_, seat, text) { is_usual_news(seat, text) }
-  claim identical(self, Market { ..old self, notices: @notices })
-  claim @phase is not :open(_) or succeeds
-  claim every at, notice in @notices {
-    if at < old @notices.size {
-      notice == old @notices[at]
-    } else {
-      events.any(event => is_party(notice.to, event.link(), @players))
-    }
-  }
-
-  claim @notices.size >= old @notices.size
-
-  for event in events {
-    match event {
-      :offered(offer) => @tell_offers(offer.link.party(offer.side.opposite()), [offer])
-      :withdrawn(link, side) => @tell_other_of_withdrawal(link, side)
-      :agreed(terms) => @tell_handshake(terms)
-    }
-  }
-}
-
 fn Market.withdraw(edit self, seat: Seat, camel: Camel, other_name: Str) {
   other = @open_day().acquaintance(seat, other_name)
   side = if seats.sells_to(seat, other) { Side.sell } else { :buy }
@@ -330,34 +307,6 @@ fn Market.tell_withdrawal(edit self, link: Link, side: Side) {
 
 fn Market.tell_other_of_withdrawal(edit self, link: Link, side: Side) {
   @tell_seat(link.party(side.opposite()), screens.withdrawal_received(@open_day(), link, side))
-}
-
-fn Market.set_pass(edit self, pass: Pass) {
-  // **Secrecy.** Everyone else hears only what they would if the broker were trading by hand.
-  claim before Market.tell_seat(_, seat, text) { seat == pass.seat or is_usual_news(seat, text) }
-  claim keeps_deals(old @phase, @phase)
-  claim every at, notice in @notices {
-    at < old @notices.size
-      or is_seated(notice.to, pass.seat, old @players)
-      or is_near_pass(notice.to, pass.camel, old self)
-      or is_next_to(notice.to, pass.seat, pass.camel, old @players)
-  }
-
-  (typed, events) = @open_day().trading.set_pass(pass)
-  for offer in typed { @tell_withdrawal(offer.link, offer.side) }
-
-  @tell_seat(pass.seat, "You pass {pass.camel.name} on, for a margin of {pass.margin}.")
-  @tell_events(events)
-}
-
-fn Market.stop_pass(edit self, seat: Seat, camel: Camel) {
-  claim before Market.tell_seat(_, listener, text) {
-    listener == seat or is_usual_news(listener, text)
-  }
-
-  events = @open_day().trading.stop_pass(seat, camel)
-  @tell_seat(seat, "You stop passing {camel.name}.")
-  @tell_events(events)
 }
 
 fn Market.whisper(edit self, seat: Seat, other_name: Str, message: Str) {
