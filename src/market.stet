@@ -28,10 +28,17 @@ import ./trading { Event, Trading }
 // Stands for one connection. It's never used again, though a name may be.
 pub type PlayerId = distinct Int
 
-// `is_ready` means ready to open between days, and ready to close during one.
+// `is_ready` is only set between days, and `is_done` only during one.
 //
 // Seats are only given out as a day opens. Someone who took one later would learn its prices.
-data Player { id: PlayerId, name: Name, place: Place, seat: Seat? = none, is_ready: Bool = false }
+data Player {
+  id: PlayerId,
+  name: Name,
+  place: Place,
+  seat: Seat? = none,
+  is_ready: Bool = false,
+  is_done: Bool = false,
+}
 
 type Phase = waiting | opening(at: MonotonicTime) | open(Day)
 

@@ -23,7 +23,7 @@ fn opening_countdown(time_left: Duration) -> Text {
 
 fn Market.declare_done(edit self, id: PlayerId) {
   _ = @seat_of(id)
-  @player(id).is_ready = true
+  @player(id).is_done = true
   @announce("{@player(id).name} is done for the day.")
 }
 
@@ -34,7 +34,7 @@ pub fn Market.is_due(self, now: MonotonicTime) -> Bool {
     :waiting => false
     :opening(at) => now >= at or @players.all(player => player.is_ready)
     :open(today) =>
-      now >= today.next_beat_at() or @players.all(player => player.is_ready or player.seat is none)
+      now >= today.next_beat_at() or @players.all(player => player.is_done or player.seat is none)
   }
 }
 

@@ -16,7 +16,7 @@ fn Market.end_day(edit self) {
 
   for edit player in @players {
     player.seat = none
-    player.is_ready = false
+    player.is_done = false
   }
 
   @days_played = today.number % day.days_per_fair
