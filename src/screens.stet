@@ -114,6 +114,16 @@ pub fn withdrawal_received(today: Day, link: Link, side: Side) -> Text {
   "{today.names[link.party(side)]} withdraws the offer for {link.camel.name}."
 }
 
+pub fn pass_set(camel: Camel, margin: Margin) -> Text {
+  "You pass {camel.name} on, for a margin of {margin}."
+}
+
+pub fn pass_stopped(camel: Camel) -> Text { "You stop passing {camel.name}." }
+
+pub fn whisper_made(listener: Str, message: Str) -> Text { "You whisper to {listener}: {message}" }
+
+pub fn whisper_received(speaker: Str, message: Str) -> Text { "{speaker} whispers: {message}" }
+
 // For whoever is on this side of the link.
 pub fn terms(today: Day, link: Link, side: Side, price: Price) -> Text {
   "{unpriced_terms(today, link, side)} for {price}"

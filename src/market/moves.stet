@@ -78,6 +78,6 @@ pub fn Market.make_move(edit self, id: PlayerId, move: Move, now: MonotonicTime)
 fn Market.whisper(edit self, seat: Seat, other_name: Str, message: Str) {
   other = @open_day().acquaintance(seat, other_name)
   if not @has_player(other) { fail Refusal.not_listening }
-  @tell_seat(seat, "You whisper to {other_name}: {message}")
-  @tell_seat(other, "{@open_day().names[seat]} whispers: {message}")
+  @tell_seat(seat, screens.whisper_made(other_name, message))
+  @tell_seat(other, screens.whisper_received(@open_day().names[seat], message))
 }

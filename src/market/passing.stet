@@ -15,7 +15,7 @@ fn Market.set_pass(edit self, pass: Pass) {
   (typed, events) = @open_day().trading.set_pass(pass)
   for offer in typed { @tell_withdrawal(offer.link, offer.side) }
 
-  @tell_seat(pass.seat, "You pass {pass.camel.name} on, for a margin of {pass.margin}.")
+  @tell_seat(pass.seat, screens.pass_set(pass.camel, pass.margin))
   @tell_events(events)
 }
 
@@ -25,7 +25,7 @@ fn Market.stop_pass(edit self, seat: Seat, camel: Camel) {
   }
 
   events = @open_day().trading.stop_pass(seat, camel)
-  @tell_seat(seat, "You stop passing {camel.name}.")
+  @tell_seat(seat, screens.pass_stopped(camel))
   @tell_events(events)
 }
 
