@@ -2,6 +2,7 @@
 import unicode
 import ./camels { Camel, Price }
 import ./cloth { Side }
+import ./identity { Name }
 import ./passes { Margin }
 import ./refusals { Refusal }
 
@@ -27,15 +28,6 @@ pub const help = """
     recap                    show the last closing call again
     quit                     leave
   """
-
-// The name of a player or a market. Others see it, so it can't pass for anything else.
-pub type Name = Text where is_name(it)
-
-fn is_name(word: Str) -> Bool {
-  2 <= word.size <= 12
-    and word[0] is 'a'..='z'
-    and word.bytes.all(byte => byte is 'a'..='z' | '0'..='9')
-}
 
 pub type Command = join(name: Name, market: Name) | play(Move) | help | quit
 

@@ -1,7 +1,7 @@
 // One day's trading: who sits where, the camels, and the bargaining so far.
 import ./camels { Camel, Pen }
 import ./cloth { Link, Offer }
-import ./commands { Name }
+import ./identity { Name }
 import ./refusals { Refusal }
 import ./regulars { Greed, SecretMargins }
 import ./seats { Seat }

@@ -2,8 +2,9 @@
 // change runs on a draft, so one that's refused or panics leaves no trace.
 import shared_state { KeyQueue, SharedState, Table, Tx, Visitor }
 import tasks
-import ./commands { Move, Name }
-import ./market { Market, PlayerId }
+import ./commands { Move }
+import ./identity { Name, PlayerId }
+import ./market { Market }
 
 const max_outbox_size = 64 << 10  // A player who falls further behind than this is disconnected.
 const max_kept_markets = 1000

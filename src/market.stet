@@ -14,8 +14,9 @@ import rate_limit
 import ./camels { Camel, Pen }
 import ./closing { Closing }
 import ./cloth { Link, Offer, Side, Terms }
-import ./commands { Move, Name }
+import ./commands { Move }
 import ./day { Day }
+import ./identity { Name, PlayerId }
 import ./passes { Pass }
 import ./recap { Call }
 import ./refusals { Refusal }
@@ -24,9 +25,6 @@ import ./results
 import ./screens
 import ./seats { Place, Seat }
 import ./trading { Event, Trading }
-
-// Stands for one connection. It's never used again, though a name may be.
-pub type PlayerId = distinct Int
 
 // `is_ready` is only set between days, and `is_done` only during one.
 //

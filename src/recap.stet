@@ -1,6 +1,5 @@
 // A closing call that's kept, so that it can be shown again.
-import ./commands { Name }
-import ./market { PlayerId }
+import ./identity { Name, PlayerId }
 
 // Each part is kept in the words that were said, so that nothing that happens later can change it.
 // `receipts` has what each player who had a seat was told of their own handshakes.

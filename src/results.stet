@@ -4,8 +4,8 @@ part closing_secrecy
 import ./camels { Camel, Pen, Price }
 import ./chains { Chain }
 import ./closing { Closing, Fate, Trade }
-import ./commands { Name }
 import ./day { Day }
+import ./identity { Name }
 import ./screens
 import ./seats { Seat }
 

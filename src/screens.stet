@@ -1,8 +1,8 @@
 // What one seat is shown during the day.
 import ./camels { Camel, Price, Sighting }
 import ./cloth { Link, Offer, Side, View }
-import ./commands { Name }
 import ./day { Day }
+import ./identity { Name }
 import ./passes { Margin }
 import ./seats { Role, Seat }
 

@@ -6,7 +6,7 @@ import tasks
 import server/listener
 import ./commands { Command, Move }
 import ./hall { Shared }
-import ./market { PlayerId }
+import ./identity { PlayerId }
 import ./refusals { Refusal }
 
 const max_line_size = 256
