@@ -47,7 +47,7 @@ pub proof fn receipt_shows_no_secret(
   claim receipt(a, a_close, seat) == receipt(b, b_close, seat)
 }
 
-// What's kept under a name depends on no price: only on who dealt in what, and what became of it.
+// An unpriced receipt depends on no price: only on who dealt in what, and what became of it.
 pub proof fn unpriced_receipt_shows_no_price(
   a: Day,
   a_close: Closing,

@@ -286,18 +286,18 @@ pub fn Cloth.withdraw(edit self, link: Link, side: Side) {
 }
 
 // Removing offers from one link changes nothing for a seat that isn't on it.
-proof fn others_see_no_removal(offers: [Offer], link: Link, is_kept: fn(Offer) -> Bool) {
-  require every offer in offers { offer.link == link or is_kept(offer) }
+proof fn others_see_no_removal(offers: [Offer], link: Link, stays: fn(Offer) -> Bool) {
+  require every offer in offers { offer.link == link or stays(offer) }
 
   claim every seat: Seat {
     if not link.involves(seat) {
-      offers.filter(is_kept).filter(offer => offer.link.involves(seat))
+      offers.filter(stays).filter(offer => offer.link.involves(seat))
         == offers.filter(offer => offer.link.involves(seat))
     }
   }
 
   if offers.size > 0 {
-    others_see_no_removal(offers[..offers.size - 1], link, is_kept)
+    others_see_no_removal(offers[..offers.size - 1], link, stays)
   }
 }
 

@@ -40,8 +40,8 @@ data Player {
 
 type Phase = waiting | opening(at: MonotonicTime) | open(Day)
 
-// `days_played`, `totals` and `kept_places` are for the current fair. A place decides the order of
-// a player's jobs, so `kept_places` has the one from which each name last played.
+// `days_played`, `totals` and `last_places` are for the current fair. A place decides the order of
+// a player's jobs, so `last_places` has the one from which each name last played.
 // `last_call` is frozen, since each move works on a copy of the market.
 // `kept_until` is only set while it's empty, and has a fair that someone could come back to.
 pub type Market {
@@ -51,7 +51,7 @@ pub type Market {
   phase: Phase = :waiting,
   days_played: Size = 0,
   totals: Map<Name, Int> = Map(),
-  kept_places: Map<Name, Place> = Map(),
+  last_places: Map<Name, Place> = Map(),
   last_call: Frozen<Call>? = none,
   kept_until: MonotonicTime? = none,
   notices: List<Notice> = [],

@@ -1,11 +1,11 @@
-// A closing call that's kept, so that it can be shown again.
+// A closing call that's remembered, so that it can be shown again.
 import ./identity { Name, PlayerId }
 
-// Each part is kept in the words that were said, so that nothing that happens later can change it.
+// Each part is in the words that were said, so that nothing that happens later can change it.
 // `receipts` has what each player who had a seat was told of their own handshakes.
 //
-// Anyone may take an absent player's name, so prices are only kept under a connection's id. What's
-// kept under a player's name is in `unpriced_receipts`.
+// Anyone may take an absent player's name, so prices are only found under a connection's id. What
+// a name leads to is in `unpriced_receipts`.
 //
 // `ranked` has everyone who's named in the standings.
 pub data Call {

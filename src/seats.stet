@@ -45,7 +45,8 @@ pub fn suppliers(seat: Seat) -> List<Seat> { all.filter(other => sells_to(other,
 
 pub fn are_acquainted(a: Seat, b: Seat) -> Bool { sells_to(a, b) or sells_to(b, a) }
 
-// A player's position in the order of arrival, which they keep from one day to the next.
+// Decides the order of a player's jobs. They get a free one as they join a market, and have it for
+// as long as they stay. `Market.place_for` says which one.
 pub type Place = Int where 0 <= it < count
 pub const places: List<Place> = List.filled_by(count, i => Place(i))
 

@@ -61,7 +61,7 @@ fn Market.begin_day(edit self, now: MonotonicTime) {
     names[seat] = player.name
     player.seat = seat
     player.is_ready = false
-    @kept_places[player.name] = player.place
+    @last_places[player.name] = player.place
   }
 
   today = Day {

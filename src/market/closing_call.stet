@@ -22,13 +22,14 @@ fn Market.end_day(edit self) {
   @days_played = today.number % day.days_per_fair
   if @days_played == 0 {
     @totals.clear()
-    @kept_places.clear()
+    @last_places.clear()
   }
 }
 
 fn Market.make_call(edit self, take call: Call) {
-  // **Word for word.** The call that's kept has just the parts that were told, each to its reader.
-  claim @last_call is some(kept) and identical(kept.value, call)
+  // **Word for word.** The call that's remembered has just the parts that were told, each to its
+  // reader.
+  claim @last_call is some(latest) and identical(latest.value, call)
   claim @notices
     == old @notices
       + @players.map(it => Notice {

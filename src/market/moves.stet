@@ -43,7 +43,7 @@ pub fn Market.make_move(edit self, id: PlayerId, move: Move, now: MonotonicTime)
   claim identical(@last_call, old @last_call)
 
   // **Recap.** It's refused only before the first call. It changes nothing, and its player alone is
-  // sent the call that was kept, as it's shown to their own connection and name.
+  // sent the last call, as it's shown to their own connection and name.
   claim if move is :recap {
     identical(self, Market { ..old self, notices: @notices })
       and if @last_call is some(call) {

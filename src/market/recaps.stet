@@ -10,7 +10,7 @@ fn Market.write_call(self, today: Day, outcome: Closing, gains: [Int]) -> Call {
     }
   }
 
-  // What's kept under a name is for the seat that had that name, and has no prices.
+  // What's remembered under a name is for the seat that had that name, and has no prices.
   claim every name, text in result.unpriced_receipts {
     any seat: Seat {
       today.names[seat] == name and text == results.unpriced_receipt(today, outcome, seat)

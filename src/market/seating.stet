@@ -16,7 +16,7 @@ pub fn Market.join(edit self, id: PlayerId, name: Name, now: MonotonicTime) {
   claim if succeeds {
     @players.last() is some(joined)
       and joined.name == name
-      and if @kept_places.get(name) is some(own) and is_free(own, old @players) {
+      and if @last_places.get(name) is some(own) and is_free(own, old @players) {
         joined.place == own
       } else {
         not is_absent_players(joined.place, old self) or every other: Place {
@@ -70,13 +70,13 @@ pub fn Market.leave(edit self, id: PlayerId, now: MonotonicTime) {
   if @phase is :open(_) or @last_call is not none { @kept_until = now + keeping_time }
 }
 
-// Someone who comes back has their own place again. A place that's kept for someone who's absent is
-// given away only if no other is free. Returns none if the market is full.
+// Someone who comes back has their own place again. The place that an absent player last played
+// from is given away only if no other is free. Returns none if the market is full.
 fn Market.place_for(self, name: Name) -> Place? {
   free = seats.places.filter(place => not @players.any(player => player.place == place))
-  if @kept_places.get(name) is some(own) and free.has(own) { return own }
+  if @last_places.get(name) is some(own) and free.has(own) { return own }
   free.first_where(
-    place => not @kept_places.any((owner, kept) => kept == place and not @has_name(owner))
+    place => not @last_places.any((owner, theirs) => theirs == place and not @has_name(owner))
   ) else free.first()
 }
 
@@ -86,7 +86,7 @@ fn Market.place_for(self, name: Name) -> Place? {
 spec fn has_same_fair(a: Market, b: Market) -> Bool {
   a.days_played == b.days_played
     and identical(a.totals, b.totals)
-    and identical(a.kept_places, b.kept_places)
+    and identical(a.last_places, b.last_places)
 }
 
 spec fn is_free(place: Place, players: [Player]) -> Bool {
@@ -94,7 +94,7 @@ spec fn is_free(place: Place, players: [Player]) -> Bool {
 }
 
 spec fn is_absent_players(place: Place, market: Market) -> Bool {
-  any owner, kept in market.kept_places {
-    kept == place and every player in market.players { player.name != owner }
+  any owner, theirs in market.last_places {
+    theirs == place and every player in market.players { player.name != owner }
   }
 }

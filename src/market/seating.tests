@@ -26,7 +26,7 @@ test "however twelve people come and go, nobody has a job more often than a fair
   }
 }
 
-test "a kept place turns nobody away, and its owner can still come back to another" {
+test "an absent player's place turns nobody away, and its owner can still come back to another" {
   var market = full_market()
   for absent in [4, 7] { market.depart(absent) }
   market.arrive(98, "other")
@@ -62,7 +62,7 @@ test "a newcomer gets the old place of someone who's back in another, and not an
   expect jobs[5] == ["broker", "broker", "buyer"]
 }
 
-test "a place is kept only until the fair ends" {
+test "a place is remembered only until the fair ends" {
   var market = market_of(2)
   for line in ["ready", "done"] { market.all_say(line) }
   market.depart(1)
