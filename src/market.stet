@@ -18,7 +18,7 @@ import ./commands { Move }
 import ./day { Day }
 import ./identity { Name, PlayerId }
 import ./passes { Pass }
-import ./recap { Call }
+import ./recap { Recap }
 import ./refusals { Refusal }
 import ./regulars
 import ./results
@@ -40,8 +40,11 @@ data Player {
 
 type Phase = waiting | opening(at: MonotonicTime) | open(Day)
 
-// `days_played`, `totals` and `last_places` are for the current fair. A place decides the order of
-// a player's jobs, so `last_places` has the one from which each name last played.
+// A closing call. `totals` has what everyone in its standings had gained in that fair by then.
+data Call { recap: Recap, totals: Map<Name, Int> }
+
+// `days_played` and `last_places` are for the current fair. A place decides the order of a player's
+// jobs, so `last_places` has the one from which each name last played.
 // `last_call` is frozen, since each move works on a copy of the market.
 // `kept_until` is only set while it's empty, and has a fair that someone could come back to.
 pub type Market {
@@ -50,7 +53,6 @@ pub type Market {
   players: List<Player> = [],
   phase: Phase = :waiting,
   days_played: Size = 0,
-  totals: Map<Name, Int> = Map(),
   last_places: Map<Name, Place> = Map(),
   last_call: Frozen<Call>? = none,
   kept_until: MonotonicTime? = none,
@@ -72,7 +74,7 @@ pub fn Market.is_kept(self, now: MonotonicTime) -> Bool { @kept_until is some(en
 
 // Whether someone of this name would join this market, and not a new one in its place.
 pub fn Market.carries_on_for(self, name: Name, now: MonotonicTime) -> Bool {
-  not @is_empty() or (@is_kept(now) and @last_call is some(call) and call.ranked.has(name))
+  not @is_empty() or (@is_kept(now) and @last_call is some(call) and call.totals.has(name))
 }
 
 fn Market.player(self, id: PlayerId) -> edit Player {

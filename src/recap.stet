@@ -1,4 +1,4 @@
-// A closing call that's remembered, so that it can be shown again.
+// The words of a closing call, so that they can be shown again.
 import ./identity { Name, PlayerId }
 
 // Each part is in the words that were said, so that nothing that happens later can change it.
@@ -6,18 +6,15 @@ import ./identity { Name, PlayerId }
 //
 // Anyone may take an absent player's name, so prices are only found under a connection's id. What
 // a name leads to is in `unpriced_receipts`.
-//
-// `ranked` has everyone who's named in the standings.
-pub data Call {
+pub data Recap {
   day_number: Size,
   announcement: Text,
   receipts: Map<PlayerId, Text>,
   unpriced_receipts: Map<Name, Text>,
   standings: Text,
-  ranked: List<Name>,
 }
 
-pub fn Call.recap(self, reader: PlayerId, name: Name) -> Text {
+pub fn Recap.shown_to(self, reader: PlayerId, name: Name) -> Text {
   heading = "== The closing call of day {@day_number}, again =="
   own = @receipts.get(reader) else @unpriced_receipts.get(name)
   receipt = own else return "{heading}\n{@announcement}\n{@standings}"
@@ -25,11 +22,11 @@ pub fn Call.recap(self, reader: PlayerId, name: Name) -> Text {
 }
 
 // A recap depends on no other connection's receipt, and on no other name's. Nothing calls this.
-pub proof fn recap_shows_no_secret(a: Call, b: Call, reader: PlayerId, name: Name) {
+pub proof fn recap_shows_no_secret(a: Recap, b: Recap, reader: PlayerId, name: Name) {
   require a.day_number == b.day_number
   require a.announcement == b.announcement and a.standings == b.standings
   require a.receipts.get(reader) == b.receipts.get(reader)
   require a.unpriced_receipts.get(name) == b.unpriced_receipts.get(name)
 
-  claim a.recap(reader, name) == b.recap(reader, name)
+  claim a.shown_to(reader, name) == b.shown_to(reader, name)
 }

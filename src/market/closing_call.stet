@@ -10,9 +10,11 @@ fn Market.end_day(edit self) {
   :open(today) = replace(edit @phase, :waiting) else panic("only an open day ends")
   outcome = closing.close(today.trading.cloth.lift(), today.pen)
   gains = seats.all.map(seat => outcome.gain(seat, today.pen))
-  for seat, gain in gains { @totals.get_or_insert(today.names[seat], 0) += gain }
+  var totals = @fair_totals()
+  for seat, gain in gains { totals.get_or_insert(today.names[seat], 0) += gain }
 
-  @make_call(@write_call(today, outcome, gains))
+  recap = @write_recap(today, outcome, results.standings(today, gains, totals))
+  @make_call(Call { recap, totals })
 
   for edit player in @players {
     player.seat = none
@@ -20,10 +22,13 @@ fn Market.end_day(edit self) {
   }
 
   @days_played = today.number % day.days_per_fair
-  if @days_played == 0 {
-    @totals.clear()
-    @last_places.clear()
-  }
+  if @days_played == 0 { @last_places.clear() }
+}
+
+// What each name has gained in the current fair. Until its first call, the last call is another
+// fair's.
+fn Market.fair_totals(self) -> Map<Name, Int> {
+  if @days_played > 0 and @last_call is some(call) { call.totals } else { Map() }
 }
 
 fn Market.make_call(edit self, take call: Call) {
@@ -34,16 +39,16 @@ fn Market.make_call(edit self, take call: Call) {
     == old @notices
       + @players.map(it => Notice {
         to: it.id,
-        text: "\n== The closing call ==\n{call.announcement}",
+        text: "\n== The closing call ==\n{call.recap.announcement}",
       })
-      + call.receipts.map((id, text) => Notice { to: id, text })
+      + call.recap.receipts.map((id, text) => Notice { to: id, text })
       + @players.map(it => Notice {
         to: it.id,
-        text: "{call.standings}\n{results.advice(call.day_number)}",
+        text: "{call.recap.standings}\n{results.advice(call.recap.day_number)}",
       })
 
-  @announce("\n== The closing call ==\n{call.announcement}")
-  @tell_each(call.receipts)
-  @announce("{call.standings}\n{results.advice(call.day_number)}")
+  @announce("\n== The closing call ==\n{call.recap.announcement}")
+  @tell_each(call.recap.receipts)
+  @announce("{call.recap.standings}\n{results.advice(call.recap.day_number)}")
   @last_call = Frozen.of(call)
 }

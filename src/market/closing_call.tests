@@ -112,7 +112,7 @@ test "gains add up over four days, and then a new fair begins from nothing" {
 
   expect market.transcript(0).contains("after day 4 of 4:\n   1. p4              40   (0 today")
   expect market.transcript(0).count("The fair is won by p4 ==") == 1
-  expect market.open_day().number == 1 and market.totals.is_empty()
+  expect market.open_day().number == 1 and market.fair_totals().is_empty()
 }
 
 test "players who tie for the most all win, and someone a shilling behind doesn't" {

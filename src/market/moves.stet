@@ -50,7 +50,8 @@ pub fn Market.make_move(edit self, id: PlayerId, move: Move, now: MonotonicTime)
         succeeds
           and @players.any(
             player => player.id == id
-              and @notices == old @notices + [Notice { to: id, text: call.recap(id, player.name) }]
+              and @notices
+                == old @notices + [Notice { to: id, text: call.recap.shown_to(id, player.name) }]
           )
       } else {
         fails and @notices == old @notices

@@ -1,7 +1,7 @@
 // Putting a closing call into words, and showing those again to a player who says `recap`.
 part of market
 
-fn Market.write_call(self, today: Day, outcome: Closing, gains: [Int]) -> Call {
+fn Market.write_recap(self, today: Day, outcome: Closing, take standings: Text) -> Recap {
   // **Own prices.** Each player who has a seat gets a receipt, and it's for their own seat.
   claim every player in @players { player.seat is none or result.receipts.has(player.id) }
   claim every id, text in result.receipts {
@@ -24,7 +24,7 @@ fn Market.write_call(self, today: Day, outcome: Closing, gains: [Int]) -> Call {
 
   // Nobody can come back under a regular's name.
   played = seats.all.filter(seat => not regular_names.has(today.names[seat]))
-  Call {
+  Recap {
     day_number: today.number,
     announcement: results.announcement(today, outcome),
     receipts,
@@ -32,12 +32,11 @@ fn Market.write_call(self, today: Day, outcome: Closing, gains: [Int]) -> Call {
       played,
       seat => (today.names[seat], results.unpriced_receipt(today, outcome, seat)),
     ),
-    standings: results.standings(today, gains, @totals),
-    ranked: @totals.keys(),
+    standings,
   }
 }
 
 fn Market.recap(edit self, id: PlayerId) {
   call = @last_call else fail Refusal.no_call
-  @tell(id, call.recap(id, @player(id).name))
+  @tell(id, call.recap.shown_to(id, @player(id).name))
 }

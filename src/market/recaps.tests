@@ -9,7 +9,7 @@ fn Market.ask_recap(edit self, player: Int) -> Text {
   [(to, text)] = @answers(player, "recap") else panic("recap has one reply")
   expect to == player
   expect @players == before.players and @phase == before.phase and @last_call == before.last_call
-  expect @totals == before.totals and @last_places == before.last_places
+  expect @fair_totals() == before.fair_totals() and @last_places == before.last_places
   text
 }
 

@@ -8,7 +8,6 @@ const kept_notice = "The market was kept for you. To see the last closing call, 
 
 pub fn Market.join(edit self, id: PlayerId, name: Name, now: MonotonicTime) {
   claim identical(@phase, old @phase)
-  claim identical(@last_call, old @last_call)
   claim has_same_fair(self, old self)
 
   // **Places.** Someone who comes back has their own place if it's free. Otherwise nobody takes an
@@ -54,7 +53,6 @@ pub fn Market.leave(edit self, id: PlayerId, now: MonotonicTime) {
     }
   }
 
-  claim identical(@last_call, old @last_call)
   claim has_same_fair(self, old self)
 
   Player { name, seat, .. } = copy @player(id)
@@ -82,10 +80,10 @@ fn Market.place_for(self, name: Name) -> Place? {
 
 // ## What the claims say
 
-// **The fair lasts.** It's at the same day, and everyone has the same total and place.
+// **The fair lasts.** It's at the same day, with the same last call, totals and places.
 spec fn has_same_fair(a: Market, b: Market) -> Bool {
   a.days_played == b.days_played
-    and identical(a.totals, b.totals)
+    and identical(a.last_call, b.last_call)
     and identical(a.last_places, b.last_places)
 }
 
