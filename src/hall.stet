@@ -1,5 +1,7 @@
 // The state that all connections share: the markets, and what each player has yet to be sent. A
 // change runs on a draft, so one that's refused or panics leaves no trace.
+part kept_markets
+
 import shared_state { KeyQueue, SharedState, Table, Tx, Visitor }
 import tasks
 import ./commands { Move }
@@ -7,7 +9,6 @@ import ./identity { Name, PlayerId }
 import ./market { Market }
 
 const max_outbox_size = 64 << 10  // A player who falls further behind than this is disconnected.
-const max_kept_markets = 1000
 const tick = 200ms
 const output_added = tasks.Notify.new()
 
@@ -16,11 +17,14 @@ pub shared port Shared = SharedState<Hall>
 // If `is_last` is set, the connection ends once the text has been sent.
 pub data Outbox { text: Text = "", is_last: Bool = false }
 
+// A market in the hall. `kept_until` is set while it has no player.
+data Entry { market: Market, kept_until: MonotonicTime? = none }
+
 // `kept` names the markets that have no player, from the one that's been empty longest. The
 // listener's limit on connections bounds the other markets, and the outboxes.
 pub type Hall {
   day_length: Duration,
-  markets: Table<Text, Market> = Table(),
+  markets: Table<Text, Entry> = Table(),
   kept: KeyQueue<Text> = KeyQueue(),
   outboxes: Table<PlayerId, Outbox> = Table(),
   joins: Int = 0,
@@ -75,12 +79,16 @@ fn Hall.join(
   @joins += 1
   id = PlayerId(@joins)
   @outboxes.put(id, Outbox {})
-  @kept.remove(market_name)
-  if @markets.get(market_name)?.carries_on_for(name, now) != true {
-    @markets.put(market_name, Market(market_name, @day_length))
+
+  // The name hasn't been checked yet. If it's refused, this whole draft is dropped, so a kept
+  // market stays as it was, and no new one is left behind.
+  was_kept = @resume_or_end(market_name, name, now)
+  if not @markets.has(market_name) {
+    @markets.put(market_name, Entry { market: Market(market_name, @day_length) })
   }
 
   @update(edit tx, market_name, market => market.join(id, name, now))
+  if was_kept { @post(edit tx, id, kept_notice) }
   id
 }
 
@@ -95,28 +103,12 @@ fn Hall.leave(
   if not @outboxes.has(id) { return }
   @update(edit tx, market_name, market => market.leave(id, now))
   @outboxes.remove(id)
-  if not @markets.at(market_name).is_empty() { return }
-
-  if has_quit or not @markets.at(market_name).is_kept(now) {
-    @markets.remove(market_name)
-  } else {
-    @kept.push_back(market_name)
-    @trim_kept(now)
-  }
-}
-
-// Ends the kept markets whose time has run out, and any that are over the limit.
-fn Hall.trim_kept(edit self, now: MonotonicTime) {
-  while @kept.first() is some(oldest)
-      and (@kept.size() > max_kept_markets or not @markets.at(oldest).is_kept(now)) {
-    @kept.remove(oldest)
-    @markets.remove(oldest)
-  }
+  if @markets.at(market_name).market.is_empty() { @keep_or_end(market_name, has_quit, now) }
 }
 
 // Changes a market, and posts whatever it has to tell its players.
 fn Hall.update<E>(edit self, edit tx: Tx, market_name: Str, change: fn(edit Market) fails E) {
-  edit market = @markets.at_to_edit(market_name)
+  edit market = @markets.at_to_edit(market_name).market
   change(edit market)
   for notice in market.take_notices() { @post(edit tx, notice.to, notice.text) }
 }
@@ -150,7 +142,7 @@ pub fn keep_time() {
     shared_state.change(Shared, (hall, _) => hall.trim_kept(now))
     due = shared_state.read(
       Shared,
-      hall => hall.markets.keys_where((_, market) => market.is_due(now)),
+      hall => hall.markets.keys_where((_, entry) => entry.market.is_due(now)),
     )
     for name in due {
       if tasks.is_canceled() { return }  // A shutdown leaves every open day due to be played out.
@@ -169,7 +161,7 @@ fn advance_or_log(market_name: Str, now: MonotonicTime) {
 // Does nothing if there's no such market.
 fn advance(market_name: Str, now: MonotonicTime) {
   shared_state.change(Shared, (hall, tx) => {
-    if hall.markets.get(market_name)?.is_due(now) != true { return }
+    if hall.markets.get(market_name)?.market.is_due(now) != true { return }
     hall.update(edit tx, market_name, market => market.advance(now))
   })
 }

@@ -1,14 +1,15 @@
-// One market: who is playing in it, what they may do, and what each of them is told.
-part market/telling
+// One market: who is playing in it, what they may do, and what each of them is told. This file has
+// its state, and each part has one job, with its tests beside it.
 part market/seating
 part market/clock
+part market/moves
+part market/bargaining
+part market/passing
+part market/regular_turns
 part market/closing_call
 part market/recaps
-part market/regular_turns
-part market/passing
+part market/telling
 part market/audience
-part market/bargaining
-part market/moves
 
 import rate_limit
 import ./camels { Camel, Pen }
@@ -46,7 +47,6 @@ data Call { recap: Recap, totals: Map<Name, Int> }
 // `days_played` and `last_places` are for the current fair. A place decides the order of a player's
 // jobs, so `last_places` has the one from which each name last played.
 // `last_call` is frozen, since each move works on a copy of the market.
-// `kept_until` is only set while it's empty, and has a fair that someone could come back to.
 pub type Market {
   name: Name,
   day_length: Duration,
@@ -55,7 +55,6 @@ pub type Market {
   days_played: Size = 0,
   last_places: Map<Name, Place> = Map(),
   last_call: Frozen<Call>? = none,
-  kept_until: MonotonicTime? = none,
   notices: List<Notice> = [],
   recent_news: rate_limit.Window = rate_limit.Window.new(),
 }
@@ -70,11 +69,11 @@ pub fn Market.new(take name: Name, day_length: Duration) -> Market { Market { na
 
 pub fn Market.is_empty(self) -> Bool { @players.is_empty() }
 
-pub fn Market.is_kept(self, now: MonotonicTime) -> Bool { @kept_until is some(end) and now <= end }
+pub fn Market.has_opened_a_day(self) -> Bool { @phase is :open(_) or @last_call is not none }
 
-// Whether someone of this name would join this market, and not a new one in its place.
-pub fn Market.carries_on_for(self, name: Name, now: MonotonicTime) -> Bool {
-  not @is_empty() or (@is_kept(now) and @last_call is some(call) and call.totals.has(name))
+// Whether the last closing call's standings have this name, even if it's marked as away.
+pub fn Market.is_in_standings(self, name: Name) -> Bool {
+  @last_call is some(call) and call.totals.has(name)
 }
 
 fn Market.player(self, id: PlayerId) -> edit Player {

@@ -1,11 +1,6 @@
 // Who is in a market: joining it, leaving it, and the place that each player gets.
 part of market
 
-// How long a market waits for someone to come back, once it's empty.
-const keeping_time = 10m
-
-const kept_notice = "The market was kept for you. To see the last closing call, say: recap"
-
 pub fn Market.join(edit self, id: PlayerId, name: Name, now: MonotonicTime) {
   claim identical(@phase, old @phase)
   claim has_same_fair(self, old self)
@@ -37,7 +32,6 @@ pub fn Market.join(edit self, id: PlayerId, name: Name, now: MonotonicTime) {
 
   @tell(id, "Welcome to the market at {@name}, {name}.\n{next_step}")
   if @phase is :opening(at) { @tell(id, opening_countdown(at - now)) }
-  if @kept_until.take() is not none { @tell(id, kept_notice) }
 }
 
 pub fn Market.leave(edit self, id: PlayerId, now: MonotonicTime) {
@@ -61,11 +55,9 @@ pub fn Market.leave(edit self, id: PlayerId, now: MonotonicTime) {
 
   // A seat is left at most once a day, and the others need to know that a regular now has it.
   if seat is not none or @allow_news(now) { @announce("{name} has left.") }
-  if not @is_empty() { return }
 
-  // An open day is now due to be played out by the regulars, and so will have a closing call.
-  if @phase is :opening(_) { @phase = :waiting }
-  if @phase is :open(_) or @last_call is not none { @kept_until = now + keeping_time }
+  // No day opens in an empty market. One that's open is now due to be played out by the regulars.
+  if @is_empty() and @phase is :opening(_) { @phase = :waiting }
 }
 
 // Someone who comes back has their own place again. The place that an absent player last played
