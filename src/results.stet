@@ -4,6 +4,7 @@ part closing_secrecy
 import ./camels { Camel, Pen, Price }
 import ./chains { Chain }
 import ./closing { Closing, Fate, Trade }
+import ./cloth { Terms }
 import ./day { Day }
 import ./identity { Name }
 import ./screens
@@ -57,21 +58,24 @@ fn describe_missed(names: [Name], missed: [Disclosure]) -> List<Text> {
 
 // What became of one seat's own deals.
 pub fn receipt(today: Day, outcome: Closing, seat: Seat) -> Text {
-  lines = outcome.fates_of(today.trading.cloth.lift(), seat).map(((deal, fate)) => {
-    terms = screens.terms(today, deal.link, deal.link.side_of(seat), deal.price)
-    "{terms}: {describe_fate(fate)}"
+  list_fates(today, outcome, seat, deal => {
+    screens.terms(today, deal.link, deal.link.side_of(seat), deal.price)
   })
-
-  section("Your handshakes:", lines)
 }
 
 // The same without prices, for a reader who may not be the one who agreed on them.
 pub fn unpriced_receipt(today: Day, outcome: Closing, seat: Seat) -> Text {
-  lines = outcome.fates_of(today.trading.cloth.lift(), seat).map(((deal, fate)) => {
-    "{screens.unpriced_terms(today, deal.link, deal.link.side_of(seat))}: {describe_fate(fate)}"
+  list_fates(today, outcome, seat, deal => {
+    screens.unpriced_terms(today, deal.link, deal.link.side_of(seat))
   })
+}
 
-  section("Your handshakes:", lines)
+fn list_fates(today: Day, outcome: Closing, seat: Seat, describe: fn(Terms) -> Text) -> Text {
+  fates = outcome.fates_of(today.trading.cloth.lift(), seat)
+  section(
+    "Your handshakes:",
+    fates.map(((deal, fate)) => "{describe(deal)}: {describe_fate(fate)}"),
+  )
 }
 
 table describe_fate(fate: Fate) -> Str {
