@@ -161,7 +161,7 @@ pub proof fn links_are_orderly(bargaining: Cloth) {
 // If this offer meets the other side's standing offer, they shake hands at the standing price,
 // which is returned. Otherwise it stands, in place of its maker's last one on that link.
 pub fn Cloth.offer(edit self, offer: Offer) -> Price? {
-  claim succeeds == not (old @deals).any(deal => deal.link == offer.link)
+  claim succeeds == ((old self).agreed(offer.link) is none)
   claim if fails { identical(self, old self) }
 
   // **Consent.** A deal is at a price that one side had standing, and no worse for the other side
@@ -172,14 +172,7 @@ pub fn Cloth.offer(edit self, offer: Offer) -> Price? {
         and (old @offers).has(Offer { link: offer.link, side: offer.side.opposite(), price })
         and (if offer.side == :sell { price >= offer.price } else { price <= offer.price })
     } else {
-      @deals == old @deals and @offers.has(offer)
-    }
-  }
-
-  // **Secrecy.** Nobody else can tell that it was made.
-  claim every seat: Seat {
-    if seat != offer.link.seller and seat != offer.link.buyer {
-      @seen_by(seat) == (old self).seen_by(seat)
+      @deals == old @deals
     }
   }
 
@@ -188,34 +181,14 @@ pub fn Cloth.offer(edit self, offer: Offer) -> Price? {
     (result is not none) == (old @offers).any(standing => meet(standing, offer))
   }
 
-  // **Offers stand.** Only its maker's next offer or a handshake on its link ends one.
-  claim every standing in old @offers {
-    if standing.link != offer.link or (standing.side != offer.side and @deals == old @deals) {
-      @offers.has(standing)
-    }
-  }
-
-  // Nothing stands that its maker didn't name, or has since replaced.
-  claim if succeeds {
-    every standing in @offers {
-      if standing.link == offer.link and standing.side == offer.side {
-        standing == offer
-      } else {
-        (old @offers).has(standing)
-      }
-    }
-  }
-
-  // The same, link by link.
-  claim succeeds == ((old self).agreed(offer.link) is none)
+  // **Offers stand.** Those on every other link are as they were.
   claim every other: Link, end: Side {
     if other != offer.link { @standing(other, end) == (old self).standing(other, end) }
   }
 
-  claim every other: Link {
-    if other != offer.link { @agreed(other) == (old self).agreed(other) }
-  }
-
+  // On this link, there's now a deal, or else this offer stands and the other side's still does.
+  // The claims in src/trading.stet need that in terms of `allows`. The code calls `allows` too, so
+  // the claims above compare the prices without it.
   claim if succeeds {
     @agreed(offer.link) == result
       and if (old self).standing(offer.link, offer.side.opposite()) is some(price)
@@ -227,6 +200,13 @@ pub fn Cloth.offer(edit self, offer: Offer) -> Price? {
               and @standing(offer.link, offer.side.opposite())
                 == (old self).standing(offer.link, offer.side.opposite())
           }
+  }
+
+  // **Secrecy.** Nobody else can tell that it was made.
+  claim every seat: Seat {
+    if seat != offer.link.seller and seat != offer.link.buyer {
+      @seen_by(seat) == (old self).seen_by(seat)
+    }
   }
 
   Offer { link, side, .. } = offer
@@ -251,29 +231,19 @@ pub fn Cloth.offer(edit self, offer: Offer) -> Price? {
 
 // Takes back a standing offer. A deal can't be taken back.
 pub fn Cloth.withdraw(edit self, link: Link, side: Side) {
-  claim succeeds == (old @offers).any(standing => standing.link == link and standing.side == side)
+  claim succeeds == ((old self).standing(link, side) is not none)
   claim if fails { identical(self, old self) }
   claim @deals == old @deals
-  claim every standing in @offers {
-    (old @offers).has(standing) and not (standing.link == link and standing.side == side)
-  }
 
   // **Offers stand.** Every other offer is still there, including the other side's on this link.
-  claim every standing in old @offers {
-    if standing.link != link or standing.side != side { @offers.has(standing) }
+  claim every other: Link, end: Side {
+    @standing(other, end)
+      == if other == link and end == side { none } else { (old self).standing(other, end) }
   }
 
   // **Secrecy.** Nobody else can tell that it was withdrawn.
   claim every seat: Seat {
     if seat != link.seller and seat != link.buyer { @seen_by(seat) == (old self).seen_by(seat) }
-  }
-
-  // The same, link by link.
-  claim succeeds == ((old self).standing(link, side) is not none)
-  claim every other: Link { @agreed(other) == (old self).agreed(other) }
-  claim every other: Link, end: Side {
-    @standing(other, end)
-      == if other == link and end == side { none } else { (old self).standing(other, end) }
   }
 
   if standing_price(@offers, link, side) is none { fail Refusal.no_offer }

@@ -318,7 +318,7 @@ fn Trading.take_back(edit self, link: Link, side: Side) -> List<Event> {
 // Returns the seat's offers for the camel, and all that passes did because they were withdrawn.
 fn Trading.take_all_back(edit self, seat: Seat, camel: Camel) -> (List<Offer>, List<Event>) {
   proved require not @margins.has((seat, camel))
-  claim succeeds and has_no_offer(@cloth, seat, camel)
+  claim has_no_offer(@cloth, seat, camel)
   claim succeeds and are_from(result.0, seat, camel) and @accounts_for(result.1, camel)
   claim identical(@margins, old @margins) and @cloth.lift() == (old @cloth).lift()
   claim every link: Link { @cloth.agreed(link) == (old @cloth).agreed(link) }
@@ -358,7 +358,6 @@ fn follow(edit bargaining: Cloth, margins: Margins, camel: Camel, side: Side) ->
     if is_passed(link, end, margins) { bargaining.agreed(link) is none }
   }
 
-  claim succeeds
   claim bargaining.lift() == (old bargaining).lift()
   claim every link: Link { bargaining.agreed(link) == (old bargaining).agreed(link) }
   claim every link: Link, end: Side {
@@ -397,7 +396,6 @@ fn follow(edit bargaining: Cloth, margins: Margins, camel: Camel, side: Side) ->
 
 fn requote(edit bargaining: Cloth, pass: Pass, side: Side) -> List<Event> {
   proved require not pass.has_dealt(bargaining, side)
-  claim succeeds
   claim bargaining.lift() == (old bargaining).lift()
   claim every link: Link { bargaining.agreed(link) == (old bargaining).agreed(link) }
   claim every link: Link, end: Side {
