@@ -80,7 +80,7 @@ pub fn Trading.offer(edit self, offer: Offer) -> (Price?, List<Event>) {
   claim if succeeds { is_made(offer, result.0, old @cloth, @cloth) }
   claim harms_nobody_else(old self, self, offer.link.party(offer.side), offer.link.camel)
   claim changes_one_price(old self, self, offer.link, offer.side)
-  claim if succeeds { (old self).accounts_for(result.1, offer.link.camel) }
+  claim if succeeds { (old self).are_near_passes(result.1, offer.link.camel) }
   claim every link: Link { not @has_pass_on(link) or (old self).has_pass_on(link) }
 
   if @margins.has((offer.link.party(offer.side), offer.link.camel)) { fail Refusal.passing }
@@ -100,7 +100,7 @@ pub fn Trading.withdraw(edit self, link: Link, side: Side) -> List<Event> {
 
   claim harms_nobody_else(old self, self, link.party(side), link.camel)
   claim changes_one_price(old self, self, link, side)
-  claim if succeeds { (old self).accounts_for(result, link.camel) }
+  claim if succeeds { (old self).are_near_passes(result, link.camel) }
   claim every pass: Pass {
     if (old self).honors(pass) { @honors(pass) }
   }
@@ -121,7 +121,7 @@ pub fn Trading.set_pass(edit self, pass: Pass) -> (List<Offer>, List<Event>) {
   claim if succeeds { @honors(pass) }
   claim if succeeds {
     are_from(result.0, pass.seat, pass.camel)
-      and (old self).accounts_with(pass.seat, result.1, pass.camel)
+      and (old self).are_near_passes_or_seat(result.1, pass.camel, pass.seat)
   }
 
   claim harms_nobody_else(old self, self, pass.seat, pass.camel)
@@ -143,7 +143,7 @@ pub fn Trading.set_pass(edit self, pass: Pass) -> (List<Offer>, List<Event>) {
 // Ends a pass and withdraws its offers. Returns all that it and other passes did.
 pub fn Trading.stop_pass(edit self, seat: Seat, camel: Camel) -> List<Event> {
   claim succeeds == (old @margins).has((seat, camel))
-  claim if succeeds { (old self).accounts_for(result, camel) }
+  claim if succeeds { (old self).are_near_passes(result, camel) }
   claim if fails { identical(self, old self) }
   claim if succeeds {
     not @margins.has((seat, camel)) and has_no_offer(@cloth, seat, camel)
@@ -174,7 +174,9 @@ fn Trading.start(edit self, pass: Pass) -> List<Event> {
   proved require not @margins.has((pass.seat, pass.camel))
   proved require not pass.has_dealt(@cloth, :buy) and not pass.has_dealt(@cloth, :sell)
   proved require pass.holds_out(@cloth)
-  claim succeeds and @honors(pass) and (old self).accounts_with(pass.seat, result, pass.camel)
+  claim succeeds
+    and @honors(pass)
+    and (old self).are_near_passes_or_seat(result, pass.camel, pass.seat)
   claim harms_nobody_else(old self, self, pass.seat, pass.camel)
 
   Pass { seat, camel, margin } = pass
@@ -224,7 +226,7 @@ fn Trading.place(edit self, offer: Offer) -> (Price?, List<Event>) {
   decreases (@margins.size, 0)
   claim succeeds == ((old @cloth).agreed(offer.link) is none)
   claim if fails { identical(self, old self) }
-  claim if succeeds { (old self).accounts_for(result.1, offer.link.camel) }
+  claim if succeeds { (old self).are_near_passes(result.1, offer.link.camel) }
   claim if succeeds { is_made(offer, result.0, old @cloth, @cloth) }
   claim only_uses_up(old self, self)
   claim changes_one_price(old self, self, offer.link, offer.side)
@@ -273,7 +275,7 @@ fn Trading.take_best(edit self, seat: Seat, camel: Camel, side: Side) -> List<Ev
   }
 
   decreases (@margins.size, 1)
-  claim succeeds and (old self).accounts_with(seat, result, camel)
+  claim succeeds and (old self).are_near_passes_or_seat(result, camel, seat)
   claim only_uses_up(old self, self)
   claim spares_far_side(old @cloth, @cloth, seat, side)
   claim harms_nobody_else(old self, self, seat, camel)
@@ -308,7 +310,7 @@ fn Trading.take_back(edit self, link: Link, side: Side) -> List<Event> {
   claim identical(@margins, old @margins) and @cloth.lift() == (old @cloth).lift()
   claim every other: Link { @cloth.agreed(other) == (old @cloth).agreed(other) }
   claim changes_one_price(old self, self, link, side) and @cloth.standing(link, side) is none
-  claim if succeeds { @accounts_for(result, link.camel) }
+  claim if succeeds { @are_near_passes(result, link.camel) }
 
   proof passers_have_no_deals(self)
   @cloth.withdraw(link, side)
@@ -319,7 +321,7 @@ fn Trading.take_back(edit self, link: Link, side: Side) -> List<Event> {
 fn Trading.take_all_back(edit self, seat: Seat, camel: Camel) -> (List<Offer>, List<Event>) {
   proved require not @margins.has((seat, camel))
   claim has_no_offer(@cloth, seat, camel)
-  claim succeeds and are_from(result.0, seat, camel) and @accounts_for(result.1, camel)
+  claim succeeds and are_from(result.0, seat, camel) and @are_near_passes(result.1, camel)
   claim identical(@margins, old @margins) and @cloth.lift() == (old @cloth).lift()
   claim every link: Link { @cloth.agreed(link) == (old @cloth).agreed(link) }
   claim harms_nobody_else(old self, self, seat, camel)
@@ -327,7 +329,7 @@ fn Trading.take_all_back(edit self, seat: Seat, camel: Camel) -> (List<Offer>, L
   var offers = List<Offer>(), events = List<Event>()
   links = cloth.links_of(seat, camel)
   for at, link in links {
-    invariant are_from(offers, seat, camel) and @accounts_for(events, camel)
+    invariant are_from(offers, seat, camel) and @are_near_passes(events, camel)
     invariant every other: Link, side: Side {
       if not is_passed(other, side, @margins) {
         @cloth.held_to(other, side)

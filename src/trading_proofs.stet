@@ -14,13 +14,20 @@ pub spec fn Trading.has_pass_on(self, link: Link) -> Bool {
   is_passed(link, :sell, @margins) or is_passed(link, :buy, @margins)
 }
 
-// Each event is about this camel, between a broker who's passing it and an acquaintance.
-pub spec fn Trading.accounts_for(self, events: [Event], camel: Camel) -> Bool {
+// Each event is about this camel, between a broker who's passing it and an acquaintance. The
+// market's claims use this to limit who hears of a move.
+pub spec fn Trading.are_near_passes(self, events: [Event], camel: Camel) -> Bool {
   every event in events { event.link().camel == camel and @has_pass_on(event.link()) }
 }
 
-// The same, but this seat counts as passing too.
-pub spec fn Trading.accounts_with(self, seat: Seat, events: [Event], camel: Camel) -> Bool {
+// The same, except that an event may also be on one of this seat's links. It's for a seat whose
+// pass acts without standing, because it's only now being set or has just been used up.
+pub spec fn Trading.are_near_passes_or_seat(
+  self,
+  events: [Event],
+  camel: Camel,
+  seat: Seat,
+) -> Bool {
   every event in events {
     event.link().camel == camel and (@has_pass_on(event.link()) or event.link().involves(seat))
   }
