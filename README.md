@@ -1,57 +1,108 @@
 # Prices Under the Cloth
 
-A market game for one to twelve players. Camels pass from herders, through brokers, to buyers. You can deal with only a few acquaintances, and only the two of you know your price. A handshake counts for nothing unless it's part of a complete chain at the closing call, when the server settles the chains and reveals each broker's margin and the good trades that never found a path.
+This is a market game for one to twelve players, about bargaining when you can see only a small part of the market. It comes from Somali livestock markets where traders signal their prices under a cloth.
+
+Camels pass from herders, through brokers, to buyers. You can deal with only a few acquaintances, and only the two of you know your price. A handshake counts for nothing unless it's part of a complete chain at the closing call. The server then settles the chains, and reveals each broker's margin and the good trades that never found a path.
 
 ## Running it
+Build the server and start it from the top of this project.
 
     stet build
     tmp/main --listen 127.0.0.1:7000
 
-Connect with any line-by-line client, such as `nc 127.0.0.1 7000`. A day lasts three minutes, and `--day 90s` changes that. Nothing is saved, and connections aren't encrypted.
+It prints `listening on 127.0.0.1:7000`. A day lasts three minutes, and an option such as `--day 90s` sets any length from `1s` to `20m`. Nothing is saved, and connections aren't encrypted.
 
-## Playing
-Say `join ann`, and then `ready`. Regulars, which the server plays, take the empty seats, so you can start alone. This is part of one day, with `>` before what ann typed. Seats and prices differ every time.
+## A first day
+Open two more terminals, one for ann and one for bo, and connect each with a line-by-line client, such as `nc 127.0.0.1 7000`. Then type these lines in this order, within the day's three minutes.
 
+| Who | Types |
+|-|-|
+| ann | `join ann` |
+| bo | `join bo` |
+| ann | `ready` |
+| bo | `ready` |
+| ann | `sell gool bo 120` |
+| bo | `buy gool ann 120` |
+| ann | `done` |
+| bo | `done` |
+
+This is what ann sees, with `>` before what she types. Whatever is in [square brackets] differs from run to run, since seats and worths are drawn each day. The other ten seats go to regulars, which the server plays, and their offers may arrive at any point in the day.
+
+    PRICES UNDER THE CLOTH
+    Take a place with: join NAME, or for a market of your own: join NAME MARKET
+    For the rules and the commands, say: help
+    > join ann
+    Welcome to the market at burco, ann.
+    Regulars take any empty seats. When your friends are here, say: ready
+    bo has come to the market.
+    > ready
+    ann is ready.
+    The day opens in 30s, or once everyone has said: ready
+    bo is ready.
+
+    == Day 1 of 4 is open ==
     You are a broker. Buy camels and sell them on, in either order, and keep the difference.
-    You buy from deeqa (herder), sahra (herder).
-    You sell to hodan (broker), roble (buyer).
-    sahra asks 99 for siigo, 186 for gool.
-    roble bids 59 for dhudi, 46 for cawlo, 122 for siigo, 115 for gool, 37 for xiito, 146 for idin.
-    > buy siigo sahra 99
-    * Handshake: you buy siigo from sahra for 99, if a chain settles through you both.
-    > sell siigo roble 122
-    * Handshake: you sell siigo to roble for 122, if a chain settles through you both.
+    You buy from [deeqa (herder), sahra (herder)].
+    You sell to [bo (broker), and perhaps a regular].
+      [six camels, each with its grade and its herder]
+    To name your margin once, say: pass CAMEL MARGIN
+    That offers each side the other's best price, with your margin, and shakes hands on
+    both sides or neither. To stop, say: pass CAMEL off
+    The closing call is in 3:00.
+    [deeqa asks 78 for dhudi, 142 for cawlo.]
+    > sell gool bo 120
+    You ask bo 120 for gool.
+    * Handshake: you sell gool to bo for 120, if a chain settles through you both.
+    > done
+    ann is done for the day.
+    bo is done for the day.
+    [more offers, as the regulars finish the day]
 
     == The closing call ==
     Chains settled, first completed first, with each broker's margin:
-      siigo  sahra > ann (+23) > roble
-      xiito  nimco > guled (+23) > ifrah (+18) > liban
+      [dhudi  deeqa > bile (+26) > ifrah (+23) > liban, and other chains]
     Good trades that never found a path:
-      gool   was worth 150 to sahra, but 185 to warsame
+      [gool   was worth 125 to sahra, but 151 to warsame, and other trades]
+    Your handshakes:
+      sell gool to bo for 120: void, its chain was never completed
+    Shillings gained after day 1 of 4:
+       [all twelve names, each with its rank and total]
+    For the next day, say: ready
+
+The handshake is void, because ann never bought gool and bo never sold it on. To complete a chain, each would have had to deal on their other side too, as with `buy CAMEL NAME PRICE` to a herder who has asked that price.
+
+You can also play alone. Say `join ann` and `ready`, and regulars take the other eleven seats.
+
+## How to play
+Each day, you have one of three jobs.
 
 - **Three herders** have two camels each, and gain the price less what the camel is secretly worth to them.
 - **Six brokers** gain their margins. They need no money, and may sell a camel before they've found it.
 - **Three buyers** have room for two camels each, and gain what a camel is secretly worth to them less its price.
 
-You may promise one camel to several people, since only the first chain to be completed can take it. Holding out gets you a better price, unless a rival's chain gets there first. A fair lasts four days, in which everyone herds once, brokers twice and buys once. Whoever gains the most wins, even if they miss the last day.
+You may promise one camel to several people, since only the first chain to be completed can take it. Holding out gets you a better price, unless a rival's chain gets there first. A fair lasts four days, in which everyone herds once, brokers twice and buys once. Whoever gains the most wins, even if they miss the last day, and those who tie all win.
 
 A regular bargains with each acquaintance separately. A regular broker has to quote from its price on the other side, so it keeps a secret margin of 1 to 10 shillings when it buys a camel, and a separate one when it sells. Its quotes still hint at that price, to within ten shillings, and haggling can find its dearest purchase or its lowest sale exactly.
 
+These are the commands.
+
 | Command | What it does |
 |-|-|
-| `join NAME [MARKET]` | Takes a place. Friends who name the same market play together, and the default is `burco` |
-| `ready` | Opens the next day once everyone is ready, or 30 seconds after the first |
-| `look` | Shows the camels, your offers and deals, and the time left |
-| `buy CAMEL NAME PRICE`, `sell CAMEL NAME PRICE` | Makes an offer, from 1 to 999, in place of your last. If it meets theirs, you shake hands at their price |
-| `withdraw CAMEL NAME` | Takes back an offer. A handshake can't be taken back |
-| `pass CAMEL MARGIN`, `pass CAMEL off` | As a broker, passes that camel's prices on for a margin from 1 to 998, or stops and withdraws those offers |
-| `say NAME MESSAGE` | Whispers to an acquaintance who's a player. Each run of spaces becomes one, but a long whisper may still wrap, so the start of a line may be theirs and not the server's |
-| `done` | Once all players are done, the regulars finish at once and the closing call comes early |
-| `recap` | Shows the last closing call again, at any time, with or without a seat. If you've left and come back, it shows what became of your handshakes but not their prices, since anyone could have taken your name |
-| `who`, `help`, `quit` | Lists the players, explains the game, or leaves |
+| `join NAME [MARKET]` | You take a place in the market of that name, or in `burco` if you name none. Anyone who knows a market's name can join it. |
+| `ready` | The next day opens once everyone is ready, or 30 seconds after the first player is. |
+| `look` | You see the camels, your offers and deals, and the time left. |
+| `buy CAMEL NAME PRICE`, `sell CAMEL NAME PRICE` | You offer a price from 1 to 999, in place of your last. If it meets theirs, you shake hands at their price. |
+| `withdraw CAMEL NAME` | You take back an offer. A handshake can't be taken back. |
+| `pass CAMEL MARGIN`, `pass CAMEL off` | As a broker, you pass that camel's prices on for a margin from 1 to 998, or you stop and withdraw those offers. |
+| `say NAME MESSAGE` | You whisper to an acquaintance who's a player. Each run of spaces becomes one, but a long whisper may still wrap, so the start of a line may be theirs and not the server's. |
+| `done` | Once all players who have seats are done, the regulars finish at once and the closing call comes early. |
+| `recap` | You see the last closing call again, with or without a seat, even in the next fair. If you've left and come back, it shows what became of your handshakes but not their prices, since anyone could have taken your name. |
+| `who`, `help`, `quit` | These list the players, explain the game, and leave it. |
 
 ### If you're cut off
 A regular plays your seat for the rest of the day. Join the same market under the same name, and you have your total, and a seat when the next day opens.
+
+Your name stays taken until the server sees your old connection end. If your network dropped, that may take 30 minutes, which is how long a player may be silent before they're disconnected. Once your name is free, **anyone may take it,** since there are no passwords. They get your total and any market that was kept for you, and they see your handshakes in `recap`, without prices.
 
 If you were its last player, the regulars finish the day at once, and a market that has had a closing call is kept for ten minutes. It carries on if the first to join is named in its latest standings, and anyone else gets a new one. The server keeps the 1,000 that were left most recently. If the last player says `quit`, the market ends at once.
 
