@@ -1,3 +1,4 @@
+// The helpers that the tests in src/market/ share. Each part's tests are beside it there.
 import ./camels { Appraisal }
 import ./cloth { Deal }
 import ./fixtures { deals_of, plain_pen, shuffled_deals }

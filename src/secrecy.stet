@@ -93,7 +93,7 @@ pub proof fn screens_show_no_secret(a: Day, b: Day, seat: Seat, now: MonotonicTi
   prove a.pen.seen_by(seat) == b.pen.seen_by(seat)
 }
 
-// These take nothing from the day but its names. src/market.stet proves who is sent them.
+// These take nothing from the day but its names. The market's claims say who is sent them.
 pub proof fn notices_show_no_secret(a: Day, b: Day, offer: Offer, offers: List<Offer>) {
   require a.names == b.names
 

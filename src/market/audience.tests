@@ -1,3 +1,4 @@
+// Secrecy over a whole day. Most of these play it twice, with what a seat may not know changed.
 import random
 import ../cloth { Deal }
 import ../fixtures { plain_pen, varied_pen }
